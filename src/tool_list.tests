@@ -1,0 +1,96 @@
+const headings = "tool,length_offset,radius_offset,shape,diameter,reach"
+
+fn read_cutters(rows: Str, units: Str = "mm") -> Map<Int, Cutter> {
+  read("machine,VF2\nunits,{units}\n{headings}\n{rows}").cutters
+}
+
+fn only_cutter(row: Str, units: Str = "mm") -> Cutter { read_cutters(row, units).values()[0] }
+
+test "reads a machine and its cutters" {
+  list = read("machine,VF2\nunits,mm\n{headings}\n3,13,23,bull 0.5,10,32.5\n")
+  expect list.machine == "VF2"
+  expect list.cutters.values() == [
+    Cutter {
+      tool: 3,
+      length_offset: 13,
+      radius_offset: 23,
+      shape: :bull(0.5),
+      diameter: 10,
+      reach: 32.5,
+      description: "bull 0.5, diameter 10 mm, reach 32.5 mm",
+    },
+  ]
+}
+
+test "reads what a spreadsheet saves, with its columns in any order" {
+  list = read(
+    "\u{feff}Machine,VF2,,,,,\r\nUnits,MM,,,,,\r\n,,,,,,\r\n"
+      + "Note,Reach,Diameter,Shape,Radius_Offset,Length_Offset,Tool\r\n"
+      + "\"worn, a bit\", 32 ,10,FLAT,23,13,03\r\n"
+  )
+  expect list.cutters.values() == [
+    Cutter {
+      ..only_cutter("3,13,23,flat,10,32"),
+      description: "FLAT, diameter 10 mm, reach 32 mm",
+    },
+  ]
+}
+
+test "inches are converted exactly, and angles aren't converted" {
+  cutter = only_cutter("1,1,1,bull 0.015625,0.25,1", units: "inch")
+  expect (cutter.shape, cutter.diameter, cutter.reach) == (:bull(0.396875), 6.35, 25.4)
+  expect only_cutter("1,1,1,flat,0.000001,1", units: "inch").diameter == 0.0000254
+  expect only_cutter("1,1,1,drill 118,0.25,1", units: "inch").shape == :drill(118)
+}
+
+test "reads every shape" {
+  (text, shape) = each(
+    ("ball", Shape.ball),
+    ("face", Shape.face),
+    ("reamer", Shape.reamer),
+    ("spot 90", Shape.spot(90)),
+    ("chamfer 60.0", Shape.chamfer(60)),
+    ("tap 1.25", Shape.tap(1.25)),
+    ("Special  T-slot 4", Shape.special("t-slot 4")),
+  )
+  expect only_cutter("1,1,1,{text},10,30").shape == shape
+}
+
+test "refuses a bad cutter, and names its line" {
+  (row, message) = each(
+    ("1,2,2,flat,10,30", "T1 is listed twice"),
+    ("2,1,2,flat,10,30", "H1 already belongs to T1"),
+    ("2,2,1,flat,10,30", "D1 already belongs to T1"),
+    ("0,2,2,flat,10,30", "the tool has to be a whole number, from 1 up"),
+    ("99999999999999999999,2,2,flat,10,30", "the tool has to be a whole number, from 1 up"),
+    ("2,2,,flat,10,30", "the radius_offset has to be a whole number, from 1 up"),
+    ("2,2,2,flat,10,5,30", "expected 6 cells, but found 7"),
+    ("2,2,2,flat,0,30", "the diameter {measure_help}"),
+    ("2,2,2,flat,9999999999999,30", "the diameter {measure_help}"),
+    ("2,2,2,flat,10,-30", "the reach {measure_help}"),
+    ("2,2,2,bull,10,30", "{shape_help}"),
+    ("2,2,2,drill 181,10,30", "{shape_help}"),
+    ("2,2,2,special,10,30", "{shape_help}"),
+  )
+  expect read_cutters("1,1,1,ball,6,20\n\n{row}") fails Problem { line: 6, message }
+}
+
+test "refuses a bad heading" {
+  (text, line) = each(
+    ("", 1),
+    ("machine,VF 2\nunits,mm\n{headings}", 1),
+    ("machine,VF)\nunits,mm\n{headings}", 1),
+    ("machine,VF,2\nunits,mm\n{headings}", 1),
+    ("machine,VF2\nunits,cm\n{headings}", 2),
+    ("machine,VF2\nunits,mm\n1,1,1,flat,10,30", 3),
+    ("machine,VF2\nunits,mm\ntool,shape,diameter,reach\n1,flat,10,30", 3),
+    ("machine,VF2\nunits,mm\n{headings},reach\n1,1,1,flat,10,30,40", 3),
+    ("machine,VF2\nunits,mm\n{headings}\n\"1", 4),
+  )
+  _ = read(text) catch e {
+    expect e.line == line
+    return
+  }
+
+  expect false
+}
