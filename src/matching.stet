@@ -1,0 +1,62 @@
+// Chooses a cutter on the target machine for each one that a program needs.
+import ./cutters { Cutter }
+
+// A cutter on the source machine, and the one that takes its place.
+pub data Match { from: Cutter, to: Cutter }
+
+// A cutter that nothing can replace. Its rivals are the matches that took every suitable one.
+pub data Shortage { cutter: Cutter, rivals: List<Match> }
+pub data MissingCutters { shortages: List<Shortage> }
+
+// The rule in the machinist's words, kept apart from `Cutter.can_replace`, which it checks.
+pub spec fn cuts_like(new: Cutter, original: Cutter) -> Bool {
+  new.shape == original.shape
+    and new.diameter == original.diameter
+    and not (new.reach < original.reach)
+}
+
+// Returns the matches by their tool numbers on the source machine.
+//
+// Each cutter takes the shortest free one that can replace it. That leaves the longer ones for the
+// cutters that need them, so this only fails if there's no way to match them all.
+pub fn match_cutters(needed: [Cutter], available: [Cutter]) -> Map<Int, Match> {
+  claim if succeeds {
+    every cutter in needed { result.has(cutter.tool) }
+  }
+
+  claim if succeeds {
+    every tool, pair in result {
+      pair.from.tool == tool
+        and needed.has(pair.from)
+        and available.has(pair.to)
+        and cuts_like(pair.to, pair.from)
+    }
+  }
+
+  // Two cutters never become one.
+  claim if succeeds {
+    every a, first in result {
+      every b, second in result {
+        if a != b { first.to.tool != second.to.tool }
+      }
+    }
+  }
+
+  var matches = Map<Int, Match>(), shortages = List<Shortage>()
+  for cutter in needed.sorted_by(each => (each.reach, each.tool)) {
+    free = available.filter(each => each.can_replace(cutter) and not is_taken(each, matches))
+    if free.min_by(each => (each.reach, each.tool)) is some(shortest) {
+      matches[cutter.tool] = Match { from: cutter, to: shortest }
+    } else {
+      rivals = matches.values().filter(pair => pair.to.can_replace(cutter))
+      shortages.push(Shortage { cutter, rivals })
+    }
+  }
+
+  if not shortages.is_empty() { fail MissingCutters { shortages } }
+  matches
+}
+
+fn is_taken(cutter: Cutter, matches: Map<Int, Match>) -> Bool {
+  matches.any((_, pair) => pair.to.tool == cutter.tool)
+}
