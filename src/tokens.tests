@@ -1,0 +1,40 @@
+// Shows each line's tokens, with a | after each line.
+fn shown(source: [u8]) -> Text {
+  var parts = List<Text>()
+  each_line(source, line => {
+    for token in line.tokens(source) {
+      parts.push(match token {
+        :word(word) => "{Char(word.letter)}={word.number.of(source).utf8_lossy()}"
+        :comment(span) => "<{span.of(source).utf8_lossy()}>"
+        :unclosed_comment => "unclosed"
+        :other(byte) => "?{Char(byte)}"
+      })
+    }
+
+    parts.push("|")
+  })
+
+  parts.join(" ")
+}
+
+expect shown("G01x-1.5Y.25 z+2.\tT 07") == "G=01 X=-1.5 Y=.25 Z=+2. T=07 |"
+expect shown("T1(T2 M6)M6()") == "T=1 <T2 M6> M=6 <> |"
+expect shown("(A (B) C)") == "<A (B> ?C ?) |"
+expect shown("(T1\nT2)") == "unclosed | T=2 ?) |"
+expect shown("X. Y- T#1") == "?X ?. ?Y ?- ?T ?# ?1 |"
+expect shown("T1 2 X1.2.3") == "T=1 ?2 X=1.2 ?. ?3 |"
+expect shown("T\n1") == "?T | ?1 |"
+expect shown("\u{feff}%\r\nT1\rT2\n\nT3\n") == "?% | T=1 | T=2 | | T=3 |"
+expect shown("") == ""
+
+test "the lines cover any input, in order" (source: List<u8>) {
+  var at = start_of(source), count = 0
+  each_line(source, line => {
+    count += 1
+    expect line.span.start == at and line.number == count
+    _ = line.tokens(source)
+    at = line.next_start
+  })
+
+  expect at == source.size
+}
