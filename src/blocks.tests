@@ -1,8 +1,4 @@
-fn blocks_of(source: [u8]) -> List<Block> {
-  var blocks = List<Block>()
-  each_block(source, block => blocks.push(block))
-  blocks
-}
+import ./samples { blocks_of }
 
 test "finds each call and its digits" {
   expect blocks_of("%\n(T9)\nm06 t02;\nH12 D 3") == [
