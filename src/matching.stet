@@ -15,6 +15,15 @@ pub spec fn cuts_like(new: Cutter, original: Cutter) -> Bool {
     and not (new.reach < original.reach)
 }
 
+// Two cutters never become one.
+pub spec fn is_one_to_one(matches: Map<Int, Match>) -> Bool {
+  every a, first in matches {
+    every b, second in matches {
+      if a != b { first.to.tool != second.to.tool }
+    }
+  }
+}
+
 // Returns the matches by their tool numbers on the source machine.
 //
 // Each cutter takes the shortest free one that can replace it. That leaves the longer ones for the
@@ -33,14 +42,7 @@ pub fn match_cutters(needed: [Cutter], available: [Cutter]) -> Map<Int, Match> {
     }
   }
 
-  // Two cutters never become one.
-  claim if succeeds {
-    every a, first in result {
-      every b, second in result {
-        if a != b { first.to.tool != second.to.tool }
-      }
-    }
-  }
+  claim if succeeds { is_one_to_one(result) }
 
   var matches = Map<Int, Match>(), shortages = List<Shortage>()
   for cutter in needed.sorted_by(each => (each.reach, each.tool)) {
