@@ -1,5 +1,6 @@
 %
 O2041 (BLANKING DIE, D2 STEEL)
+(SETUP MACHINE=VF2 TOOLS=T01,T02,T03)
 G17 G21 G40 G49 G80 G90
 T01 M06 (ROUGH THE OPENING)
 T02

@@ -120,11 +120,7 @@ fn Block.only_call(self, earlier: Call?, word: Word, source: [u8]) -> Call {
 }
 
 fn Block.whole_number(self, word: Word, source: [u8]) -> Int {
-  if word.number.of(source).parse_digits(10) is some(digits) and Int.of(digits) is some(number) {
-    return number
-  }
-
-  fail @unsupported(spelling(word, source))
+  word.number.whole_number(source) else fail @unsupported(spelling(word, source))
 }
 
 fn Block.unsupported(self, word: Str) -> Problem {

@@ -6,7 +6,7 @@ import io
 import system
 import ./matching { MissingCutters }
 import ./problem { Problem }
-import ./remap { Remapped }
+import ./remap { Outcome }
 import ./report
 import ./tool_list { ToolList }
 
@@ -38,7 +38,7 @@ fn read_tool_list(file: cli.File) -> ToolList {
   tool_list.read(text) catch e { fail failure(:bad_input, locate(file, e)) }
 }
 
-fn remap_program(file: cli.File, source: [u8], from: ToolList, to: ToolList) -> Remapped {
+fn remap_program(file: cli.File, source: [u8], from: ToolList, to: ToolList) -> Outcome {
   remap.remap(source, from, to) catch e {
     messages = match e {
       Problem(found) => [locate(file, found)]
@@ -52,16 +52,35 @@ fn remap_program(file: cli.File, source: [u8], from: ToolList, to: ToolList) -> 
 fn run(options: Options) {
   from = read_tool_list(options.from)
   to = read_tool_list(options.to)
+
+  // Otherwise a list that was copied and not renamed would make every program look finished.
+  if to.is_named(from.machine) {
+    fail failure(:bad_input, "both tool lists are for {to.machine}")
+  }
+
   source = io.read(options.program.path()) catch e { fail failure(:bad_input, "{e.unquoted()}") }
-  remapped = remap_program(options.program, source, from, to)
-  io.write_stdout(remapped.program) catch e { fail failure(:not_written, "{e.unquoted()}") }
-  io.print_error(report.matches(from.machine, to.machine, remapped.matches))
+  match remap_program(options.program, source, from, to) {
+    :already_labeled => {
+      write_program(source)
+      tell("{options.program.text()} is already labeled for {to.machine}, so it's unchanged")
+    }
+    :remapped(remapped) => {
+      write_program(remapped.program)
+      io.print_error(report.matches(from.machine, to.machine, remapped.matches))
+    }
+  }
 }
+
+fn write_program(program: [u8]) {
+  io.write_stdout(program) catch e { fail failure(:not_written, "{e.unquoted()}") }
+}
+
+fn tell(message: Str) { Log.line("toolremap: {system.unquoted_line(message)}") }
 
 fn main() -> u8 {
   options = cli.read<Options>("toolremap", reject_repeats: true) catch e { return cli.report(e) }
   run(options) catch e {
-    for message in e.messages { Log.line("toolremap: {system.unquoted_line(message)}") }
+    for message in e.messages { tell(message) }
     return e.cause.exit_code
   }
 

@@ -9,8 +9,8 @@ fn with_program(program: Str, scene: fn()) {
   scenarios.run(main, autostart: false, files: files, scene)
 }
 
-const old_program = "T1 M6\nT2\nG43 H1 Z5.\nM6\nG43 H2 Z5. F200\n"
-const new_program = "T2 M6\nT1\nG43 H32 Z5.\nM6\nG43 H31 Z5. F200\n"
+const old_program = "(SETUP MACHINE=OLD)\nT1 M6\nT2\nG43 H1 Z5.\nM6\nG43 H2 Z5. F200\n"
+const new_program = "(SETUP MACHINE=NEW)\nT2 M6\nT1\nG43 H32 Z5.\nM6\nG43 H31 Z5. F200\n"
 
 const matches_table = """
   OLD        NEW        cutter on NEW
@@ -22,6 +22,15 @@ const matches_table = """
 test "prints the new program, and reports the matches" with scenarios {
   with_program(old_program, () => {
     expect run_command(command) == CommandResult { stdout: new_program, stderr: matches_table }
+  })
+}
+
+test "a program that's labeled for the target is passed on as it is" with scenarios {
+  with_program(new_program, () => {
+    expect run_command(command) == CommandResult {
+      stdout: new_program,
+      stderr: "toolremap: die.nc is already labeled for NEW, so it's unchanged\n",
+    }
   })
 }
 
@@ -40,7 +49,7 @@ test "a bad last line stops the whole edit" with scenarios {
   with_program("{old_program}M98 P1", () => {
     expect run_command(command) == CommandResult {
       exit_code: 1,
-      stderr: "toolremap: die.nc:6: M98 isn't in the supported subset\n",
+      stderr: "toolremap: die.nc:7: M98 isn't in the supported subset\n",
     }
   })
 }
@@ -50,6 +59,8 @@ test "input that can't be used exits with 2" with scenarios {
     expect run_command("x --from old.csv --to new.csv")
       == CommandResult { exit_code: 2, stderr: "toolremap: x: no such file or folder\n" }
     expect run_command("die.nc --from old.csv").exit_code == 2
+    expect run_command("die.nc --from old.csv --to old.csv")
+      == CommandResult { exit_code: 2, stderr: "toolremap: both tool lists are for OLD\n" }
 
     write_file("new.csv", new_csv.replace("units,mm", "units,cm"))
     expect run_command(command) == CommandResult {

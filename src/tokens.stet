@@ -18,12 +18,15 @@ pub type Token =
   | unclosed_comment
   | other(u8)
 
-const blanks = ascii_set(" \t")
-const line_endings = ascii_set("\r\n")
+pub const blanks = ascii_set(" \t")
+pub const line_endings = ascii_set("\r\n")
 pub const digits = ascii_set("0123456789")
 const byte_order_mark = "\u{feff}"
 
 pub fn Span.of(self, source: [u8]) -> [u8] { source[@start..@end] }
+
+// This is none if the span has anything but digits, or if they don't fit in an Int.
+pub fn Span.whole_number(self, source: [u8]) -> Int? { Int.of(try @of(source).parse_digits(10)) }
 
 // Where the first line begins.
 pub fn start_of(source: [u8]) -> Size {
@@ -51,6 +54,16 @@ pub fn Line.tokens(self, source: [u8]) -> List<Token> {
   }
 
   tokens
+}
+
+// Passes on each comment's line number and contents.
+pub fn each_comment<E>(source: [u8], handle: fn(Int, Span) fails E) {
+  each_line(source, line => {
+    if not line.span.of(source).has('(') { return }
+    for token in line.tokens(source) {
+      if token is :comment(span) { handle(line.number, span) }
+    }
+  })
 }
 
 // Returns the token and where it ends.

@@ -25,6 +25,8 @@ pub type ToolList { pub readonly machine: Text, pub readonly cutters: Map<Int, C
 
 const columns: List<Text> = ["tool", "length_offset", "radius_offset", "shape", "diameter", "reach"]
 
+pub fn ToolList.is_named(self, name: [u8]) -> Bool { name.equals_no_case_ascii(@machine) }
+
 table Units | millimeters: Millimeters {
   mm        | 1
   inch      | 25.4

@@ -1,0 +1,71 @@
+import ./matching { MissingCutters }
+import ./problem { Problem }
+import ./samples { new_mill, old_mill }
+
+fn outcome(source: [u8]) -> Outcome { remap(source, old_mill(), new_mill()) }
+
+fn remapped(source: [u8]) -> List<u8> {
+  :remapped(done) = outcome(source) else panic("the program was left alone")
+  done.program
+}
+
+test "rewrites the machine and the tools, and keeps the rest of the setup comment" {
+  (before, after) = each(
+    ("(SETUP MACHINE=OLD)", "(SETUP MACHINE=NEW)"),
+    ("(SETUP MACHINE=OLD D2 H13 TOOLS=T1,T02)", "(SETUP MACHINE=NEW D2 H13 TOOLS=T2,T01)"),
+    ("( setup: machine = old, tools: t3, t1 )", "( setup: machine = NEW, tools: t12, t2 )"),
+    ("O7 (DIE) (SETUP THE MACHINE, MACHINE:OLD)", "O7 (DIE) (SETUP THE MACHINE, MACHINE:NEW)"),
+  )
+  expect remapped("{before}\nT1 M6 H1") == "{after}\nT2 M6 H32".bytes
+}
+
+test "a tool in the setup comment isn't waiting" {
+  expect outcome("(SETUP MACHINE=OLD TOOLS=T1)\nM6") fails Problem { line: 2, .. }
+  expect remapped("T1\n(SETUP MACHINE=OLD TOOLS=T2)\nM6 H1")
+    == "T2\n(SETUP MACHINE=NEW TOOLS=T1)\nM6 H32".bytes
+}
+
+test "a tool in the setup comment needs a replacement" {
+  expect outcome("(SETUP MACHINE=OLD TOOLS=T5)") fails MissingCutters { .. }
+}
+
+test "adds a label after the heading" {
+  label = "(SETUP MACHINE=NEW)"
+  (before, after) = each(
+    ("", "{label}\n"),
+    ("T1", "{label}\nT2"),
+    ("\u{feff}T1\r", "\u{feff}{label}\rT2\r"),
+    ("(SETUP ON PARALLELS)\nT1", "{label}\n(SETUP ON PARALLELS)\nT2"),
+    ("%\r\nT1\r\n%\r\n", "%\r\n{label}\r\nT2\r\n%\r\n"),
+    ("%\n(DIE)\n\nO7 (OP 1)\nT1", "%\n(DIE)\n\nO7 (OP 1)\n{label}\nT2"),
+    ("O7 T1", "O7 T2\n{label}"),
+  )
+  expect remapped(before) == after.bytes
+  expect outcome(after) == :already_labeled
+}
+
+test "a program for the target is left alone, whatever else is in it" {
+  source = each("(SETUP MACHINE=new TOOLS=ALL)\nT99 M6\nM98 P1", "#1=2\nT1 (SETUP MACHINE=NEW)")
+  expect outcome(source) == :already_labeled
+}
+
+test "refuses a setup comment that it can't trust" {
+  bad_list = "expected the setup comment to end with a list such as TOOLS=T1,T2"
+  (source, line, message) = each(
+    ("(SETUP MACHINE=NEW2)", 1, "the program is labeled for NEW2, and not for OLD"),
+    ("(SETUP MACHINE=)", 1, "the setup comment doesn't name its machine"),
+    ("(SETUP MACHINE=NEW)\n(SETUP MACHINE=OLD)", 2, "there's already a setup comment on line 1"),
+    ("(SETUP MACHINE=OLD TOOLS=T9)", 1, "T9 isn't in the tool list of OLD"),
+    ("(SETUP MACHINE=OLD TOOLS=1,2)", 1, bad_list),
+    ("(SETUP MACHINE=OLD TOOLS=T1 H1,T2)", 1, bad_list),
+    ("(SETUP MACHINE=OLD TOOLS=T)", 1, bad_list),
+    ("(SETUP TOOLS=T1 MACHINE=OLD)", 1, bad_list),
+  )
+  expect outcome(source) fails Problem { line, message }
+}
+
+test "a comment needn't be UTF-8" {
+  diameter_sign: List<u8> = [0xd8]
+  expect remapped(concat(["(SETUP MACHINE=OLD ", diameter_sign, ")T1"]))
+    == concat(["(SETUP MACHINE=NEW ", diameter_sign, ")T2"])
+}

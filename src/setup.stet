@@ -1,0 +1,106 @@
+// The setup comment, which labels a program with its machine and may list its tools:
+//
+//     (SETUP MACHINE=VF2 VISE ON THE LEFT TOOLS=T1,T2)
+//
+// Only those two fields are rewritten. Elsewhere in a comment, D2 or H13 may well be a tool steel.
+import ./blocks { Block, Call }
+import ./edits { Edit }
+import ./problem { Problem }
+import ./tokens { Span, blanks, digits }
+import ./tool_list { name_characters }
+
+pub data Comment { line: Int, contents: Span, machine: Span }
+
+const separators = ascii_set(", \t")
+
+pub fn Comment.problem(self, message: Str) -> Problem { Problem { line: @line, message } }
+
+// This is lenient about spelling, since a label that's overlooked would let a program be remapped
+// twice.
+pub fn find(source: [u8]) -> Comment? {
+  var found: Comment? = none
+  tokens.each_comment(source, (line, contents) => {
+    if not contents.of(source).trim_start().upper_ascii().starts_with("SETUP") { return }
+    start = find_field(source, contents, "MACHINE") else return
+    end = source[..contents.end].skip(start, name_characters)
+    comment = Comment { line, contents, machine: Span { start, end } }
+    if start == end {
+      fail comment.problem("the setup comment doesn't name its machine")
+    }
+
+    if found is some(first) {
+      fail comment.problem("there's already a setup comment on line {first.line}")
+    }
+
+    found = comment
+  })
+
+  found
+}
+
+// Returns where the value begins, after the key and an = or a colon.
+fn find_field(source: [u8], contents: Span, key: Str) -> Size? {
+  text = source[..contents.end]
+  for at in contents.start..contents.end {
+    if text[at..].first_items(key.size).equals_no_case_ascii(key) {
+      sign = text.skip(at + key.size, blanks)
+      if text.get(sign) is some('=' | ':') { return text.skip(sign + 1, blanks) }
+    }
+  }
+
+  none
+}
+
+// Returns a block with a T for each tool in the list, which runs to the comment's end.
+pub fn Comment.tools(self, source: [u8]) -> List<Block> {
+  text = source[..@contents.end]
+  var tools = List<Block>(), at = find_field(source, @contents, "TOOLS") else return []
+  while at < text.size {
+    span = Span { start: at + 1, end: text.skip(at + 1, digits) }
+    if text[at] is 'T' | 't' and span.whole_number(source) is some(number) {
+      tools.push(Block { line: @line, tool: Call { number, digits: span } })
+      at = text.skip(span.end, separators)
+    } else {
+      fail @problem("expected the setup comment to end with a list such as TOOLS=T1,T2")
+    }
+  }
+
+  tools
+}
+
+// The edit that labels the program for this machine, by adding a comment if there's none.
+pub fn label(source: [u8], comment: Comment?, machine: Str) -> Edit {
+  if comment is some(found) { return Edit { span: found.machine, text: machine } }
+
+  text = "(SETUP MACHINE={machine})"
+  newline = first_line_ending(source)
+  if end_of_heading(source) is some(end) {
+    Edit { span: Span { start: end, end }, text: "{newline}{text}" }
+  } else {
+    start = tokens.start_of(source)
+    Edit { span: Span { start, end: start }, text: "{text}{newline}" }
+  }
+}
+
+// A control expects the opening % and the program's number to come before anything else.
+fn end_of_heading(source: [u8]) -> Size? {
+  var end: Size? = none, has_code = false
+  tokens.each_line(source, line => {
+    if has_code { return }
+    match line.tokens(source).first_where(token => token is not :comment(_)) {
+      none => {}
+      some(:other('%')) => if end is none { end = line.span.end }
+      some(token) => {
+        has_code = true
+        if token is :word(word) and word.letter == 'O' { end = line.span.end }
+      }
+    }
+  })
+
+  end
+}
+
+fn first_line_ending(source: [u8]) -> Str {
+  at = source.find_in(tokens.line_endings) else return "\n"
+  if source[at..].starts_with("\r\n") { "\r\n" } else if source[at] == '\r' { "\r" } else { "\n" }
+}
