@@ -8,19 +8,22 @@ import ./tokens { Line, Span, Token, Word }
 // The number after a T, an H or a D, and where its digits are.
 pub data Call { number: Int, digits: Span }
 
+pub type Switch = on | off
+pub type Motion = rapid | cutting
+
 pub data Block {
   line: Int,
-  tool: Call? = none,           // T
-  changes_tool: Bool = false,   // M6
-  length_offset: Call? = none,  // H
-  radius_offset: Call? = none,  // D
-  ends_program: Bool = false,   // M2 or M30
-}
-
-table is_known_g(code: Int) -> Bool {
-  0..=4 or 9 or 17..=21 or 28 or 30 or 40..=43 or 49 or 52..=59 or 61 or 64 => true
-  73 or 74 or 76 or 80..=91 or 94 or 95 or 98 or 99 => true
-  else => false
+  tool: Call? = none,             // T
+  changes_tool: Bool = false,     // M6
+  length_offset: Call? = none,    // H
+  radius_offset: Call? = none,    // D
+  length_switch: Switch? = none,  // G43 or G49
+  radius_switch: Switch? = none,  // G41, G42 or G40
+  motion: Motion? = none,         // G0, or G1 to G3 or a drilling cycle
+  has_coordinates: Bool = false,
+  has_z: Bool = false,
+  ignores_offsets: Bool = false,  // Its coordinates are a dwell, a shift or a way home.
+  ends_program: Bool = false,     // M2 or M30
 }
 
 // Whether the block has anything to do with which cutter or offset is used.
@@ -77,11 +80,13 @@ fn unexpected(byte: u8) -> Text {
 // A switch on the machine decides whether a line that begins with / is run, so what's known about
 // the spindle can't depend on one.
 fn Block.make_optional(edit self) {
-  if @has_calls() {
+  if @has_calls() or @length_switch is not none or @radius_switch is not none {
     fail @problem("a line that / may skip can't change a tool or an offset")
   }
 
+  // Assume the worse case: the program goes on, and the machine may still be cutting.
   @ends_program = false
+  if @motion == :rapid { @motion = none }
 }
 
 fn Block.add(edit self, word: Word, source: [u8]) {
@@ -91,14 +96,36 @@ fn Block.add(edit self, word: Word, source: [u8]) {
     'D' => @radius_offset = @only_call(@radius_offset, word, source)
     'G' => @add_g(@whole_number(word, source))
     'M' => @add_m(@whole_number(word, source))
-    'X' | 'Y' | 'Z' | 'A' | 'B' | 'C' => {}
-    'F' | 'S' | 'I' | 'J' | 'K' | 'L' | 'N' | 'O' | 'P' | 'Q' | 'R' => {}
+    'Z' => {
+      @has_coordinates = true
+      @has_z = true
+    }
+    'X' | 'Y' | 'A' | 'B' | 'C' | 'I' | 'J' | 'K' | 'R' => @has_coordinates = true
+    'F' | 'S' | 'L' | 'N' | 'O' | 'P' | 'Q' => {}
     else => fail @unsupported(spelling(word, source))
   }
 }
 
 fn Block.add_g(edit self, code: Int) {
-  if not is_known_g(code) { fail @unsupported("G{code}") }
+  match code {
+    0 => @motion = @motion else :rapid
+    1..=3 | 73 | 74 | 76 | 81..=89 => @motion = :cutting
+    4 | 28 | 30 | 52 | 53 => @ignores_offsets = true
+    40 => @radius_switch = @only_switch(@radius_switch, :off)
+    41 | 42 => @radius_switch = @only_switch(@radius_switch, :on)
+    43 => @length_switch = @only_switch(@length_switch, :on)
+    49 => @length_switch = @only_switch(@length_switch, :off)
+    9 | 17..=21 | 54..=59 | 61 | 64 | 80 | 90 | 91 | 94 | 95 | 98 | 99 => {}
+    else => fail @unsupported("G{code}")
+  }
+}
+
+fn Block.only_switch(self, earlier: Switch?, switch: Switch) -> Switch {
+  if earlier is some(other) and other != switch {
+    fail @problem("a line can't turn an offset both on and off")
+  }
+
+  switch
 }
 
 fn Block.add_m(edit self, code: Int) {

@@ -42,13 +42,15 @@ test "refuses what's outside the subset" {
     ("T1 M6 T2", "a line can only have one T"),
     ("H1 H1", "a line can only have one H"),
     ("D1 D2", "a line can only have one D"),
+    ("G41 G40", "a line can't turn an offset both on and off"),
+    ("G49 G43", "a line can't turn an offset both on and off"),
     ("M6 M6", "a line can only have one M6"),
   )
   expect blocks_of("G0 X0\n{line}") fails Problem { line: 2, message }
 }
 
 test "refuses a call that may be skipped" {
-  expect blocks_of(each("/T1", "/M6", " /H1", "(A)/D1")) fails Problem {
+  expect blocks_of(each("/T1", "/M6", " /H1", "(A)/D1", "/G40", "/G49")) fails Problem {
     line: 1,
     message: "a line that / may skip can't change a tool or an offset",
   }

@@ -2,6 +2,7 @@
 import ./blocks { Block }
 import ./edits
 import ./matching { Match }
+import ./modes { Modes }
 import ./renumbering
 import ./setup
 import ./tool_list { ToolList }
@@ -39,7 +40,11 @@ pub fn remap(source: [u8], from: ToolList, to: ToolList) -> Outcome {
 
 // A die's program can have millions of moves, so only the blocks with calls are kept.
 fn read_calls(source: [u8]) -> List<Block> {
-  var calls = List<Block>()
-  blocks.each_block(source, block => if block.has_calls() { calls.push(block) })
+  var calls = List<Block>(), in_force = Modes {}
+  blocks.each_block(source, block => {
+    in_force.run(block)
+    if block.has_calls() { calls.push(block) }
+  })
+
   calls
 }

@@ -64,6 +64,10 @@ test "refuses a setup comment that it can't trust" {
   expect outcome(source) fails Problem { line, message }
 }
 
+test "refuses an offset that's left over from another cutter" {
+  expect outcome("T1 M6\nG43 H1\nT2 M6\nG0 Z5.") fails Problem { line: 4, .. }
+}
+
 test "a comment needn't be UTF-8" {
   diameter_sign: List<u8> = [0xd8]
   expect remapped(concat(["(SETUP MACHINE=OLD ", diameter_sign, ")T1"]))

@@ -1,0 +1,52 @@
+import ./problem { Problem }
+import ./samples { blocks_of }
+
+// Runs the lines, which are separated by |, after T1 has cut with both of its offsets.
+fn run_after_first_tool(lines: Str) {
+  var modes = Modes {}
+  source = "T1 M6\nG43 H1 Z5.\nG41 D21 G1 X1.\n{lines.replace("|", "\n")}"
+  for block in blocks_of(source) { modes.run(block) }
+}
+
+test "accepts the usual ways to change tools" {
+  run_after_first_tool(
+    each(
+      "T2|X2.|G40|G41 X3.",
+      "G40|T2 M6|G0 X0 Y0|X5.|G43 H2 Z5.|G1 Z-1.",
+      "G40 G49|T2 M6|G1 Z5.",
+      "G40 H0|T2 M6|G1 Z5.",
+      "G40 T2 M6|G91 G28 Z0|G53 Z0|G4 X1.",
+      "G40|T2 M6|G43 H2 D22 Z5.|G42 G1 X1.",
+      "G40|T1 M6|G41 G1 Z-1.",
+    )
+  )
+}
+
+test "refuses another cutter's length" {
+  (lines, line) = each(
+    ("G0 Z5.", 6),
+    ("X5.", 6),
+    ("G0|G3 I5.", 7),
+    ("G0|G81 R1. Z-5.", 7),
+    ("G1 G0 X5.", 6),
+    ("/G0|X5.", 7),
+    ("G49|G43", 7),
+  )
+  expect run_after_first_tool("G40|T2 M6|{lines}") fails Problem {
+    line,
+    message: "the length offset in force isn't the loaded cutter's: give its H, or G49",
+  }
+}
+
+test "refuses another cutter's radius" {
+  (lines, line) = each(("T2 M6", 4), ("G40|T2 M6|G43 H2|G42 X1.", 7))
+  expect run_after_first_tool(lines) fails Problem {
+    line,
+    message: "the radius offset in force isn't the loaded cutter's: give its D, or G40",
+  }
+}
+
+test "refuses an offset that's left from an earlier program" {
+  var modes = Modes {}
+  expect modes.run(blocks_of(each("T1 M6 G43", "T1 M6 G41"))[0]) fails Problem { line: 1, .. }
+}
