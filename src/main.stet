@@ -1,4 +1,4 @@
-// toolremap PROGRAM --from LIST --to LIST
+// toolremap PROGRAM --from LIST --to LIST [--out FILE | --in-place]
 //
 // Reads the files, and says how the run ended. Only this module uses ports.
 import cli
@@ -15,10 +15,12 @@ data Options {
   program: cli.File,
   from: cli.File,  // the tool list of the machine that the program was written for
   to: cli.File,    // the tool list of the machine that will run it
-}
+  out: cli.File?,  // save the new program here, and don't print it
+  in_place: Bool,  // replace the program
+} where out is none or not in_place, "give either --out or --in-place, and not both"
 
 Options is cli.Cli {
-  program as "PROGRAM", from as "--from LIST", to as "--to LIST"
+  program as "PROGRAM", from as "--from LIST", to as "--to LIST", out as "-o --out FILE"
 }
 
 table Cause   | exit_code: u8 {
@@ -58,21 +60,68 @@ fn run(options: Options) {
     fail failure(:bad_input, "both tool lists are for {to.machine}")
   }
 
-  source = io.read(options.program.path()) catch e { fail failure(:bad_input, "{e.unquoted()}") }
-  match remap_program(options.program, source, from, to) {
-    :already_labeled => {
-      write_program(source)
+  outcome = if options.in_place {
+    remap_in_place(options.program, from, to)
+  } else {
+    remap_to_output(options, from, to)
+  }
+
+  match outcome {
+    :already_labeled =>
       tell("{options.program.text()} is already labeled for {to.machine}, so it's unchanged")
-    }
-    :remapped(remapped) => {
-      write_program(remapped.program)
+    :remapped(remapped) =>
       io.print_error(report.matches(from.machine, to.machine, remapped.matches))
-    }
   }
 }
 
-fn write_program(program: [u8]) {
-  io.write_stdout(program) catch e { fail failure(:not_written, "{e.unquoted()}") }
+fn remap_to_output(options: Options, from: ToolList, to: ToolList) -> Outcome {
+  // A program that's refused writes nothing.
+  claim before write_output(_, _) { remap.remap returned _ }
+
+  source = read_program(options) catch io.Error(e) { fail failure(:bad_input, "{e.unquoted()}") }
+  outcome = remap_program(options.program, source, from, to)
+  write_output(options.out?.path(), outcome.program(source)) catch e {
+    fail failure(:not_written, "{e.unquoted()}")
+  }
+
+  outcome
+}
+
+fn read_program(options: Options) -> List<u8> {
+  if options.out is some(out) {
+    for input in [options.program.path(), options.from.path(), options.to.path()] {
+      if io.is_same_file(out.path(), input) {
+        fail failure(
+          :bad_input,
+          "--out is one of the inputs; to replace the program, use --in-place",
+        )
+      }
+    }
+  }
+
+  io.read(options.program.path())
+}
+
+fn write_output(out: Path?, program: [u8]) {
+  if out is some(path) {
+    io.save_or_print(path, add => add(program))
+  } else {
+    io.write_stdout(program)
+  }
+}
+
+// Runs on the same file take turns, so the second sees the first one's label.
+fn remap_in_place(file: cli.File, from: ToolList, to: ToolList) -> Outcome {
+  var outcome = Outcome.already_labeled
+  io.update(file.path(), contents => {
+    source = contents else fail failure(:bad_input, "{file.text()}: no such file or folder")
+    outcome = remap_program(file, source, from, to)
+    copy outcome.program(source)
+  }) catch io.Error(e) {
+    fail failure(:not_written, "{e.unquoted()}")
+  }
+
+  outcome
 }
 
 fn tell(message: Str) { Log.line("toolremap: {system.unquoted_line(message)}") }

@@ -1,5 +1,8 @@
 // These tests run the real main on a simulated machine.
-import server/scenarios { CommandResult, run_command, start_command, write_file }
+import server/scenarios {
+  CommandResult, check_all_or_nothing, check_concurrent, read_file, run_command, start_command,
+  write_file,
+}
 import ./samples { new_csv, old_csv }
 
 const command = "die.nc --from old.csv --to new.csv"
@@ -75,5 +78,73 @@ test "output that's lost exits with 3" with scenarios {
     process = start_command(command)
     process.close_output()
     expect process.wait_for_exit(1m) == 3
+  })
+}
+
+test "--out saves a copy, and --in-place replaces the program" with scenarios {
+  with_program(old_program, () => {
+    expect run_command("{command} --out new.nc") == CommandResult { stderr: matches_table }
+    expect read_file("new.nc") == new_program and read_file("die.nc") == old_program
+
+    expect run_command("{command} --in-place") == CommandResult { stderr: matches_table }
+    expect read_file("die.nc") == new_program
+
+    expect run_command("{command} --in-place") == CommandResult {
+      stderr: "toolremap: die.nc is already labeled for NEW, so it's unchanged\n",
+    }
+
+    expect read_file("die.nc") == new_program
+  })
+}
+
+test "a refused program changes no file" with scenarios {
+  program = "{old_program}{each("T5", "H1", "M98")}"
+  with_program(program, () => {
+    write_file("earlier.nc", "earlier")
+    for option in ["--in-place", "--out new.nc", "--out earlier.nc"] {
+      expect run_command("{command} {option}").exit_code == 1
+    }
+
+    expect read_file("die.nc") == program
+    expect read_file("new.nc") is none and read_file("earlier.nc") == "earlier"
+  })
+}
+
+test "--out never overwrites an input" with scenarios {
+  with_program(old_program, () => {
+    for input in ["./die.nc", "old.csv", "new.csv"] {
+      expect run_command("{command} --out {input}") == CommandResult {
+        exit_code: 2,
+        stderr: "toolremap: --out is one of the inputs; to replace the program, use --in-place\n",
+      }
+    }
+
+    expect run_command("{command} --out new.nc --in-place").exit_code == 2
+  })
+}
+
+test "a file that can't be replaced is reported" with scenarios {
+  with_program(old_program, () => {
+    expect run_command("x --from old.csv --to new.csv --in-place")
+      == CommandResult { exit_code: 2, stderr: "toolremap: x: no such file or folder\n" }
+    expect run_command("{command} --out missing/new.nc").exit_code == 3
+  })
+}
+
+test "whatever fails, a file holds the old program or the new one" (in_place: Bool) with scenarios {
+  option = if in_place { "--in-place" } else { "--out new.nc" }
+  with_program(old_program, () => check_all_or_nothing("{command} {option}"))
+}
+
+table Run  | arguments: Str {
+  to_new   | "die.nc --from old.csv --to new.csv --in-place"
+  to_third | "die.nc --from old.csv --to third.csv --in-place"
+  print    | "die.nc --from old.csv --to new.csv"
+}
+
+test "two runs at once act as if one ran after the other" (first: Run, second: Run) with scenarios {
+  with_program(old_program, () => {
+    write_file("third.csv", old_csv.replace("OLD", "THIRD"))
+    check_concurrent(first.arguments, second.arguments)
   })
 }

@@ -12,6 +12,14 @@ pub data Remapped { program: List<u8>, matches: List<Match> }
 
 pub type Outcome = already_labeled | remapped(Remapped)
 
+// What the target machine should run.
+pub fn Outcome.program(self, source: [u8]) -> [u8] {
+  match self {
+    :already_labeled => source
+    :remapped(remapped) => remapped.program
+  }
+}
+
 pub fn remap(source: [u8], from: ToolList, to: ToolList) -> Outcome {
   comment = setup.find(source)
   if comment is some(label) {
