@@ -69,8 +69,12 @@ fn run(options: Options) {
   match outcome {
     :already_labeled =>
       tell("{options.program.text()} is already labeled for {to.machine}, so it's unchanged")
-    :remapped(remapped) =>
+    :remapped(remapped) => {
       io.print_error(report.matches(from.machine, to.machine, remapped.matches))
+      for mention in remapped.stale_mentions {
+        tell(locate(options.program, report.stale_mention(mention)))
+      }
+    }
   }
 }
 

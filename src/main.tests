@@ -37,6 +37,18 @@ test "a program that's labeled for the target is passed on as it is" with scenar
   })
 }
 
+test "warns of a comment that names a tool by its old number" with scenarios {
+  notes = "(ROUGH WITH t01)\n(SLOT1 IN 6061-T2, NOT T9 OR T)\n"
+  with_program("(SETUP MACHINE=OLD T2 LAST TOOLS=T1,T2)\n{notes}", () => {
+    expect run_command(command) == CommandResult {
+      stdout: "(SETUP MACHINE=NEW T2 LAST TOOLS=T2,T1)\n{notes}",
+      stderr: matches_table
+        + "toolremap: die.nc:1: warning: a comment still says T2, which is now T1\n"
+        + "toolremap: die.nc:2: warning: a comment still says T1, which is now T2\n",
+    }
+  })
+}
+
 test "missing cutters are all named, and nothing is printed" with scenarios {
   with_program("T1 M6\nT4 M6\nT5 M6\nT6 M6\n", () => {
     expect run_command(command) == CommandResult {

@@ -2,13 +2,14 @@
 import ./blocks { Block }
 import ./edits
 import ./matching { Match }
+import ./mentions { StaleMention }
 import ./modes { Modes }
 import ./renumbering
 import ./setup
 import ./tool_list { ToolList }
 
 // The matches are in the order of their old tool numbers.
-pub data Remapped { program: List<u8>, matches: List<Match> }
+pub data Remapped { program: List<u8>, matches: List<Match>, stale_mentions: List<StaleMention> }
 
 pub type Outcome = already_labeled | remapped(Remapped)
 
@@ -43,6 +44,7 @@ pub fn remap(source: [u8], from: ToolList, to: ToolList) -> Outcome {
   :remapped(Remapped {
     program: edits.apply(source, changes),
     matches: plan.matches.values().sorted_by(pair => pair.from.tool),
+    stale_mentions: mentions.find_stale(source, plan.matches, changes),
   })
 }
 

@@ -2,6 +2,8 @@
 import unicode
 import ./cutters { Cutter }
 import ./matching { Match, Shortage }
+import ./mentions { StaleMention }
+import ./problem { Problem }
 
 // A table to check against the machine before the first cut.
 pub fn matches(from: Str, to: Str, pairs: [Match]) -> Text {
@@ -24,4 +26,11 @@ pub fn shortage(machine: Str, missing: Shortage) -> Text {
   }
 
   text
+}
+
+pub fn stale_mention(mention: StaleMention) -> Problem {
+  Problem {
+    line: mention.line,
+    message: "warning: a comment still says T{mention.old_tool}, which is now T{mention.new_tool}",
+  }
 }
