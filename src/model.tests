@@ -1,0 +1,149 @@
+// Compares whole programs with a plain model of the brief. The model never reads machine code: it
+// writes each step twice, once in each machine's numbers.
+import ./problem { Problem }
+import ./matching { MissingCutters }
+import ./remap
+import ./samples { new_mill, old_mill }
+
+// The sample machines' numbers, matched by hand. The new machine has no tap.
+table Tool | t: Int | h: Int | d: Int | new_t: Int | new_h: Int | new_d: Int {
+  empty    | 0      | 0      | 0      | 0          | 0          | 0
+  flat     | 1      | 1      | 21     | 2          | 32         | 2
+  ball     | 2      | 2      | 22     | 1          | 31         | 1
+  drill    | 3      | 3      | 23     | 12         | 42         | 12
+  tap      | 5      | 5      | 25     | 0          | 0          | 0
+}
+
+type Step =
+  | fetch(Tool)
+  | change
+  | change_to(Tool)
+  | length_of(Tool)
+  | radius_of(Tool)
+  | own_length
+  | own_radius
+  | length_off
+  | radius_off
+  | cut(Int)
+  | rapid_across(Int)
+  | note(Tool)
+
+data Model {
+  before: Text = "(SETUP MACHINE=OLD)",
+  after: Text = "(SETUP MACHINE=NEW)",
+  loaded: Tool = :empty,
+  waiting: Tool? = none,
+  length: Tool = :empty,  // Whose offset is in force.
+  radius: Tool = :empty,
+  needs_tap: Bool = false,
+}
+
+fn Model.write(edit self, before: Str, after: Str) {
+  @before += "\n{before}"
+  @after += "\n{after}"
+}
+
+// Returns false if the step makes the program unsafe.
+fn Model.take_step(edit self, step: Step) -> Bool {
+  match step {
+    :fetch(tool) => {
+      @write("T{tool.t}", "T{tool.new_t}")
+      @fetch(tool)
+    }
+    :change => {
+      @write("M6", "M6")
+      @loaded = @waiting.take() else return false
+    }
+    :change_to(tool) => {
+      @write("N2 M06 t{tool.t} S2100", "N2 M06 t{tool.new_t} S2100")
+      @fetch(tool)
+      @loaded = @waiting.take() else return false
+    }
+    :length_of(tool) => {
+      @write("G43H{tool.h}Z2.", "G43H{tool.new_h}Z2.")
+      @length = tool
+      return @is_own(tool)
+    }
+    :radius_of(tool) => {
+      @write("G42 D{tool.d} F21", "G42 D{tool.new_d} F21")
+      @radius = tool
+    }
+    :own_length => return @take_step(:length_of(@loaded))
+    :own_radius => return @take_step(:radius_of(@loaded))
+    :length_off => {
+      @write("G49", "G49")
+      @length = :empty
+    }
+    :radius_off => {
+      @write("G40", "G40")
+      @radius = :empty
+    }
+    :cut(n) => {
+      @write("G1 X{n}. F{n}.50", "G1 X{n}. F{n}.50")
+      return @is_own(@length)
+    }
+    :rapid_across(n) => @write("G0  Y{n}\t;", "G0  Y{n}\t;")
+    :note(tool) => @write("(T{tool.t} M6 D{tool.d})", "(T{tool.t} M6 D{tool.d})")
+  }
+
+  @is_own(@radius)
+}
+
+fn Model.fetch(edit self, tool: Tool) {
+  @waiting = tool
+  if tool == :tap { @needs_tap = true }
+}
+
+fn Model.is_own(self, offset: Tool) -> Bool { offset == :empty or offset == @loaded }
+
+// A step that should be refused is tried and then left out, so that programs grow long.
+test "agrees with the model, after every step" (steps: List<Step>, uses_crlf: Bool) {
+  from = old_mill()
+  to = new_mill()
+  newline = if uses_crlf { "\r\n" } else { "\n" }
+  var model = Model {}
+  for step in steps {
+    var next = model
+    is_safe = next.take_step(step)
+    source = next.before.replace("\n", newline)
+    if not is_safe {
+      last_line = source.lines().size
+      expect remap.remap(source, from, to) fails Problem { line: last_line, .. }
+    } else if next.needs_tap {
+      expect remap.remap(source, from, to) fails MissingCutters { .. }
+    } else {
+      expected = next.after.replace("\n", newline)
+      expect remap.remap(source, from, to).program(source) == expected.bytes
+      expect remap.remap(expected, from, to) == :already_labeled
+      model = next
+    }
+  }
+}
+
+type Damage = overwrite(u8, u8) | insert(u8, u8) | remove(u8)
+
+// The program's bytes, without the digits of each T, H and D.
+fn tuning(program: [u8]) -> List<u8> {
+  var kept = List<u8>(), is_in_call = false
+  for byte in program {
+    if not byte.is_digit() and byte is not ' ' | '\t' { is_in_call = "THDthd".bytes.has(byte) }
+    if not (is_in_call and byte.is_digit()) { kept.push(byte) }
+  }
+
+  kept
+}
+
+test "a damaged program is refused, or keeps its tuning" (damages: List<Damage>) {
+  var body = copy "T01M6(A)\nT2 S900\nG43H1Z5.\nG41D21G1X-1.5F20\nG40\n/M8;\nM6\nM30\n%".bytes
+  for damage in damages.first_items(4) {
+    match damage {
+      :overwrite(at, byte) => body[Int(at) % body.size] = byte
+      :insert(at, byte) => body.insert(Int(at) % body.size, byte)
+      :remove(at) => _ = body.remove(Int(at) % body.size)
+    }
+  }
+
+  source = concat(["(SETUP MACHINE=OLD)\n", body])
+  outcome = remap.remap(source, old_mill(), new_mill()) catch _ { return }
+  expect tuning(outcome.program(source)) == tuning(concat(["(SETUP MACHINE=NEW)\n", body]))
+}

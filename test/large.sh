@@ -1,0 +1,30 @@
+#!/bin/sh
+# Remaps a program of two million lines, the size of a die's finishing passes, between two machines
+# with 1,000 alike cutters each.
+set -eu
+
+# The second argument is added to each tool's number.
+write_list() {
+  awk -v name="$1" -v shift="$2" 'BEGIN {
+    print "machine," name "\nunits,mm\ntool,length_offset,radius_offset,shape,diameter,reach"
+    for (t = 1; t <= 1000; t++) print t + shift "," t + shift "," t + shift + 2000 ",ball,6," t
+  }'
+}
+
+write_program() {
+  awk -v name="$1" -v shift="$2" 'BEGIN {
+    print "%\nO1\n(SETUP MACHINE=" name ")\nT" 1 + shift
+    for (t = 1; t <= 1000; t++) {
+      print "M6\nT" t % 1000 + 1 + shift "\nG43 H" t + shift " Z5.\nG41 D" t + shift + 2000
+      for (i = 0; i < 2000; i++) print "G1 X" i ".125 Y-" t ".5 Z-0.032 F1200."
+      print "G40"
+    }
+    print "M30\n%"
+  }'
+}
+
+write_list OLD 0 > old.csv
+write_list NEW 7 > new.csv
+write_program OLD 0 > die.nc
+"$PROGRAM" die.nc --from old.csv --to new.csv --in-place 2> report
+write_program NEW 7 | cmp - die.nc
