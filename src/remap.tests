@@ -53,6 +53,7 @@ test "refuses a setup comment that it can't trust" {
   bad_list = "expected the setup comment to end with a list such as TOOLS=T1,T2"
   (source, line, message) = each(
     ("(SETUP MACHINE=NEW2)", 1, "the program is labeled for NEW2, and not for OLD"),
+    ("(SETUP FROM-MACHINE=OLD MACHINE=NEW)", 1, "the setup comment names more than one machine"),
     ("(SETUP MACHINE=)", 1, "the setup comment doesn't name its machine"),
     ("(SETUP MACHINE=NEW)\n(SETUP MACHINE=OLD)", 2, "there's already a setup comment on line 1"),
     ("(SETUP MACHINE=OLD TOOLS=T9)", 1, "T9 isn't in the tool list of OLD"),

@@ -28,6 +28,10 @@ pub fn find(source: [u8]) -> Comment? {
       fail comment.problem("the setup comment doesn't name its machine")
     }
 
+    if find_field(source, Span { start, end: contents.end }, "MACHINE") is not none {
+      fail comment.problem("the setup comment names more than one machine")
+    }
+
     if found is some(first) {
       fail comment.problem("there's already a setup comment on line {first.line}")
     }
