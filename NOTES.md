@@ -15,3 +15,22 @@ SPEC.md is a short brief, so these were decided here. The owner may want them ot
 4. Two of my cutters never become one.
 5. If a cutter is missing, or a line isn't understood, nothing is written.
 6. A program that's already labeled for the target machine is left alone.
+
+## Other rules
+- Cutters are matched from the shortest reach up. Ties go to the lower tool number, on both machines.
+- A cutter that only waits, or is only in the setup comment's list, still needs a replacement.
+- T0, H0 and D0 mean no tool and no offset, and stay as they are.
+- A number with a leading zero keeps its width: T01 becomes T07, and T1 becomes T7.
+- Within a line, T acts first, then M6, and then H and D. A line can have only one of each, and can't turn an offset both on and off.
+- M6 needs a T since the last M6, and an H or a D needs a cutter that this program loaded.
+- G43, G41 or G42 with no number uses the last one that was given, which has to be 0 or the loaded cutter's.
+- Changing to another cutter with a radius offset in force is refused. With a length offset in force, only rapid moves without Z, and lines with G4, G28, G30, G52 or G53, are allowed until the new H or G49.
+- A line that begins with / can't have T, M6, H, D, G40 to G43 or G49.
+- Code after M2 or M30 is refused, but neither is required.
+- Letters, shapes, headings and machine names may be in either case. Lines may end with LF, CR LF or CR, and comments may be in any encoding that extends ASCII.
+- A setup comment is any that begins with SETUP and has MACHINE followed by = or a colon. A program with two of them, or with two machines in one, is refused.
+- A new label goes after the O line, or else after the opening %, or else at the top.
+- A program that's labeled for the target isn't checked. It's printed or saved to `--out` as it is, and `--in-place` doesn't touch it.
+- In a list, every cutter has one H and one D, and no two share a T, an H or a D. Sizes have at most 6 decimal places, and a tap's pitch is a length even in inches.
+- A machine's name has only letters, digits, -, _ and dots, and the two lists can't have the same one.
+- `--out` can't name an input.
