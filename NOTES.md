@@ -24,7 +24,9 @@ SPEC.md is a short brief, so these were decided here. The owner may want them ot
 - Within a line, T acts first, then M6, and then H and D. A line can have only one of each, and can't turn an offset both on and off.
 - M6 needs a T since the last M6, and an H or a D needs a cutter that this program loaded.
 - G43, G41 or G42 with no number uses the last one that was given, which has to be 0 or the loaded cutter's.
-- Changing to another cutter with a radius offset in force is refused. With a length offset in force, only rapid moves without Z, and lines with G4, G28, G30, G52 or G53, are allowed until the new H or G49.
+- Changing to another cutter with a radius offset in force is refused. With a length offset in force, a cut or a move in Z is refused until the new H or G49. G52, G53, and G28 or G30 with `G91 Z0`, don't count as moves in Z.
+- A cut is a line with a drilling cycle's code, or with a coordinate or an L while a cycle or a feed may be on. The X of a G4 isn't one. Nor is a line with G28, G30, G52 or G53, unless it has its own G1, G2 or G3, or a cycle is still on.
+- A program is taken to begin with no offset or cycle on, but perhaps in G1 and G90. Only G0 ends a feed, and a G0, G80 or G91 on a line that begins with / only counts for that line.
 - A line that begins with / can't have T, M6, H, D, G40 to G43 or G49.
 - Code after M2 or M30 is refused, but neither is required.
 - Letters, shapes, headings and machine names may be in either case. Lines may end with LF, CR LF or CR, and comments may be in any encoding that extends ASCII.

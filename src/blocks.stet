@@ -9,21 +9,27 @@ import ./tokens { Line, Span, Token, Word }
 pub data Call { number: Int, digits: Span }
 
 pub type Switch = on | off
-pub type Motion = rapid | cutting
 
 pub data Block {
   line: Int,
-  tool: Call? = none,             // T
-  changes_tool: Bool = false,     // M6
-  length_offset: Call? = none,    // H
-  radius_offset: Call? = none,    // D
-  length_switch: Switch? = none,  // G43 or G49
-  radius_switch: Switch? = none,  // G41, G42 or G40
-  motion: Motion? = none,         // G0, or G1 to G3 or a drilling cycle
-  has_coordinates: Bool = false,
+  tool: Call? = none,               // T
+  changes_tool: Bool = false,       // M6
+  length_offset: Call? = none,      // H
+  radius_offset: Call? = none,      // D
+  length_switch: Switch? = none,    // G43 or G49
+  radius_switch: Switch? = none,    // G41, G42 or G40
+  feed_switch: Switch? = none,      // G1 to G3 or a drilling cycle, or G0
+  cycle_switch: Switch? = none,     // A drilling cycle, or G0 to G3 or G80
+  absolute_switch: Switch? = none,  // G90 or G91
+  has_x: Bool = false,
   has_z: Bool = false,
-  ignores_offsets: Bool = false,  // Its coordinates are a dwell, a shift or a way home.
-  ends_program: Bool = false,     // M2 or M30
+  has_nonzero_z: Bool = false,
+  has_other_coordinates: Bool = false,  // L counts, since it repeats a hole.
+  dwells: Bool = false,                 // G4
+  goes_home: Bool = false,              // G28 or G30
+  ignores_offsets: Bool = false,        // G52 or G53
+  is_optional: Bool = false,            // /
+  ends_program: Bool = false,           // M2 or M30
 }
 
 // Whether the block has anything to do with which cutter or offset is used.
@@ -84,9 +90,8 @@ fn Block.make_optional(edit self) {
     fail @problem("a line that / may skip can't change a tool or an offset")
   }
 
-  // Assume the worse case: the program goes on, and the machine may still be cutting.
-  @ends_program = false
-  if @motion == :rapid { @motion = none }
+  @is_optional = true
+  @ends_program = false  // The program may go on.
 }
 
 fn Block.add(edit self, word: Word, source: [u8]) {
@@ -96,26 +101,43 @@ fn Block.add(edit self, word: Word, source: [u8]) {
     'D' => @radius_offset = @only_call(@radius_offset, word, source)
     'G' => @add_g(@whole_number(word, source))
     'M' => @add_m(@whole_number(word, source))
+    'X' => @has_x = true
     'Z' => {
-      @has_coordinates = true
       @has_z = true
+      if word.number.of(source).any(byte => byte is '1'..='9') { @has_nonzero_z = true }
     }
-    'X' | 'Y' | 'A' | 'B' | 'C' | 'I' | 'J' | 'K' | 'R' => @has_coordinates = true
-    'F' | 'S' | 'L' | 'N' | 'O' | 'P' | 'Q' => {}
+    'Y' | 'A' | 'B' | 'C' | 'I' | 'J' | 'K' | 'R' | 'L' => @has_other_coordinates = true
+    'F' | 'S' | 'N' | 'O' | 'P' | 'Q' => {}
     else => fail @unsupported(spelling(word, source))
   }
 }
 
+// If a line has both G0 and G1, or both G90 and G91, it's taken for the one that can do more harm.
 fn Block.add_g(edit self, code: Int) {
   match code {
-    0 => @motion = @motion else :rapid
-    1..=3 | 73 | 74 | 76 | 81..=89 => @motion = :cutting
-    4 | 28 | 30 | 52 | 53 => @ignores_offsets = true
+    0 => {
+      @feed_switch = @feed_switch else :off
+      @cycle_switch = @cycle_switch else :off
+    }
+    1..=3 => {
+      @feed_switch = :on
+      @cycle_switch = @cycle_switch else :off
+    }
+    73 | 74 | 76 | 81..=89 => {
+      @feed_switch = :on
+      @cycle_switch = :on
+    }
+    80 => @cycle_switch = @cycle_switch else :off
+    90 => @absolute_switch = :on
+    91 => @absolute_switch = @absolute_switch else :off
+    4 => @dwells = true
+    28 | 30 => @goes_home = true
+    52 | 53 => @ignores_offsets = true
     40 => @radius_switch = @only_switch(@radius_switch, :off)
     41 | 42 => @radius_switch = @only_switch(@radius_switch, :on)
     43 => @length_switch = @only_switch(@length_switch, :on)
     49 => @length_switch = @only_switch(@length_switch, :off)
-    9 | 17..=21 | 54..=59 | 61 | 64 | 80 | 90 | 91 | 94 | 95 | 98 | 99 => {}
+    9 | 17..=21 | 54..=59 | 61 | 64 | 94 | 95 | 98 | 99 => {}
     else => fail @unsupported("G{code}")
   }
 }

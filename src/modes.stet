@@ -1,7 +1,7 @@
 // An offset stays in force until it's replaced or turned off, so a line can use one without naming
 // it. Some controls cancel offsets at a tool change and some don't, so a program that relies on
 // that may be safe on one machine and crash the next.
-import ./blocks { Block, Call, Motion, Switch }
+import ./blocks { Block, Call, Switch }
 import ./spindle { Spindle }
 
 // Whose offset the control holds. That the number is that cutter's own is for spindle.check to say.
@@ -13,29 +13,70 @@ pub data Modes {
   spindle: Spindle = Spindle {},
   length: Offset = Offset {},
   radius: Offset = Offset {},
-  motion: Motion = :cutting,
+  motion: Motion = Motion {},
 }
+
+// A program may begin in G1 or in G90, but a reset ends a drilling cycle.
+data Motion { may_feed: Bool = true, may_drill: Bool = false, may_be_absolute: Bool = true }
 
 // Fails if the block would use an offset that doesn't belong to the loaded cutter.
 pub fn Modes.run(edit self, block: Block) {
   @spindle = @spindle.after(block)
   @length.update(block.length_offset, block.length_switch, @spindle.loaded)
   @radius.update(block.radius_offset, block.radius_switch, @spindle.loaded)
-  @motion = block.motion else @motion
+  motion = @motion.during(block)
+  @motion = if block.is_optional { @motion.worse(motion) } else { motion }
 
   if @radius.is_stale(@spindle.loaded) {
     fail block.problem("the radius offset in force isn't the loaded cutter's: give its D, or G40")
   }
 
-  if @length.is_stale(@spindle.loaded) and @depends_on_length(block) {
+  if @length.is_stale(@spindle.loaded) and motion.depends_on_length(block) {
     fail block.problem("the length offset in force isn't the loaded cutter's: give its H, or G49")
   }
 }
 
+fn Motion.during(self, block: Block) -> Motion {
+  Motion {
+    may_feed: is_on(block.feed_switch, @may_feed),
+    may_drill: is_on(block.cycle_switch, @may_drill),
+    may_be_absolute: is_on(block.absolute_switch, @may_be_absolute),
+  }
+}
+
+fn is_on(switch: Switch?, was_on: Bool) -> Bool {
+  if switch is none { was_on } else { switch == :on }
+}
+
+fn Motion.worse(self, other: Motion) -> Motion {
+  Motion {
+    may_feed: @may_feed or other.may_feed,
+    may_drill: @may_drill or other.may_drill,
+    may_be_absolute: @may_be_absolute or other.may_be_absolute,
+  }
+}
+
 // It's usual to change tools with G43 still on, and to move across in rapid before the next one.
-fn Modes.depends_on_length(self, block: Block) -> Bool {
-  if block.length_switch == :on { return true }
-  block.has_coordinates and not block.ignores_offsets and (block.has_z or @motion == :cutting)
+fn Motion.depends_on_length(self, block: Block) -> Bool {
+  block.length_switch == :on or @cuts(block) or @moves_tip_in_z(block)
+}
+
+fn Motion.cuts(self, block: Block) -> Bool {
+  // Some controls drill as soon as they read a cycle's code.
+  if block.cycle_switch == :on { return true }
+
+  has_coordinates = block.has_x or block.has_z or block.has_other_coordinates
+  if block.feed_switch == :on { return has_coordinates }
+
+  is_dwell = block.dwells and not block.has_z and not block.has_other_coordinates
+  if not has_coordinates or is_dwell { return false }
+  @may_drill or (@may_feed and not block.goes_home and not block.ignores_offsets)
+}
+
+// G28 and G30 go home by way of the point that they name, which only G91 Z0 keeps where it is.
+fn Motion.moves_tip_in_z(self, block: Block) -> Bool {
+  if not block.has_z { return false }
+  if block.goes_home { @may_be_absolute or block.has_nonzero_z } else { not block.ignores_offsets }
 }
 
 fn Offset.update(edit self, call: Call?, switch: Switch?, loaded: Int) {

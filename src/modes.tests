@@ -18,6 +18,9 @@ test "accepts the usual ways to change tools" {
       "G40 T2 M6|G91 G28 Z0|G53 Z0|G4 X1.",
       "G40|T2 M6|G43 H2 D22 Z5.|G42 G1 X1.",
       "G40|T1 M6|G41 G1 Z-1.",
+      "G40 G91|T2 M6|G30 Z-0.00|G28 X0 Y0|G28",
+      "G40|T2 M6|/G91 G28 Z0|/G0 X5.|G52 Z-20.",
+      "G40 G81 R1. Z-5.|T2 M6|G4 X1.|G80|G53 Z0|G0 X5. L2",
     )
   )
 }
@@ -31,8 +34,27 @@ test "refuses another cutter's length" {
     ("G1 G0 X5.", 6),
     ("/G0|X5.", 7),
     ("G49|G43", 7),
+    ("G90 G28 Z-20.", 6),
+    ("G30 Z0", 6),
+    ("G91 G28 Z-0.01", 6),
+    ("G90 G91 G28 Z0", 6),
+    ("/G91|G28 Z0", 7),
+    ("G91|/G90|G28 Z0", 8),
+    ("G53 G28 Z-20.", 6),
+    ("G53 G1 Z-20.", 6),
+    ("G0|G4 P1 Z-20.", 7),
+    ("G4 P1 Y5.", 6),
+    ("G0|G81", 7),
   )
   expect run_after_first_tool("G40|T2 M6|{lines}") fails Problem {
+    line,
+    message: "the length offset in force isn't the loaded cutter's: give its H, or G49",
+  }
+}
+
+test "refuses a hole with another cutter's length, from a cycle that was left on" {
+  (lines, line) = each(("L2", 6), ("K2", 6), ("X5.", 6), ("G53 X5.", 6), ("/G80|G53 X5.", 7))
+  expect run_after_first_tool("G40 G81 R1. Z-5.|T2 M6|{lines}") fails Problem {
     line,
     message: "the length offset in force isn't the loaded cutter's: give its H, or G49",
   }
