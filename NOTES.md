@@ -10,7 +10,7 @@ SPEC.md is a short brief, so these were decided here. The owner may want them ot
 
 ## Rules that must always hold
 1. My coordinates, feeds and speeds never change. Nor does anything else but tool numbers, offset numbers and the setup comment.
-2. Every line is cut by a cutter of the same shape and diameter as before, which reaches at least as far.
+2. Every line is cut by a cutter of the same shape and diameter as before, which reaches at least as far. Nothing is cut with whatever the last job left in the spindle.
 3. Every offset belongs to the cutter that's in the spindle at that line, and never to the one that's waiting.
 4. Two of my cutters never become one.
 5. If a cutter is missing, or a line isn't understood, nothing is written.
@@ -26,6 +26,7 @@ SPEC.md is a short brief, so these were decided here. The owner may want them ot
 - G43, G41 or G42 with no number uses the last one that was given, which has to be 0 or the loaded cutter's.
 - Changing to another cutter with a radius offset in force is refused. With a length offset in force, a cut or a move in Z is refused until the new H or G49. G52, G53, and G28 or G30 with `G91 Z0`, don't count as moves in Z.
 - A cut is a line with a drilling cycle's code, or with a coordinate or an L while a cycle or a feed may be on. The X of a G4 isn't one. Nor is a line with G28, G30, G52 or G53, unless it has its own G1, G2 or G3, or a cycle is still on.
+- A cut before the first M6 is refused, but a rapid move is allowed. So is a feed after `T0 M6`, since the spindle is then empty on both machines.
 - A program is taken to begin with no offset or cycle on, but perhaps in G1 and G90. Only G0 ends a feed, and a G0, G80 or G91 on a line that begins with / only counts for that line.
 - A line that begins with / can't have T, M6, H, D, G40 to G43 or G49.
 - Code after M2 or M30 is refused, but neither is required.

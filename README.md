@@ -44,7 +44,8 @@ nothing is written.
 | Marks | `(comments)`, `%` on its own line, `;` at a line's end, and `/` at its start |
 
 Anything else is refused with its line number, including macros, subprograms and G10. So is a cut
-with an offset that's still in force from an earlier cutter.
+before the first tool change, and a cut or a move in Z with an offset that's still in force from an
+earlier cutter.
 
 The setup comment labels a program with its machine, and may end with a list of its tools:
 

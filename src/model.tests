@@ -33,6 +33,8 @@ data Model {
   after: Text = "(SETUP MACHINE=NEW)",
   loaded: Tool = :empty,
   waiting: Tool? = none,
+  is_spindle_known: Bool = false,
+  is_rapid: Bool = false,
   length: Tool = :empty,  // Whose offset is in force.
   radius: Tool = :empty,
   needs_tap: Bool = false,
@@ -53,16 +55,18 @@ fn Model.take_step(edit self, step: Step) -> Bool {
     :change => {
       @write("M6", "M6")
       @loaded = @waiting.take() else return false
+      @is_spindle_known = true
     }
     :change_to(tool) => {
       @write("N2 M06 t{tool.t} S2100", "N2 M06 t{tool.new_t} S2100")
       @fetch(tool)
       @loaded = @waiting.take() else return false
+      @is_spindle_known = true
     }
     :length_of(tool) => {
       @write("G43H{tool.h}Z2.", "G43H{tool.new_h}Z2.")
       @length = tool
-      return @is_own(tool)
+      return @is_own(tool) and (@is_spindle_known or @is_rapid)
     }
     :radius_of(tool) => {
       @write("G42 D{tool.d} F21", "G42 D{tool.new_d} F21")
@@ -80,9 +84,13 @@ fn Model.take_step(edit self, step: Step) -> Bool {
     }
     :cut(n) => {
       @write("G1 X{n}. F{n}.50", "G1 X{n}. F{n}.50")
-      return @is_own(@length)
+      @is_rapid = false
+      return @is_spindle_known and @is_own(@length)
     }
-    :rapid_across(n) => @write("G0  Y{n}\t;", "G0  Y{n}\t;")
+    :rapid_across(n) => {
+      @write("G0  Y{n}\t;", "G0  Y{n}\t;")
+      @is_rapid = true
+    }
     :note(tool) => @write("(T{tool.t} M6 D{tool.d})", "(T{tool.t} M6 D{tool.d})")
   }
 

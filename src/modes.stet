@@ -11,6 +11,7 @@ data Offset { owner: Owner = :unknown, switch: Switch = :off }
 
 pub data Modes {
   spindle: Spindle = Spindle {},
+  has_changed_tool: Bool = false,
   length: Offset = Offset {},
   radius: Offset = Offset {},
   motion: Motion = Motion {},
@@ -19,13 +20,19 @@ pub data Modes {
 // A program may begin in G1 or in G90, but a reset ends a drilling cycle.
 data Motion { may_feed: Bool = true, may_drill: Bool = false, may_be_absolute: Bool = true }
 
-// Fails if the block would use an offset that doesn't belong to the loaded cutter.
+// Fails if the block would use an offset that doesn't belong to the loaded cutter, or would cut
+// with whatever the last job left in the spindle.
 pub fn Modes.run(edit self, block: Block) {
   @spindle = @spindle.after(block)
+  if block.changes_tool { @has_changed_tool = true }
   @length.update(block.length_offset, block.length_switch, @spindle.loaded)
   @radius.update(block.radius_offset, block.radius_switch, @spindle.loaded)
   motion = @motion.during(block)
   @motion = if block.is_optional { @motion.worse(motion) } else { motion }
+
+  if not @has_changed_tool and motion.cuts(block) {
+    fail block.problem("this may cut before a cutter is loaded: give a T and M6 first, or G0")
+  }
 
   if @radius.is_stale(@spindle.loaded) {
     fail block.problem("the radius offset in force isn't the loaded cutter's: give its D, or G40")

@@ -72,3 +72,34 @@ test "refuses an offset that's left from an earlier program" {
   var modes = Modes {}
   expect modes.run(blocks_of(each("T1 M6 G43", "T1 M6 G41"))[0]) fails Problem { line: 1, .. }
 }
+
+fn run_from_start(lines: Str) {
+  var modes = Modes {}
+  for block in blocks_of(lines.replace("|", "\n")) { modes.run(block) }
+}
+
+test "refuses a cut with whatever was left in the spindle" {
+  (lines, line) = each(
+    ("G1 X5. F100", 1),
+    ("X5.", 1),
+    ("T1|G0 X0|G2 I5.", 3),
+    ("G0|G81 R1. Z-5.", 2),
+    ("/G0|X5.", 2),
+    ("G53 G1 Z-400.", 1),
+  )
+  expect run_from_start("{lines}|T1 M6") fails Problem {
+    line,
+    message: "this may cut before a cutter is loaded: give a T and M6 first, or G0",
+  }
+}
+
+test "accepts the usual ways to begin" {
+  run_from_start(
+    each(
+      "G17 G40 G49 G80 G90|G91 G28 Z0|G28 X0 Y0|G53 Z0|G4 X1.",
+      "G0 X0 Y0|Z100.|G1 F100",
+      "G1 X5. T1 M6",
+      "T0 M6|G1 X5.",
+    )
+  )
+}
