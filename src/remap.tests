@@ -44,6 +44,16 @@ test "adds a label after the heading" {
   expect outcome(after) == :already_labeled
 }
 
+test "a machine's name isn't taken for a field" {
+  name = each("BIG-MACHINE", "ACME-TOOLS")
+  named = tool_list.read(samples.new_csv.replace("NEW", name))
+  source = "(SETUP MACHINE=OLD: VISE ON THE LEFT TOOLS=T2)"
+  expected = "(SETUP MACHINE={name}: VISE ON THE LEFT TOOLS=T1)"
+  expect remap(source, old_mill(), named).program(source) == expected.bytes
+  expect remap(expected, old_mill(), named) == :already_labeled
+  expect remap(expected, named, old_mill()).program(expected) == source.bytes
+}
+
 test "a program for the target is left alone, whatever else is in it" {
   source = each("(SETUP MACHINE=new TOOLS=ALL)\nT99 M6\nM98 P1", "#1=2\nT1 (SETUP MACHINE=NEW)")
   expect outcome(source) == :already_labeled

@@ -28,7 +28,7 @@ pub fn find(source: [u8]) -> Comment? {
       fail comment.problem("the setup comment doesn't name its machine")
     }
 
-    if find_field(source, Span { start, end: contents.end }, "MACHINE") is not none {
+    if find_field(source, Span { start: end, end: contents.end }, "MACHINE") is not none {
       fail comment.problem("the setup comment names more than one machine")
     }
 
@@ -58,7 +58,11 @@ fn find_field(source: [u8], contents: Span, key: Str) -> Size? {
 // Returns a block with a T for each tool in the list, which runs to the comment's end.
 pub fn Comment.tools(self, source: [u8]) -> List<Block> {
   text = source[..@contents.end]
-  var tools = List<Block>(), at = find_field(source, @contents, "TOOLS") else return []
+
+  // The machine's name may itself end with TOOLS.
+  start = find_field(source, Span { start: @contents.start, end: @machine.start }, "TOOLS")
+    else find_field(source, Span { start: @machine.end, end: @contents.end }, "TOOLS")
+  var tools = List<Block>(), at = start else return []
   while at < text.size {
     span = Span { start: at + 1, end: text.skip(at + 1, digits) }
     if text[at] is 'T' | 't' and span.whole_number(source) is some(number) {
