@@ -14,6 +14,60 @@ table Tool | t: Int | h: Int | d: Int | new_t: Int | new_h: Int | new_d: Int {
   tap      | 5      | 5      | 25     | 0          | 0          | 0
 }
 
+table Move              | text: Str {
+  rapid_across          | "G0  Y1\t;"
+  rapid_down            | "G00 Z2."
+  feed                  | "G1 X21. F21.50"
+  arc                   | "g3i-2."
+  carry_on              | "X.5"
+  drill                 | "G98 G83 Z-3. R1. Q.5"
+  tap                   | "G84"
+  repeat                | "L2"
+  end_cycle             | "G80"
+  absolute              | "G90"
+  incremental           | "G91"
+  home_by_zero          | "G28 Z0."
+  home_straight         | "G91 G28 Z0"
+  home_by_point         | "G30 Z-20."
+  home_across           | "G28 X0 Y0"
+  shift                 | "G52 Z-1."
+  to_machine_zero       | "G53 Z0"
+  feed_to_machine_point | "G53 G1 Z-300."
+  dwell                 | "G4 X1."
+  coolant               | "M8 S900"
+}
+
+type Motion = rapid | feed | cycle
+
+// One state that the control may be in.
+data Control { motion: Motion, is_absolute: Bool }
+
+// What a move does with the cutter.
+type Use = nothing | places_tip | cuts
+
+fn Control.run(edit self, move: Move) -> Use {
+  match move {
+    :rapid_across | :rapid_down => @motion = :rapid
+    :feed | :arc | :feed_to_machine_point => @motion = :feed
+    :drill | :tap => @motion = :cycle
+    :end_cycle => if @motion == :cycle { @motion = :feed }
+    :absolute => @is_absolute = true
+    :incremental | :home_straight => @is_absolute = false
+    else => {}
+  }
+
+  use_of(move, @motion, @is_absolute)
+}
+
+table use_of(move: Move, motion: Motion, is_absolute: Bool) -> Use {
+  :end_cycle or :absolute or :incremental or :dwell or :coolant | _       | _    => :nothing
+  _                             | :cycle                                  | _    => :cuts
+  :feed or :arc or :feed_to_machine_point or :carry_on or :repeat | :feed | _    => :cuts
+  :rapid_down or :home_by_point | _                                       | _    => :places_tip
+  :home_by_zero                 | _                                       | true => :places_tip
+  _                             | _                                       | _    => :nothing
+}
+
 type Step =
   | fetch(Tool)
   | change
@@ -25,7 +79,8 @@ type Step =
   | length_off
   | radius_off
   | cut(Int)
-  | rapid_across(Int)
+  | move(Move)
+  | optional_move(Move)
   | note(Tool)
 
 data Model {
@@ -34,7 +89,11 @@ data Model {
   loaded: Tool = :empty,
   waiting: Tool? = none,
   is_spindle_known: Bool = false,
-  is_rapid: Bool = false,
+  // The modes at the start aren't known, and nor is whether a line with / is skipped.
+  controls: List<Control> = [
+    Control { motion: :rapid, is_absolute: false },
+    Control { motion: :feed, is_absolute: true },
+  ],
   length: Tool = :empty,  // Whose offset is in force.
   radius: Tool = :empty,
   needs_tap: Bool = false,
@@ -66,7 +125,7 @@ fn Model.take_step(edit self, step: Step) -> Bool {
     :length_of(tool) => {
       @write("G43H{tool.h}Z2.", "G43H{tool.new_h}Z2.")
       @length = tool
-      return @is_own(tool) and (@is_spindle_known or @is_rapid)
+      return @is_own(tool) and (@is_spindle_known or @controls.all(each => each.motion == :rapid))
     }
     :radius_of(tool) => {
       @write("G42 D{tool.d} F21", "G42 D{tool.new_d} F21")
@@ -84,17 +143,35 @@ fn Model.take_step(edit self, step: Step) -> Bool {
     }
     :cut(n) => {
       @write("G1 X{n}. F{n}.50", "G1 X{n}. F{n}.50")
-      @is_rapid = false
-      return @is_spindle_known and @is_own(@length)
+      return @run(:feed, is_optional: false)
     }
-    :rapid_across(n) => {
-      @write("G0  Y{n}\t;", "G0  Y{n}\t;")
-      @is_rapid = true
+    :move(move) => {
+      @write(move.text, move.text)
+      return @run(move, is_optional: false)
+    }
+    :optional_move(move) => {
+      @write("/{move.text}", "/{move.text}")
+      return @run(move, is_optional: true)
     }
     :note(tool) => @write("(T{tool.t} M6 D{tool.d})", "(T{tool.t} M6 D{tool.d})")
   }
 
   @is_own(@radius)
+}
+
+// Returns false if the move is unsafe in any state that the control may be in.
+fn Model.run(edit self, move: Move, is_optional: Bool) -> Bool {
+  before = replace(edit @controls, [])
+  for control in before {
+    var next = control
+    use = next.run(move)
+    if use != :nothing and not @is_own(@length) { return false }
+    if use == :cuts and not @is_spindle_known { return false }
+    @controls.push_unique(next)
+    if is_optional { @controls.push_unique(control) }
+  }
+
+  true
 }
 
 fn Model.fetch(edit self, tool: Tool) {
@@ -105,10 +182,9 @@ fn Model.fetch(edit self, tool: Tool) {
 fn Model.is_own(self, offset: Tool) -> Bool { offset == :empty or offset == @loaded }
 
 // A step that should be refused is tried and then left out, so that programs grow long.
-test "agrees with the model, after every step" (steps: List<Step>, uses_crlf: Bool) {
+fn check_steps(steps: [Step], newline: Str) {
   from = old_mill()
   to = new_mill()
-  newline = if uses_crlf { "\r\n" } else { "\n" }
   var model = Model {}
   for step in steps {
     var next = model
@@ -124,6 +200,22 @@ test "agrees with the model, after every step" (steps: List<Step>, uses_crlf: Bo
       expect remap.remap(source, from, to).program(source) == expected.bytes
       expect remap.remap(expected, from, to) == :already_labeled
       model = next
+    }
+  }
+}
+
+test "agrees with the model, after every step" (steps: List<Step>, uses_crlf: Bool) {
+  check_steps(steps, if uses_crlf { "\r\n" } else { "\n" })
+}
+
+// Drawn steps seldom put a move just where it matters, so these try every pair there.
+test "agrees with the model on any two moves, at the start or with another cutter's length" {
+  set_time_limit(120s)
+  moves = Move.all.flat_map(move => [Step.move(move), Step.optional_move(move)])
+  for first in moves {
+    for second in moves {
+      check_steps([first, second], "\n")
+      check_steps([:change_to(:flat), :own_length, first, :change_to(:ball), second], "\n")
     }
   }
 }
