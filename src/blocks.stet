@@ -52,7 +52,7 @@ pub fn each_block<E>(source: [u8], handle: fn(Block) fails E | Problem) {
 }
 
 fn read_block(source: [u8], line: Line) -> Block? {
-  code = line.tokens(source).filter(token => token is not :comment(_))
+  code = line.code(source)
   if code is [:other('%')] { return none }
 
   var block = Block { line: line.number }, has_words = false

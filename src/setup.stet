@@ -95,7 +95,7 @@ fn end_of_heading(source: [u8]) -> Size? {
   var end: Size? = none, has_code = false
   tokens.each_line(source, line => {
     if has_code { return }
-    match line.tokens(source).first_where(token => token is not :comment(_)) {
+    match line.code(source).first() {
       none => {}
       some(:other('%')) => if end is none { end = line.span.end }
       some(token) => {

@@ -2,6 +2,12 @@
 // found even in a program that's outside the subset.
 //
 // A program is bytes and not text, since comments from older controls needn't be UTF-8.
+part proofs/tokens
+
+import ./reading {
+  ends_line, is_blank, is_in_number, is_line_start, is_mark, is_number_of, line_index, lines_of,
+  read, word_index,
+}
 
 // Positions in the whole program.
 pub data Span { start: Size, end: Size } where start <= end
@@ -30,18 +36,100 @@ pub fn Span.whole_number(self, source: [u8]) -> Int? { Int.of(try @of(source).pa
 
 // Where the first line begins.
 pub fn start_of(source: [u8]) -> Size {
-  if source.starts_with(byte_order_mark) { byte_order_mark.size } else { 0 }
+  claim is_line_start(source, result) and read(source[..result]).lines.is_empty()
+
+  if source.starts_with(byte_order_mark) {
+    proof {
+      reading.reads_byte(source, 0)
+      reading.reads_byte(source, 1)
+      reading.reads_byte(source, 2)
+    }
+
+    byte_order_mark.size
+  } else {
+    0
+  }
 }
 
 pub fn each_line<E>(source: [u8], handle: fn(Line) fails E) {
   var start = start_of(source), number = 1
   while start < source.size {
-    end = start + (source[start..].find_in(line_endings) else source.size - start)
-    next_start = if source[end..].starts_with("\r\n") { end + 2 } else { min(end + 1, source.size) }
-    handle(Line { number, span: Span { start, end }, next_start })
-    start = next_start
+    line = line_at(source, start, number)
+    handle(line)
+    start = line.next_start
     number += 1
   }
+}
+
+pub spec fn is_line(source: [u8], line: Line) -> Bool {
+  line.span.end <= line.next_start <= source.size
+    and every at in line.span.start..line.span.end { not ends_line(source[at]) }
+    and every at in line.span.end..line.next_start { ends_line(source[at]) }
+    and (line.span.end < line.next_start <= line.span.end + 2 or line.span.end == source.size)
+}
+
+pub fn line_at(source: [u8], start: Size, number: Int) -> Line {
+  claim result.span.start == start and is_line(source, result)
+
+  end = start + (source[start..].find_in(line_endings) else source.size - start)
+  next_start = if source[end..].starts_with("\r\n") { end + 2 } else { min(end + 1, source.size) }
+  Line { number, span: Span { start, end }, next_start }
+}
+
+pub spec fn is_plain(token: Token) -> Bool {
+  token is :word(_) or (token is :other(byte) and is_mark(byte))
+}
+
+// The token is this word, which is `lines_of(source)[line][index]`.
+pub spec fn spells(token: Token, word: reading.Word, source: [u8], line: Int, index: Int) -> Bool {
+  if token is :other(byte) { return word.letter == byte }
+  token is :word(found)
+    and found.letter == word.letter
+    and word.letter is 'A'..='Z'
+    and source.slice(found.number.start, found.number.end) == word.number
+    and is_number_of(word.letter, source, found.number.start, found.number.end)
+    and line_index(source, found.number.start) == line
+    and word_index(source, found.number.start) == index
+}
+
+// Nothing has been passed over between the line's start and `end`.
+pub spec fn is_code_of(code: [Token], source: [u8], start: Int, end: Int) -> Bool {
+  if not 0 <= start <= end <= source.size { return false }
+  so_far = read(source[..end])
+  so_far.lines == read(source[..start]).lines
+    and so_far.line.size == code.size
+    and every index, token in code {
+      spells(token, so_far.line[index], source, so_far.lines.size, index)
+    }
+}
+
+// The line's tokens, apart from its comments.
+pub fn Line.code(self, source: [u8]) -> List<Token> {
+  claim if is_line(source, self) and is_line_start(source, @span.start) and result.all(is_plain) {
+    is_code_of(result, source, @span.start, @span.end)
+  }
+
+  spec is_whole_line = is_line(source, self) and is_line_start(source, @span.start)
+  text = source[..@span.end]
+  var code = List<Token>(), at = text.skip(@span.start, blanks)
+  proof reading.reads_blanks(source, @span.start, at)
+  while at < text.size {
+    invariant @span.start <= at <= text.size
+    invariant at == text.size or not is_blank(source[at])
+    invariant if is_whole_line
+        and code.all(is_plain)
+        and (at == text.size or not is_in_number(source[at])) {
+      is_code_of(code, source, @span.start, at) and read(source[..at]).place != :in_comment
+    }
+
+    (token, end) = read_token(text, at)
+    next = text.skip(end, blanks)
+    proof reads_token(source, self, code, at, token, end, next)
+    if token is not :comment(_) { code.push(token) }
+    at = next
+  }
+
+  code
 }
 
 pub fn Line.tokens(self, source: [u8]) -> List<Token> {
@@ -66,8 +154,31 @@ pub fn each_comment<E>(source: [u8], handle: fn(Int, Span) fails E) {
   })
 }
 
+spec fn is_token(text: [u8], at: Int, token: Token, end: Int) -> Bool {
+  if not 0 <= at < end <= text.size { return false }
+  match token {
+    :word(word) => text[at].upper_ascii() == word.letter
+      and word.letter is 'A'..='Z'
+      and at < word.number.start < word.number.end
+      and word.number.end == end
+      and every i in at + 1..word.number.start { is_blank(text[i]) }
+      and every i in word.number.start..end { is_in_number(text[i]) }
+    :comment(span) => text[at] == '('
+      and span.start == at + 1
+      and span.end == end - 1
+      and text[end - 1] == ')'
+      and every i in at + 1..end - 1 { text[i] != ')' }
+    :unclosed_comment => text[at] == '('
+      and end == text.size
+      and every i in at..end { text[i] != ')' }
+    :other(byte) => byte == text[at] and byte != '(' and end == at + 1
+  }
+}
+
 // Returns the token and where it ends.
 fn read_token(text: [u8], at: Size) -> (Token, Size) {
+  claim is_token(text, at, result.0, result.1)
+
   first = text[at]
   if first == '(' {
     close = at + (text[at..].find(')') else return (:unclosed_comment, text.size))
