@@ -2,7 +2,9 @@
 //
 // Codes are listed and not just passed over, since an unknown one may choose a tool or an offset in
 // a way that isn't tracked here, as macros, subprograms and G10 do.
+import ./meaning
 import ./problem { Problem }
+import ./reading { is_line_start, is_number_of, line_index, lines_of, read, word_index }
 import ./tokens { Line, Span, Token, Word }
 
 // The number after a T, an H or a D, and where its digits are.
@@ -39,24 +41,106 @@ pub fn Block.has_calls(self) -> Bool {
 
 pub fn Block.problem(self, message: Str) -> Problem { Problem { line: @line, message } }
 
-// Passes on a block for each line that has code.
-pub fn each_block<E>(source: [u8], handle: fn(Block) fails E | Problem) {
-  var has_ended = false
-  tokens.each_line(source, line => {
-    if read_block(source, line) is some(block) {
-      if has_ended { fail block.problem("there's code after the program's end") }
-      has_ended = block.ends_program
-      handle(block)
-    }
-  })
+// The block has all that the words say, and they're `lines_of(source)[line]`.
+pub spec fn describes(block: Block, words: [reading.Word], source: [u8], line: Int) -> Bool {
+  is_call_in(block.tool, 'T', words, source, line)
+    and is_call_in(block.length_offset, 'H', words, source, line)
+    and is_call_in(block.radius_offset, 'D', words, source, line)
+    and block.changes_tool == meaning.changes_tool(words)
+}
+
+// The call is the only word with this letter, if there is one, and knows just where its digits are.
+pub spec fn is_call_in(
+  call: Call?,
+  letter: u8,
+  words: [reading.Word],
+  source: [u8],
+  line: Int,
+) -> Bool {
+  found = call else return not meaning.has_letter(words, letter)
+  index = word_index(source, found.digits.start)
+  is_number_of(letter, source, found.digits.start, found.digits.end)
+    and line_index(source, found.digits.start) == line
+    and 0 <= index < words.size
+    and meaning.value_of(words[index]) == found.number
+    and every at, word in words { (word.letter == letter) == (at == index) }
+}
+
+// Gives a block for each line that has code.
+pub data Reader { at: Size, line_number: Int = 1, has_ended: Bool = false }
+
+pub fn Reader.new(source: [u8]) -> Reader {
+  claim result.is_between_lines(source) and result.lines_read(source) == 0
+
+  Reader { at: tokens.start_of(source) }
+}
+
+pub spec fn Reader.is_between_lines(self, source: [u8]) -> Bool {
+  @at == source.size or is_line_start(source, @at)
+}
+
+pub spec fn Reader.lines_read(self, source: [u8]) -> Int {
+  if @at >= source.size { lines_of(source).size } else { read(source[..@at]).lines.size }
+}
+
+pub fn Reader.next(edit self, source: [u8]) -> Block? {
+  proved require @is_between_lines(source)
+  spec lines = lines_of(source)
+  spec count = (old self).lines_read(source)
+  claim if succeeds and result is none { count == lines.size }
+  claim if succeeds and result is some(block) {
+    count < lines.size
+      and describes(block, lines[count], source, count)
+      and meaning.is_understood(lines[count])
+      and @is_between_lines(source)
+      and @lines_read(source) == count + 1
+  }
+
+  while @at < source.size {
+    invariant @is_between_lines(source) and @lines_read(source) == count
+
+    line = tokens.line_at(source, @at, @line_number)
+    proof tokens.reads_line_ending(source, line)
+    @at = line.next_start
+    @line_number += 1
+    block = read_block(source, line) else continue
+    if @has_ended { fail block.problem("there's code after the program's end") }
+    @has_ended = block.ends_program
+    return block
+  }
+
+  none
 }
 
 fn read_block(source: [u8], line: Line) -> Block? {
+  proved require tokens.is_line(source, line), is_line_start(source, line.span.start)
+  spec earlier = read(source[..line.span.start]).lines
+  spec words = read(source[..line.span.end]).line
+  claim if succeeds {
+    if result is some(block) {
+      lines_of(source[..line.span.end]) == earlier + [words]
+        and describes(block, words, source, earlier.size)
+        and meaning.is_understood(words)
+    } else {
+      lines_of(source[..line.span.end]) == earlier
+    }
+  }
+
   code = line.code(source)
   if code is [:other('%')] { return none }
 
+  spec is_plain = code.all(tokens.is_plain)
   var block = Block { line: line.number }, has_words = false
   for at, token in code {
+    invariant every i in 0..at { tokens.is_plain(code[i]) }
+    invariant has_words == (any i in 0..at { code[i] is :word(_) })
+    invariant every i in 1..at { code[i] is not :other('/') }
+    invariant if is_plain {
+      every i in 0..at { meaning.is_supported(words[i]) }
+    }
+
+    invariant if is_plain { describes(block, words[..at], source, earlier.size) }
+
     match token {
       :word(word) => {
         block.add(word, source)
@@ -67,7 +151,7 @@ fn read_block(source: [u8], line: Line) -> Block? {
       :other(';') => if at + 1 < code.size { fail block.problem("a ; has to end its line") }
       :other(byte) => fail block.problem(unexpected(byte))
       :unclosed_comment => fail block.problem("a comment isn't closed")
-      :comment(_) => {}
+      :comment(_) => panic("a line's code has no comments")
     }
   }
 

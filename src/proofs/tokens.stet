@@ -45,3 +45,20 @@ proof fn reads_token(
     else => {}
   }
 }
+
+pub proof fn reads_line_ending(source: [u8], line: Line) {
+  require is_line(source, line)
+
+  spec lines = lines_of(source[..line.span.end])
+  claim lines.is_prefix_of(lines_of(source))
+  claim if line.next_start == source.size {
+    lines_of(source) == lines
+  } else {
+    is_line_start(source, line.next_start) and read(source[..line.next_start]).lines == lines
+  }
+
+  prove source[..source.size] == source
+  if line.span.end < line.next_start { reading.reads_byte(source, line.span.end) }
+  if line.span.end + 1 < line.next_start { reading.reads_byte(source, line.span.end + 1) }
+  reading.keeps_lines(source, line.next_start, source.size)
+}
