@@ -1,6 +1,11 @@
 // A program is never printed back from its blocks. It's copied, with a few spans replaced, so that
 // its spacing, spelling and line endings stay as the machinist left them.
+part proofs/edits
+
 import ./blocks { Block, Call }
+import ./reading {
+  Reading, Word, ends_line, is_in_number, is_number_of, line_index, lines_of, read, word_index,
+}
 import ./tokens { Span, digits }
 
 pub data Edit { span: Span, text: Text }
@@ -29,16 +34,98 @@ pub fn for_call(source: [u8], letter: u8, call: Call) -> Edit {
 }
 
 // The source, with each edit's span replaced by its text, and every other byte as it was.
-spec fn spliced(source: [u8], edits: [Edit], end: Int) -> [u8] {
+pub spec fn spliced(source: [u8], edits: [Edit], end: Int) -> [u8] {
   last = edits.last() else return source.slice(0, end) else []
   spliced(source, edits[..edits.size - 1], last.span.start)
     + last.text.bytes
     + (source.slice(last.span.end, end) else [])
 }
 
+// The edit replaces the whole of one word's number with another number.
+pub spec fn replaces_number(change: Edit, source: [u8]) -> Bool {
+  opaque
+  (is_number_of('T', source, change.span.start, change.span.end)
+      or is_number_of('H', source, change.span.start, change.span.end)
+      or is_number_of('D', source, change.span.start, change.span.end))
+    and change.text.size > 0
+    and every byte in change.text.bytes { is_in_number(byte) }
+}
+
+// The edit is inside a comment, and doesn't move the comment's end.
+pub spec fn stays_in_comment(change: Edit, source: [u8]) -> Bool {
+  change.span.start < change.span.end <= source.size
+    and read(source[..change.span.start]).place == :in_comment
+    and (every at in change.span.start..change.span.end { reading.fits_in_comment(source[at]) })
+    and (every byte in change.text.bytes { reading.fits_in_comment(byte) })
+}
+
+// The edit adds a line with no words, either at the top or after a line's last byte.
+pub spec fn adds_wordless_line(change: Edit, source: [u8]) -> Bool {
+  at = change.span.start
+  if change.span.end != at or at > source.size { return false }
+  if at <= reading.top_of(source) {
+    reading.is_line_start(source, at)
+      and read(source[..at] + change.text.bytes) == read(source[..at])
+  } else {
+    reading.is_line_end(source, at)
+      and change.text.size > 0
+      and ends_line(change.text.bytes[0])
+      and read(source[..at] + change.text.bytes) == read(source[..at]).after('\n')
+  }
+}
+
+pub spec fn is_harmless(change: Edit, source: [u8]) -> Bool {
+  opaque
+  replaces_number(change, source)
+    or stays_in_comment(change, source)
+    or adds_wordless_line(change, source)
+}
+
+pub spec fn replaces_word(change: Edit, source: [u8], line: Int, index: Int) -> Bool {
+  replaces_number(change, source)
+    and line_index(source, change.span.start) == line
+    and word_index(source, change.span.start) == index
+}
+
+// The programs have the same words on the same lines, but for the numbers that the edits replace.
+pub spec fn differs_only_by(
+  edits: [Edit],
+  source: [u8],
+  before: [[Word]],
+  after: [[Word]],
+) -> Bool {
+  after.size == before.size and every line, words in before {
+    after[line].size == words.size and every index, word in words {
+      after[line][index]
+        == Word { ..word, number: new_text(edits, source, line, index) else word.number }
+    }
+  }
+}
+
+pub spec fn new_text(edits: [Edit], source: [u8], line: Int, index: Int) -> [u8]? {
+  claim if result is some(text) {
+    any change in edits {
+      replaces_word(change, source, line, index) and change.text.bytes == text
+    }
+  } else {
+    every change in edits { not replaces_word(change, source, line, index) }
+  }
+
+  last = try edits.last()
+  if new_text(edits[..edits.size - 1], source, line, index) is some(text) { return text }
+  if replaces_word(last, source, line, index) { last.text.bytes } else { none }
+}
+
 pub fn apply(source: [u8], edits: [Edit]) -> List<u8> {
   require every at in 1..edits.size { edits[at - 1].span.end <= edits[at].span.start }
   claim result == spliced(source, edits, source.size)
+  claim if (every change in edits { is_harmless(change, source) }) {
+    differs_only_by(edits, source, lines_of(source), lines_of(result))
+  } by {
+    reads_spliced(source, edits, source.size, [])
+    prove source[..source.size] + [] == source
+    prove result + [] == result
+  }
 
   var output = List<u8>(), copied: Size = 0
   for at, change in edits {

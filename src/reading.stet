@@ -13,6 +13,7 @@ pub spec data Reading { lines: [[Word]], line: [Word], place: Place }
 pub spec fn ends_line(byte: u8) -> Bool { byte is '\n' | '\r' }
 pub spec fn is_blank(byte: u8) -> Bool { byte is ' ' | '\t' }
 pub spec fn is_mark(byte: u8) -> Bool { byte is '%' | '/' | ';' }
+pub spec fn fits_in_comment(byte: u8) -> Bool { byte != ')' and not ends_line(byte) }
 pub spec fn is_in_number(byte: u8) -> Bool { byte is '0'..='9' | '+' | '-' | '.' }
 
 // The words of each line, leaving out the lines that have only comments and marks.
@@ -74,4 +75,13 @@ pub spec fn is_line_start(text: [u8], at: Int) -> Bool {
   0 <= at <= text.size
     and read(text[..at]).line.is_empty()
     and read(text[..at]).place == :between_words
+}
+
+pub spec fn is_line_end(text: [u8], at: Int) -> Bool {
+  at == text.size or (text.get(at) is some(byte) and ends_line(byte))
+}
+
+// Where the text begins, after any byte order mark.
+pub spec fn top_of(text: [u8]) -> Int {
+  if text.starts_with([0xef, 0xbb, 0xbf]) { 3 } else { 0 }
 }

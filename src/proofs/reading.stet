@@ -56,3 +56,159 @@ pub proof fn keeps_lines(text: [u8], at: Int, end: Int) {
     reads_byte(text, end - 1)
   }
 }
+
+pub proof fn reads_last(text: [u8], rest: [u8]) {
+  require rest.size > 0
+  claim read(text + rest) == read(text + rest[..rest.size - 1]).after(rest[rest.size - 1])
+
+  prove (text + rest)[..text.size + rest.size - 1] == text + rest[..rest.size - 1]
+}
+
+pub proof fn reads_on_alike(a: [u8], b: [u8], rest: [u8]) {
+  require read(a) == read(b)
+  claim read(a + rest) == read(b + rest)
+
+  if rest.size > 0 {
+    reads_on_alike(a, b, rest[..rest.size - 1])
+    reads_last(a, rest)
+    reads_last(b, rest)
+  }
+}
+
+pub proof fn reads_more_comment(text: [u8], more: [u8]) {
+  require read(text).place == :in_comment, every byte in more { fits_in_comment(byte) }
+  claim read(text + more) == read(text)
+
+  prove (text + more)[..text.size] == text
+
+  reads_comment(text + more, text.size, text.size + more.size)
+}
+
+pub proof fn reads_more_number(text: [u8], more: [u8]) {
+  require read(text).place == :in_word,
+    read(text).line.last() is some(word) and word.number.is_empty()
+  require every byte in more { is_in_number(byte) }
+  claim read(text + more) == read(text).with_number(more)
+
+  prove (text + more)[..text.size] == text
+  prove (text + more)[text.size..text.size + more.size] == more
+
+  reads_number(text + more, text.size, text.size + more.size)
+}
+
+// A line ending makes no difference just before another, or at the end.
+pub proof fn ignores_line_ending(a: [u8], b: [u8], rest: [u8]) {
+  require read(b) == read(a).after('\n'), is_line_end(rest, 0)
+  claim lines_of(b + rest) == lines_of(a + rest)
+
+  if rest.size > 0 {
+    reads_last(a, rest[..1])
+    reads_last(b, rest[..1])
+    reads_on_alike(a + rest[..1], b + rest[..1], rest[1..])
+    prove a + rest[..1] + rest[1..] == a + rest and b + rest[..1] + rest[1..] == b + rest
+  }
+}
+
+pub spec fn words_differ_at(was: [Word], now: [Word], index: Int, number: [u8]) -> Bool {
+  0 <= index < was.size
+    and not is_mark(was[index].letter)
+    and now == was.with_item_at(index, Word { ..was[index], number })
+}
+
+pub spec fn lines_differ_at(
+  was: [[Word]],
+  now: [[Word]],
+  line: Int,
+  index: Int,
+  number: [u8],
+) -> Bool {
+  0 <= line < was.size
+    and now.size == was.size
+    and words_differ_at(was[line], now[line], index, number)
+    and every other in 0..was.size { other == line or now[other] == was[other] }
+}
+
+// The readings differ in one word's number, which is complete.
+spec fn differ_at(was: Reading, now: Reading, line: Int, index: Int, number: [u8]) -> Bool {
+  opaque
+  was.place == now.place
+    and if line == was.lines.size {
+      now.lines == was.lines and words_differ_at(was.line, now.line, index, number)
+    } else {
+      now.line == was.line and lines_differ_at(was.lines, now.lines, line, index, number)
+    }
+}
+
+spec fn is_reading_word(state: Reading, line: Int, index: Int) -> Bool {
+  state.place == :in_word and state.lines.size == line and state.line.size == index + 1
+}
+
+proof fn finishes_differing(was: Reading, now: Reading, line: Int, index: Int, number: [u8]) {
+  require differ_at(was, now, line, index, number)
+  claim lines_differ_at(was.finished(), now.finished(), line, index, number)
+}
+
+proof fn goes_on_differing(
+  was: Reading,
+  now: Reading,
+  line: Int,
+  index: Int,
+  number: [u8],
+  byte: u8,
+) {
+  require differ_at(was, now, line, index, number)
+  require if is_reading_word(was, line, index) {
+    not is_in_number(byte) and number.size > 0 and was.line[index].number.size > 0
+  }
+
+  claim differ_at(was.after(byte), now.after(byte), line, index, number)
+  claim not is_reading_word(was.after(byte), line, index)
+
+  finishes_differing(was, now, line, index, number)
+}
+
+proof fn keeps_differing(a: [u8], b: [u8], rest: [u8], line: Int, index: Int, number: [u8]) {
+  require differ_at(read(a), read(b), line, index, number), is_reading_word(read(a), line, index)
+  require number.size > 0,
+    read(a).line[index].number.size > 0,
+    rest.size == 0 or not is_in_number(rest[0])
+  claim differ_at(read(a + rest), read(b + rest), line, index, number)
+  claim rest.size == 0 or not is_reading_word(read(a + rest), line, index)
+
+  if rest.size > 0 {
+    most = rest[..rest.size - 1]
+    keeps_differing(a, b, most, line, index, number)
+    reads_last(a, rest)
+    reads_last(b, rest)
+    goes_on_differing(read(a + most), read(b + most), line, index, number, rest[rest.size - 1])
+  }
+}
+
+// Replacing a word's whole number changes nothing else that's read.
+pub proof fn reads_new_number(text: [u8], was: [u8], now: [u8], rest: [u8]) {
+  spec state = read(text)
+
+  require state.place == :in_word,
+    state.line.last() is some(word) and word.number.is_empty() and not is_mark(word.letter)
+  require was.size > 0, now.size > 0, rest.size == 0 or not is_in_number(rest[0])
+  require (every byte in was { is_in_number(byte) }), every byte in now { is_in_number(byte) }
+
+  claim lines_differ_at(
+    lines_of(text + was + rest),
+    lines_of(text + now + rest),
+    state.lines.size,
+    state.line.size - 1,
+    now,
+  )
+
+  reads_more_number(text, was)
+  reads_more_number(text, now)
+  keeps_differing(text + was, text + now, rest, state.lines.size, state.line.size - 1, now)
+  finishes_differing(
+    read(text + was + rest),
+    read(text + now + rest),
+    state.lines.size,
+    state.line.size - 1,
+    now,
+  )
+}
