@@ -9,16 +9,16 @@ pub data StaleMention { line: Int, old_tool: Int, new_tool: Int }
 
 pub fn find_stale(source: [u8], matches: Map<Int, Match>, changes: [Edit]) -> List<StaleMention> {
   rewritten = Set.of(changes.map(change => change.span.start))
-  var stale = List<StaleMention>()
-  tokens.each_comment(source, (line, contents) => {
+  var stale = List<StaleMention>(), comments = tokens.Comments {}
+  while comments.next(source) is some(contents) {
     for at in contents.start..contents.end {
       old_tool = tool_at(source, at) else continue
       pair = matches.get(old_tool) else continue
       if pair.to.tool != old_tool and not rewritten.has(at + 1) {
-        stale.push(StaleMention { line, old_tool, new_tool: pair.to.tool })
+        stale.push(StaleMention { line: comments.line, old_tool, new_tool: pair.to.tool })
       }
     }
-  })
+  }
 
   stale
 }

@@ -85,3 +85,29 @@ pub spec fn is_line_end(text: [u8], at: Int) -> Bool {
 pub spec fn top_of(text: [u8]) -> Int {
   if text.starts_with([0xef, 0xbb, 0xbf]) { 3 } else { 0 }
 }
+
+// What's between the parentheses of each comment that's closed.
+pub spec fn comments_of(text: [u8]) -> [[u8]] {
+  last = text.last() else return []
+  most = text[..text.size - 1]
+  if last == ')' and read(most).place == :in_comment {
+    comments_of(most) + [open_comment(most)]
+  } else {
+    comments_of(most)
+  }
+}
+
+pub spec fn open_comment(text: [u8]) -> [u8] {
+  last = text.last() else return []
+  most = text[..text.size - 1]
+  if read(most).place == :in_comment { open_comment(most) + [last] } else { [] }
+}
+
+// These positions hold what's between a comment's parentheses.
+pub spec fn is_comment(text: [u8], start: Int, end: Int) -> Bool {
+  0 < start <= end < text.size
+    and text[start - 1] == '('
+    and text[end] == ')'
+    and read(text[..start - 1]).place != :in_comment
+    and every at in start..end { fits_in_comment(text[at]) }
+}

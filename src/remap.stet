@@ -3,6 +3,7 @@ import ./blocks { Block, Call }
 import ./edits
 import ./matching { Match }
 import ./mentions { StaleMention }
+import ./labels { is_labeled_for, setup_comments }
 import ./meaning
 import ./reading { is_number_of, line_index, lines_of, word_index }
 import ./spindle { last_called, loaded_after }
@@ -25,6 +26,14 @@ pub fn Outcome.program(self, source: [u8]) -> [u8] {
 }
 
 pub fn remap(source: [u8], from: ToolList, to: ToolList) -> Outcome {
+  // A program is left alone if it's labeled for the target, and only then.
+  claim is_labeled_for(source, to.machine) == (succeeds and result is :already_labeled)
+
+  // One that's labeled for a third machine is refused.
+  claim if succeeds and result is :remapped(_) {
+    setup_comments(source).is_empty() or is_labeled_for(source, from.machine)
+  }
+
   comment = setup.find(source)
   if comment is some(label) {
     machine = label.machine.of(source)

@@ -5,7 +5,9 @@
 // Only those two fields are rewritten. Elsewhere in a comment, D2 or H13 may well be a tool steel.
 import ./blocks { Block, Call }
 import ./edits { Edit }
+import ./labels { after_key, is_setup_comment, label_of, machine_in, setup_comments }
 import ./problem { Problem }
+import ./reading
 import ./tokens { Span, blanks, digits }
 import ./tool_list { name_characters }
 
@@ -15,37 +17,103 @@ const separators = ascii_set(", \t")
 
 pub fn Comment.problem(self, message: Str) -> Problem { Problem { line: @line, message } }
 
+pub spec fn Comment.is_in(self, source: [u8]) -> Bool {
+  reading.is_comment(source, @contents.start, @contents.end)
+    and @contents.start <= @machine.start < @machine.end <= @contents.end
+    and is_setup_comment(source[@contents.start..@contents.end])
+    and machine_in(source[@contents.start..@contents.end]) == source[@machine.start..@machine.end]
+    and after_key(source[@contents.start..@contents.end], "MACHINE")
+      == source[@machine.start..@contents.end]
+}
+
 // This is lenient about spelling, since a label that's overlooked would let a program be remapped
 // twice.
 pub fn find(source: [u8]) -> Comment? {
-  var found: Comment? = none
-  tokens.each_comment(source, (line, contents) => {
-    if not contents.of(source).trim_start().upper_ascii().starts_with("SETUP") { return }
-    start = find_field(source, contents, "MACHINE") else return
-    end = source[..contents.end].skip(start, name_characters)
-    comment = Comment { line, contents, machine: Span { start, end } }
-    if start == end {
-      fail comment.problem("the setup comment doesn't name its machine")
+  claim if fails { label_of(source) is none }
+  claim if succeeds {
+    if result is some(comment) {
+      comment.is_in(source) and label_of(source) == comment.machine.of(source)
+    } else {
+      setup_comments(source).is_empty()
+    }
+  }
+
+  var found: Comment? = none, comments = tokens.Comments {}
+  while comments.next(source) is some(contents) {
+    invariant comments.is_outside(source)
+    invariant if found is some(first) {
+      first.is_in(source) and setup_comments(source[..comments.at]) == [first.contents.of(source)]
+    } else {
+      setup_comments(source[..comments.at]).is_empty()
     }
 
-    if find_field(source, Span { start: end, end: contents.end }, "MACHINE") is not none {
-      fail comment.problem("the setup comment names more than one machine")
-    }
-
+    proof keeps_setup_comments(source, comments.at)
+    comment = read_comment(source, comments.line, contents) else continue
     if found is some(first) {
       fail comment.problem("there's already a setup comment on line {first.line}")
     }
 
     found = comment
-  })
+  }
 
   found
 }
 
+proof fn keeps_setup_comments(source: [u8], at: Int) {
+  require 0 <= at <= source.size
+  claim setup_comments(source[..at]).is_prefix_of(setup_comments(source))
+  decreases source.size - at
+
+  if at < source.size {
+    keeps_setup_comments(source, at + 1)
+    prove source[..at + 1][..at] == source[..at]
+  }
+}
+
+// Returns none if it isn't a setup comment.
+fn read_comment(source: [u8], line: Int, contents: Span) -> Comment? {
+  proved require reading.is_comment(source, contents.start, contents.end)
+  spec text = source[contents.start..contents.end]
+  claim if fails { is_setup_comment(text) and machine_in(text) is none }
+  claim if succeeds {
+    if result is some(comment) {
+      comment.contents == contents and comment.is_in(source)
+    } else {
+      not is_setup_comment(text)
+    }
+  }
+
+  if not contents.of(source).trim_start().first_items(5).equals_no_case_ascii("SETUP") {
+    return none
+  }
+
+  start = try find_field(source, contents, "MACHINE")
+  end = source[..contents.end].skip(start, name_characters)
+  comment = Comment { line, contents, machine: Span { start, end } }
+  if start == end {
+    fail comment.problem("the setup comment doesn't name its machine")
+  }
+
+  if find_field(source, Span { start: end, end: contents.end }, "MACHINE") is not none {
+    fail comment.problem("the setup comment names more than one machine")
+  }
+
+  comment
+}
+
 // Returns where the value begins, after the key and an = or a colon.
 fn find_field(source: [u8], contents: Span, key: Str) -> Size? {
+  spec value = after_key(source[contents.start..contents.end], key)
+  claim if result is some(start) {
+    contents.start <= start <= contents.end and value == source[start..contents.end]
+  } else {
+    value is none
+  }
+
   text = source[..contents.end]
   for at in contents.start..contents.end {
+    invariant after_key(source[at..contents.end], key) == value
+
     if text[at..].first_items(key.size).equals_no_case_ascii(key) {
       sign = text.skip(at + key.size, blanks)
       if text.get(sign) is some('=' | ':') { return text.skip(sign + 1, blanks) }

@@ -5,8 +5,8 @@
 part proofs/tokens
 
 import ./reading {
-  ends_line, is_blank, is_in_number, is_line_start, is_mark, is_number_of, line_index, lines_of,
-  read, word_index,
+  comments_of, ends_line, is_blank, is_in_number, is_line_start, is_mark, is_number_of, line_index,
+  lines_of, read, word_index,
 }
 
 // Positions in the whole program.
@@ -27,6 +27,7 @@ pub type Token =
 pub const blanks = ascii_set(" \t")
 pub const line_endings = ascii_set("\r\n")
 pub const digits = ascii_set("0123456789")
+const comment_endings = ascii_set(")\r\n")
 const byte_order_mark = "\u{feff}"
 
 pub fn Span.of(self, source: [u8]) -> [u8] { source[@start..@end] }
@@ -132,26 +133,59 @@ pub fn Line.code(self, source: [u8]) -> List<Token> {
   code
 }
 
-pub fn Line.tokens(self, source: [u8]) -> List<Token> {
-  text = source[..@span.end]
-  var tokens = List<Token>(), at = text.skip(@span.start, blanks)
-  while at < text.size {
-    (token, end) = read_token(text, at)
-    tokens.push(token)
-    at = text.skip(end, blanks)
-  }
+// Gives each comment's contents. `line` is the line of the last one.
+pub data Comments { at: Size = 0, line: Int = 1 }
 
-  tokens
+pub spec fn Comments.is_outside(self, source: [u8]) -> Bool {
+  @at <= source.size and read(source[..@at]).place != :in_comment
 }
 
-// Passes on each comment's line number and contents.
-pub fn each_comment<E>(source: [u8], handle: fn(Int, Span) fails E) {
-  each_line(source, line => {
-    if not line.span.of(source).has('(') { return }
-    for token in line.tokens(source) {
-      if token is :comment(span) { handle(line.number, span) }
+pub fn Comments.next(edit self, source: [u8]) -> Span? {
+  proved require @is_outside(source)
+  spec earlier = comments_of(source[..old @at])
+  claim if result is some(contents) {
+    @is_outside(source)
+      and reading.is_comment(source, contents.start, contents.end)
+      and comments_of(source[..@at]) == earlier + [contents.of(source)]
+  } else {
+    comments_of(source) == earlier
+  }
+
+  var from = @at
+  prove source[..source.size] == source
+  while source[from..].find('(') is some(offset) {
+    invariant @at <= from <= source.size and read(source[..from]).place != :in_comment
+    invariant comments_of(source[..from]) == earlier
+
+    start = from + offset + 1
+    length = source[start..].find_in(comment_endings)
+    proof {
+      reading.finds_no_comment(source, from, start - 1)
+      reading.opens_comment(source, start - 1, start + (length else source.size - start))
     }
-  })
+
+    end = start + try length
+    proof reading.reads_byte(source, end)
+    from = end + 1
+    if source[end] == ')' {
+      @line += count_line_endings(source[@at..start])
+      @at = from
+      return Span { start, end }
+    }
+  }
+
+  proof reading.finds_no_comment(source, from, source.size)
+  none
+}
+
+fn count_line_endings(text: [u8]) -> Int {
+  var count = 0, previous: u8 = 0
+  for byte in text {
+    if byte == '\r' or (byte == '\n' and previous != '\r') { count += 1 }
+    previous = byte
+  }
+
+  count
 }
 
 spec fn is_token(text: [u8], at: Int, token: Token, end: Int) -> Bool {

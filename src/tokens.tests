@@ -1,3 +1,16 @@
+// A line's code, with its comments left in.
+fn Line.tokens(self, source: [u8]) -> List<Token> {
+  text = source[..@span.end]
+  var tokens = List<Token>(), at = text.skip(@span.start, blanks)
+  while at < text.size {
+    (token, end) = read_token(text, at)
+    tokens.push(token)
+    at = text.skip(end, blanks)
+  }
+
+  tokens
+}
+
 // Shows each line's tokens, with a | after each line.
 fn shown(source: [u8]) -> Text {
   var parts = List<Text>()
@@ -32,9 +45,31 @@ test "the lines cover any input, in order" (source: List<u8>) {
   each_line(source, line => {
     count += 1
     expect line.span.start == at and line.number == count
-    _ = line.tokens(source)
+    expect line.code(source) == line.tokens(source).filter(token => token is not :comment(_))
     at = line.next_start
   })
 
   expect at == source.size
+}
+
+table Piece | text: Str {
+  open      | "("
+  close     | ")"
+  lf        | "\n"
+  cr        | "\r"
+  word      | "T1"
+}
+
+test "finds the same comments as reading line by line" (pieces: List<Piece>) {
+  source = pieces.map(piece => piece.text).join("")
+  var comments = Comments {}
+  each_line(source, line => {
+    for token in line.tokens(source) {
+      if token is :comment(span) {
+        expect comments.next(source) == span and comments.line == line.number
+      }
+    }
+  })
+
+  expect comments.next(source) is none
 }

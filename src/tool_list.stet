@@ -13,6 +13,7 @@ pub const name_characters =
   ascii_set_where(c => c is 'A'..='Z' | 'a'..='z' | '0'..='9' | '-' | '_' | '.')
 
 pub type ToolList { pub readonly machine: Text, pub readonly cutters: Map<Int, Cutter> }
+  claim @machine.size > 0 and every byte in @machine.bytes { name_characters.has(byte) }
   claim every tool, cutter in @cutters { cutter.tool == tool }
   // An offset belongs to just one cutter.
   claim every _, a in @cutters {

@@ -212,3 +212,26 @@ pub proof fn reads_new_number(text: [u8], was: [u8], now: [u8], rest: [u8]) {
     now,
   )
 }
+
+pub proof fn finds_no_comment(text: [u8], start: Int, end: Int) {
+  require 0 <= start <= end <= text.size, read(text[..start]).place != :in_comment
+  require every at in start..end { text[at] != '(' }
+  claim read(text[..end]).place != :in_comment
+    and comments_of(text[..end]) == comments_of(text[..start])
+
+  if start < end {
+    finds_no_comment(text, start, end - 1)
+    reads_byte(text, end - 1)
+  }
+}
+
+pub proof fn opens_comment(text: [u8], open: Int, end: Int) {
+  require 0 <= open < end <= text.size, read(text[..open]).place != :in_comment, text[open] == '('
+  require every at in open + 1..end { fits_in_comment(text[at]) }
+  claim read(text[..end]).place == :in_comment
+    and comments_of(text[..end]) == comments_of(text[..open])
+  claim open_comment(text[..end]) == text[open + 1..end]
+
+  if open + 1 < end { opens_comment(text, open, end - 1) }
+  reads_byte(text, end - 1)
+}

@@ -1,0 +1,49 @@
+// Which machine a program is labeled for, for claims to use.
+import ./reading { comments_of, is_blank }
+
+// The program has one setup comment, which names this machine and no other.
+pub spec fn is_labeled_for(text: [u8], machine: [u8]) -> Bool {
+  label_of(text) is some(name) and name.equals_no_case_ascii(machine)
+}
+
+pub spec fn label_of(text: [u8]) -> [u8]? {
+  comments = setup_comments(text)
+  if comments.size == 1 { machine_in(comments[0]) } else { none }
+}
+
+pub spec fn setup_comments(text: [u8]) -> [[u8]] { comments_of(text).filter(is_setup_comment) }
+
+pub spec fn is_setup_comment(comment: [u8]) -> Bool {
+  start = comment.find_where(byte => not byte.is_space()) else comment.size
+  begins_with(comment[start..], "SETUP") and after_key(comment, "MACHINE") is not none
+}
+
+pub spec fn machine_in(comment: [u8]) -> [u8]? {
+  value = try after_key(comment, "MACHINE")
+  end = value.find_where(byte => not is_in_name(byte)) else value.size
+  if end > 0 and after_key(value[end..], "MACHINE") is none { value[..end] } else { none }
+}
+
+pub spec fn is_in_name(byte: u8) -> Bool {
+  byte is 'A'..='Z' | 'a'..='z' | '0'..='9' | '-' | '_' | '.'
+}
+
+// All that follows the first `KEY=` or `KEY:`, which may be in either case and have blanks by the
+// sign.
+pub spec fn after_key(text: [u8], key: [u8]) -> [u8]? {
+  if text.is_empty() { return none }
+  if begins_with(text, key) {
+    rest = after_blanks(text[key.size..])
+    if rest.first() is some('=' | ':') { return after_blanks(rest[1..]) }
+  }
+
+  after_key(text[1..], key)
+}
+
+pub spec fn begins_with(text: [u8], key: [u8]) -> Bool {
+  text.size >= key.size and text[..key.size].equals_no_case_ascii(key)
+}
+
+pub spec fn after_blanks(text: [u8]) -> [u8] {
+  text[text.find_where(byte => not is_blank(byte)) else text.size..]
+}
