@@ -8,7 +8,7 @@ import ./reading { is_line_start, is_number_of, line_index, lines_of, read, word
 import ./tokens { Line, Span, Token, Word }
 
 // The number after a T, an H or a D, and where its digits are.
-pub data Call { number: Int, digits: Span }
+pub data Call { number: Int, digits: Span } where number >= 0
 
 pub type Switch = on | off
 

@@ -10,8 +10,38 @@ import ./tokens { Span, digits }
 
 pub data Edit { span: Span, text: Text }
 
+// The edit writes the call's number, and nothing but digits, just where its old digits were.
+pub spec fn writes(change: Edit, call: Call?) -> Bool {
+  opaque
+  call is some(found)
+    and change.span == found.digits
+    and change.text.size > 0
+    and (every byte in change.text.bytes { byte is '0'..='9' })
+    and change.text.bytes.parse_digits(10) == found.number
+}
+
+pub spec fn writes_call_of(change: Edit, block: Block) -> Bool {
+  writes(change, block.tool)
+    or writes(change, block.length_offset)
+    or writes(change, block.radius_offset)
+}
+
+pub spec fn is_written(call: Call?, edits: [Edit]) -> Bool {
+  call is none or any change in edits { writes(change, call) }
+}
+
 // The edits that write these blocks' numbers over the old ones.
 pub fn for_blocks(source: [u8], blocks: [Block]) -> List<Edit> {
+  claim every change in result {
+    any block in blocks { writes_call_of(change, block) }
+  }
+
+  claim every block in blocks {
+    is_written(block.tool, result)
+      and is_written(block.length_offset, result)
+      and is_written(block.radius_offset, result)
+  }
+
   var edits = List<Edit>()
   for block in blocks {
     if block.tool is some(call) { edits.push(for_call(source, 'T', call)) }
@@ -27,9 +57,11 @@ pub fn for_call(source: [u8], letter: u8, call: Call) -> Edit {
   // Even a slip in the reader can't make this overwrite a coordinate, a feed or a speed.
   require call.digits.of(source).all(byte => digits.has(byte))
   require source[..call.digits.start].trim_end().last()?.upper_ascii() == letter
+  claim writes(result, call)
 
   written = call.digits.of(source)
   width = if written.starts_with("0") { written.size } else { 1 }
+  proof number_reads_back(call.number, width)
   Edit { span: call.digits, text: call.number.zero_pad(width) }
 }
 

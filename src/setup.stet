@@ -4,10 +4,10 @@
 //
 // Only those two fields are rewritten. Elsewhere in a comment, D2 or H13 may well be a tool steel.
 import ./blocks { Block, Call }
-import ./edits { Edit }
+import ./edits { Edit, adds_wordless_line }
 import ./labels { after_key, is_setup_comment, label_of, machine_in, setup_comments }
 import ./problem { Problem }
-import ./reading
+import ./reading { fits_in_comment, is_line_end, read, top_of }
 import ./tokens { Span, blanks, digits }
 import ./tool_list { name_characters }
 
@@ -123,8 +123,22 @@ fn find_field(source: [u8], contents: Span, key: Str) -> Size? {
   none
 }
 
+pub spec fn Comment.encloses(self, span: Span) -> Bool {
+  @contents.start <= span.start < span.end <= @contents.end
+}
+
 // Returns a block with a T for each tool in the list, which runs to the comment's end.
 pub fn Comment.tools(self, source: [u8]) -> List<Block> {
+  claim if succeeds {
+    every block in result {
+      block.tool is some(call)
+        and @encloses(call.digits)
+        and not block.changes_tool
+        and block.length_offset is none
+        and block.radius_offset is none
+    }
+  }
+
   text = source[..@contents.end]
 
   // The machine's name may itself end with TOOLS.
@@ -144,24 +158,92 @@ pub fn Comment.tools(self, source: [u8]) -> List<Block> {
   tools
 }
 
+// The edit changes some of the setup comment's contents, and they're still a comment.
+pub spec fn is_inside(change: Edit, source: [u8]) -> Bool {
+  edits.stays_in_comment(change, source) and any contents: Span {
+    reading.is_comment(source, contents.start, contents.end)
+      and is_setup_comment(source[contents.start..contents.end])
+      and contents.start <= change.span.start
+      and change.span.end <= contents.end
+  }
+}
+
+pub proof fn encloses_edit(comment: Comment, change: Edit, source: [u8]) {
+  claim if comment.is_in(source)
+      and comment.encloses(change.span)
+      and (every byte in change.text.bytes { fits_in_comment(byte) }) {
+    is_inside(change, source)
+  }
+
+  if comment.is_in(source) and comment.encloses(change.span) {
+    reading.opens_comment(source, comment.contents.start - 1, change.span.start)
+  }
+}
+
+// The edit gives a line of its own to a setup comment, in a program that had none.
+pub spec fn is_new_label(change: Edit, source: [u8], machine: [u8]) -> Bool {
+  text = "(SETUP MACHINE=" + machine + ")"
+  newlines: [[u8]] = ["\n", "\r", "\r\n"]
+  setup_comments(source).is_empty()
+    and adds_wordless_line(change, source)
+    and any newline in newlines {
+      change.text.bytes == newline + text or change.text.bytes == text + newline
+    }
+}
+
 // The edit that labels the program for this machine, by adding a comment if there's none.
 pub fn label(source: [u8], comment: Comment?, machine: Str) -> Edit {
+  proved require every byte in machine.bytes { name_characters.has(byte) }
+  proved require if comment is some(found) {
+    found.is_in(source)
+  } else {
+    setup_comments(source).is_empty()
+  }
+
+  claim is_inside(result, source) or is_new_label(result, source, machine) by {
+    if comment is some(found) { encloses_edit(found, result, source) }
+  }
+
   if comment is some(found) { return Edit { span: found.machine, text: machine } }
 
   text = "(SETUP MACHINE={machine})"
   newline = first_line_ending(source)
+  spec contents = "SETUP MACHINE=" + machine.bytes
+  prove text.bytes == ['('] + contents + [')']
   if end_of_heading(source) is some(end) {
+    proof {
+      reading.reads_newline(source[..end], newline)
+      reading.reads_whole_comment(source[..end] + newline.bytes, contents)
+      prove source[..end] + (newline.bytes + text.bytes)
+        == source[..end] + newline.bytes + (['('] + contents + [')'])
+    }
+
     Edit { span: Span { start: end, end }, text: "{newline}{text}" }
   } else {
     start = tokens.start_of(source)
+    proof {
+      reading.reads_whole_comment(source[..start], contents)
+      reading.reads_newline(source[..start] + text.bytes, newline)
+      prove source[..start] + (text.bytes + newline.bytes)
+        == source[..start] + text.bytes + newline.bytes
+    }
+
     Edit { span: Span { start, end: start }, text: "{text}{newline}" }
   }
 }
 
 // A control expects the opening % and the program's number to come before anything else.
 fn end_of_heading(source: [u8]) -> Size? {
+  claim if result is some(at) {
+    top_of(source) < at <= source.size and is_line_end(source, at)
+  }
+
   var end: Size? = none, has_code = false
   tokens.each_line(source, line => {
+    invariant if end is some(at) {
+      top_of(source) < at <= source.size and is_line_end(source, at)
+    }
+
     if has_code { return }
     match line.code(source).first() {
       none => {}
@@ -177,6 +259,8 @@ fn end_of_heading(source: [u8]) -> Size? {
 }
 
 fn first_line_ending(source: [u8]) -> Str {
+  claim result == "\n" or result == "\r" or result == "\r\n"
+
   at = source.find_in(tokens.line_endings) else return "\n"
   if source[at..].starts_with("\r\n") { "\r\n" } else if source[at] == '\r' { "\r" } else { "\n" }
 }

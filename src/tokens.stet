@@ -37,6 +37,7 @@ pub fn Span.whole_number(self, source: [u8]) -> Int? { Int.of(try @of(source).pa
 
 // Where the first line begins.
 pub fn start_of(source: [u8]) -> Size {
+  claim result == reading.top_of(source)
   claim is_line_start(source, result) and read(source[..result]).lines.is_empty()
 
   if source.starts_with(byte_order_mark) {
@@ -55,6 +56,8 @@ pub fn start_of(source: [u8]) -> Size {
 pub fn each_line<E>(source: [u8], handle: fn(Line) fails E) {
   var start = start_of(source), number = 1
   while start < source.size {
+    invariant start >= reading.top_of(source)
+
     line = line_at(source, start, number)
     handle(line)
     start = line.next_start
@@ -106,6 +109,7 @@ pub spec fn is_code_of(code: [Token], source: [u8], start: Int, end: Int) -> Boo
 
 // The line's tokens, apart from its comments.
 pub fn Line.code(self, source: [u8]) -> List<Token> {
+  claim result.is_empty() or @span.start < @span.end
   claim if is_line(source, self) and is_line_start(source, @span.start) and result.all(is_plain) {
     is_code_of(result, source, @span.start, @span.end)
   }

@@ -235,3 +235,21 @@ pub proof fn opens_comment(text: [u8], open: Int, end: Int) {
   if open + 1 < end { opens_comment(text, open, end - 1) }
   reads_byte(text, end - 1)
 }
+
+pub proof fn reads_newline(text: [u8], newline: [u8]) {
+  require 1 <= newline.size <= 2, every byte in newline { ends_line(byte) }
+  claim read(text + newline) == read(text).after('\n')
+
+  reads_last(text, newline)
+  reads_last(text, newline[..1])
+}
+
+pub proof fn reads_whole_comment(text: [u8], contents: [u8]) {
+  require read(text).place == :between_words, every byte in contents { fits_in_comment(byte) }
+  claim read(text + (['('] + contents + [')'])) == read(text)
+
+  reads_last(text, ['('])
+  reads_more_comment(text + ['('], contents)
+  reads_last(text + ['('] + contents, [')'])
+  prove text + (['('] + contents + [')']) == text + ['('] + contents + [')']
+}
