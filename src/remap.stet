@@ -1,14 +1,17 @@
 // The whole job, from one program's bytes to another's. It uses no files.
+part proofs/remap
+
 import ./blocks { Block, Call }
-import ./edits
+import ./edits { Edit }
 import ./matching { Match }
 import ./mentions { StaleMention }
 import ./labels { is_labeled_for, setup_comments }
 import ./meaning
-import ./reading { is_number_of, line_index, lines_of, word_index }
+import ./reading { Word, is_number_of, line_index, lines_of, word_index }
 import ./spindle { last_called, loaded_after }
 import ./modes { Modes }
 import ./renumbering
+import ./rules
 import ./setup
 import ./tool_list { ToolList }
 
@@ -25,7 +28,40 @@ pub fn Outcome.program(self, source: [u8]) -> [u8] {
   }
 }
 
+// The rules hold of the new program's own bytes, as a control would read them.
+pub spec fn keeps_rules(source: [u8], program: [u8], from: ToolList, to: ToolList) -> Bool {
+  opaque
+  before = lines_of(source)
+  after = lines_of(program)
+  (every line in before { meaning.is_understood(line) })
+    and rules.keeps_tuning(before, after)
+    and rules.keeps_cutters(before, after, from, to)
+    and rules.keeps_cutters_apart(before, after)
+    and rules.names_own_offsets(before, from)
+    and rules.names_own_offsets(after, to)
+}
+
+// Spacing, spelling, line endings and the other comments are all as they were.
+pub spec fn keeps_other_bytes(source: [u8], program: [u8], machine: [u8]) -> Bool {
+  any changes: List<Edit> {
+    program == edits.spliced(source, changes, source.size)
+      and every change in changes { is_allowed(change, source, machine) }
+  }
+}
+
+pub spec fn is_allowed(change: Edit, source: [u8], machine: [u8]) -> Bool {
+  opaque
+  edits.replaces_number(change, source)
+    or setup.is_inside(change, source)
+    or setup.is_new_label(change, source, machine)
+}
+
 pub fn remap(source: [u8], from: ToolList, to: ToolList) -> Outcome {
+  claim if succeeds and result is :remapped(done) {
+    keeps_rules(source, done.program, from, to)
+      and keeps_other_bytes(source, done.program, to.machine)
+  }
+
   // A program is left alone if it's labeled for the target, and only then.
   claim is_labeled_for(source, to.machine) == (succeeds and result is :already_labeled)
 
@@ -45,59 +81,46 @@ pub fn remap(source: [u8], from: ToolList, to: ToolList) -> Outcome {
     }
   }
 
+  :remapped(rewrite(source, comment, from, to))
+}
+
+fn rewrite(source: [u8], comment: setup.Comment?, from: ToolList, to: ToolList) -> Remapped {
+  proved require if comment is some(label) {
+    label.is_in(source)
+  } else {
+    setup_comments(source).is_empty()
+  }
+
+  claim if succeeds { keeps_rules(source, result.program, from, to) }
+  claim if succeeds { keeps_other_bytes(source, result.program, to.machine) }
+
   // The comment's tools are planned as calls after the program's end, where none can be loaded.
   var calls = read_calls(source)
+  spec code_calls = calls
   if comment is some(label) { calls += label.tools(source) }
   plan = renumbering.plan(calls, from, to)
 
   var changes = edits.for_blocks(source, plan.blocks)
-  changes.push(setup.label(source, comment, to.machine))
+  proof {
+    prove every at in 0..code_calls.size { calls[..at + 1] == code_calls[..at + 1] }
+    edits_follow_plan(source, comment, calls, code_calls.size, plan, changes, to.machine)
+    checks_every_offset(source, calls, code_calls.size, from)
+  }
+
+  label = setup.label(source, comment, to.machine)
+  proof label_is_harmless(label, source, to.machine)
+  changes.push(label)
   changes.sort_by(change => change.span.start)
-  :remapped(Remapped {
-    program: edits.apply(source, changes),
+  program = edits.apply(source, changes)
+  proof {
+    writes_planned_numbers(source, changes, plan.matches, lines_of(program))
+    rules.follow_from_renumbering(lines_of(source), lines_of(program), plan.matches, from, to)
+  }
+
+  Remapped {
+    program,
     matches: plan.matches.values().sorted_by(pair => pair.from.tool),
     stale_mentions: mentions.find_stale(source, plan.matches, changes),
-  })
-}
-
-// The call is a word of the program, on a line where this tool is loaded.
-spec fn is_real_call(call: Call?, letter: u8, loaded: Int, source: [u8]) -> Bool {
-  found = call else return true
-  lines = lines_of(source)
-  line = line_index(source, found.digits.start)
-  is_number_of(letter, source, found.digits.start, found.digits.end)
-    and lines.get(line)?.get(word_index(source, found.digits.start)) is some(word)
-    and word.letter == letter
-    and meaning.value_of(word) == found.number
-    and loaded == meaning.loaded(lines[..line + 1])
-}
-
-spec fn has_real_calls(block: Block, loaded: Int, source: [u8]) -> Bool {
-  opaque
-  is_real_call(block.tool, 'T', loaded, source)
-    and is_real_call(block.length_offset, 'H', loaded, source)
-    and is_real_call(block.radius_offset, 'D', loaded, source)
-}
-
-spec fn is_at(call: Call?, source: [u8], line: Int, index: Int) -> Bool {
-  call is some(found)
-    and line_index(source, found.digits.start) == line
-    and word_index(source, found.digits.start) == index
-}
-
-spec fn has_call_at(block: Block, source: [u8], line: Int, index: Int) -> Bool {
-  is_at(block.tool, source, line, index)
-    or is_at(block.length_offset, source, line, index)
-    or is_at(block.radius_offset, source, line, index)
-}
-
-// No T, H or D on this line was passed over.
-spec fn has_every_call(calls: [Block], source: [u8], line: Int) -> Bool {
-  words = lines_of(source).get(line) else return false
-  every index, word in words {
-    if meaning.is_call(word.letter) {
-      any block in calls { has_call_at(block, source, line, index) }
-    }
   }
 }
 
@@ -131,7 +154,7 @@ fn read_calls(source: [u8]) -> List<Block> {
     }
 
     invariant loaded_after(calls) == meaning.loaded(lines[..count])
-    invariant last_called(calls) == (meaning.last_number(lines[..count], 'T') else 0)
+    invariant last_called(calls) == meaning.called(lines[..count])
 
     in_force.run(block)
     if block.has_calls() { calls.push(block) }

@@ -9,7 +9,7 @@ import ./tool_list { ToolList }
 pub data Plan { matches: Map<Int, Match>, blocks: List<Block> }
 
 // An empty spindle stays empty, and a cutter is replaced by one that can do its work.
-spec fn is_replaced_well(was: Int, now: Int, from: ToolList, to: ToolList) -> Bool {
+pub spec fn is_replaced_well(was: Int, now: Int, from: ToolList, to: ToolList) -> Bool {
   if was == 0 { return now == 0 }
   from.cutters.get(was) is some(original)
     and to.cutters.get(now) is some(new)
@@ -34,13 +34,60 @@ spec fn keeps_calls(was: Block, now: Block) -> Bool {
     and keeps_call(was.radius_offset, now.radius_offset)
 }
 
+pub spec fn are_good_matches(matches: Map<Int, Match>, from: ToolList, to: ToolList) -> Bool {
+  is_one_to_one(matches) and every tool, pair in matches {
+    from.cutters.get(tool) == pair.from
+      and to.cutters.get(pair.to.tool) == pair.to
+      and cuts_like(pair.to, pair.from)
+  }
+}
+
+// What a T, an H or a D becomes, on a line where this tool was loaded.
+pub spec fn new_number(letter: u8, number: Int, loaded: Int, matches: Map<Int, Match>) -> Int? {
+  if number == 0 { return 0 }
+  pair = try matches.get(if letter == 'T' { number } else { loaded })
+  match letter {
+    'T' => pair.to.tool
+    'H' => pair.to.length_offset
+    else => pair.to.radius_offset
+  }
+}
+
+pub spec fn has_new_number(
+  letter: u8,
+  was: Call?,
+  now: Call?,
+  loaded: Int,
+  matches: Map<Int, Match>,
+) -> Bool {
+  before = was else return now is none
+  now is some(after)
+    and after.digits == before.digits
+    and after.number == new_number(letter, before.number, loaded, matches)
+}
+
+pub spec fn has_new_numbers(was: Block, now: Block, loaded: Int, matches: Map<Int, Match>) -> Bool {
+  has_new_number('T', was.tool, now.tool, loaded, matches)
+    and has_new_number('H', was.length_offset, now.length_offset, loaded, matches)
+    and has_new_number('D', was.radius_offset, now.radius_offset, loaded, matches)
+}
+
 pub fn plan(blocks: [Block], from: ToolList, to: ToolList) -> Plan {
   claim if succeeds {
     result.blocks.size == blocks.size
       and every at, block in blocks { keeps_calls(block, result.blocks[at]) }
   }
 
-  claim if succeeds { offsets_belong(result.blocks, to) }
+  claim if succeeds {
+    offsets_belong(blocks, from) and offsets_belong(result.blocks, to)
+  }
+
+  claim if succeeds { are_good_matches(result.matches, from, to) }
+  claim if succeeds {
+    every at, block in blocks {
+      has_new_numbers(block, result.blocks[at], loaded_after(blocks[..at + 1]), result.matches)
+    }
+  }
 
   // At every line, the spindle holds a cutter that can do the work of the one that it held before.
   claim if succeeds {
@@ -66,22 +113,14 @@ pub fn plan(blocks: [Block], from: ToolList, to: ToolList) -> Plan {
 }
 
 fn match_called_tools(blocks: [Block], from: ToolList, to: ToolList) -> Map<Int, Match> {
-  claim if succeeds {
-    every tool, pair in result {
-      from.cutters.get(tool) == pair.from
-        and to.cutters.get(pair.to.tool) == pair.to
-        and cuts_like(pair.to, pair.from)
-    }
-  }
-
-  claim if succeeds { is_one_to_one(result) }
+  claim if succeeds { are_good_matches(result, from, to) }
 
   called = Set.of(blocks.filter_map(block => block.tool?.number))
   needed = from.cutters.values().filter(cutter => called.has(cutter.tool))
   matching.match_cutters(needed, to.cutters.values())
 }
 
-spec fn becomes(was: Int, now: Int, matches: Map<Int, Match>) -> Bool {
+pub spec fn becomes(was: Int, now: Int, matches: Map<Int, Match>) -> Bool {
   if was == 0 { now == 0 } else { matches.get(was) is some(pair) and now == pair.to.tool }
 }
 
@@ -95,6 +134,10 @@ spec fn has_new_offsets(block: Block, loaded: Int, matches: Map<Int, Match>) -> 
 fn renumber(blocks: [Block], matches: Map<Int, Match>) -> List<Block> {
   claim result.size == blocks.size
   claim every at, block in blocks { keeps_calls(block, result[at]) }
+  claim every at, block in blocks {
+    has_new_numbers(block, result[at], loaded_after(blocks[..at + 1]), matches)
+  }
+
   claim every at, block in result {
     has_new_offsets(block, loaded_after(blocks[..at + 1]), matches)
   }

@@ -1,0 +1,179 @@
+part of remap
+
+// The call is a word of the program, on a line where this tool is loaded.
+spec fn is_real_call(call: Call?, letter: u8, loaded: Int, source: [u8]) -> Bool {
+  found = call else return true
+  lines = lines_of(source)
+  line = line_index(source, found.digits.start)
+  is_number_of(letter, source, found.digits.start, found.digits.end)
+    and lines.get(line)?.get(word_index(source, found.digits.start)) is some(word)
+    and word.letter == letter
+    and meaning.value_of(word) == found.number
+    and loaded == meaning.loaded(lines[..line + 1])
+}
+
+spec fn has_real_calls(block: Block, loaded: Int, source: [u8]) -> Bool {
+  opaque
+  is_real_call(block.tool, 'T', loaded, source)
+    and is_real_call(block.length_offset, 'H', loaded, source)
+    and is_real_call(block.radius_offset, 'D', loaded, source)
+}
+
+spec fn is_at(call: Call?, source: [u8], line: Int, index: Int) -> Bool {
+  call is some(found)
+    and line_index(source, found.digits.start) == line
+    and word_index(source, found.digits.start) == index
+}
+
+spec fn has_call_at(block: Block, source: [u8], line: Int, index: Int) -> Bool {
+  is_at(block.tool, source, line, index)
+    or is_at(block.length_offset, source, line, index)
+    or is_at(block.radius_offset, source, line, index)
+}
+
+// No T, H or D on this line was passed over.
+spec fn has_every_call(calls: [Block], source: [u8], line: Int) -> Bool {
+  words = lines_of(source).get(line) else return false
+  every index, word in words {
+    if meaning.is_call(word.letter) {
+      any block in calls { has_call_at(block, source, line, index) }
+    }
+  }
+}
+
+// The first `count` blocks hold all of the program's calls.
+spec fn are_calls_of(calls: [Block], count: Int, source: [u8]) -> Bool {
+  0 <= count <= calls.size
+    and (every line in 0..lines_of(source).size { has_every_call(calls[..count], source, line) })
+    and (every at in 0..count {
+      has_real_calls(calls[at], loaded_after(calls[..at + 1]), source)
+    })
+}
+
+// If the edit replaces a word's number, it's with the one that the matches give it.
+spec fn is_planned(change: Edit, source: [u8], matches: Map<Int, Match>) -> Bool {
+  opaque
+  if not edits.replaces_number(change, source) { return true }
+  lines = lines_of(source)
+  line = line_index(source, change.span.start)
+  lines.get(line)?.get(word_index(source, change.span.start)) is some(word)
+    and rules.is_word_renumbered(
+      word,
+      Word { ..word, number: change.text.bytes },
+      meaning.loaded(lines[..line + 1]),
+      matches,
+    )
+    and meaning.is_call(word.letter)
+}
+
+spec fn replace_every_call(changes: [Edit], source: [u8]) -> Bool {
+  every line, words in lines_of(source) {
+    every index, word in words {
+      if meaning.is_call(word.letter) {
+        any change in changes { edits.replaces_word(change, source, line, index) }
+      }
+    }
+  }
+}
+
+proof fn edit_follows_plan(
+  source: [u8],
+  was: Block,
+  now: Block,
+  loaded: Int,
+  matches: Map<Int, Match>,
+  change: Edit,
+) {
+  require has_real_calls(was, loaded, source),
+    renumbering.has_new_numbers(was, now, loaded, matches)
+  require edits.writes_call_of(change, now)
+  claim edits.replaces_number(change, source) and is_planned(change, source, matches)
+}
+
+proof fn edits_follow_plan(
+  source: [u8],
+  comment: setup.Comment?,
+  calls: [Block],
+  count: Int,
+  plan: renumbering.Plan,
+  changes: [Edit],
+  machine: [u8],
+) {
+  require are_calls_of(calls, count, source), plan.blocks.size == calls.size
+  require every at in count..calls.size {
+    comment is some(label)
+      and label.is_in(source)
+      and calls[at].tool is some(call)
+      and label.encloses(call.digits)
+      and calls[at].length_offset is none
+      and calls[at].radius_offset is none
+  }
+
+  require every at, block in calls {
+    renumbering.has_new_numbers(block, plan.blocks[at], loaded_after(calls[..at + 1]), plan.matches)
+  }
+
+  require every change in changes {
+    any block in plan.blocks { edits.writes_call_of(change, block) }
+  }
+
+  require every block in plan.blocks {
+    edits.is_written(block.tool, changes)
+      and edits.is_written(block.length_offset, changes)
+      and edits.is_written(block.radius_offset, changes)
+  }
+
+  claim every change in changes {
+    is_allowed(change, source, machine)
+      and edits.is_harmless(change, source)
+      and is_planned(change, source, plan.matches)
+  }
+
+  claim replace_every_call(changes, source)
+
+  prove every change in changes {
+    is_allowed(change, source, machine)
+      and edits.is_harmless(change, source)
+      and is_planned(change, source, plan.matches)
+  } by {
+    if plan.blocks.find_where(block => edits.writes_call_of(change, block)) is some(at) {
+      if at < count {
+        edit_follows_plan(
+          source,
+          calls[at],
+          plan.blocks[at],
+          loaded_after(calls[..at + 1]),
+          plan.matches,
+          change,
+        )
+      } else if comment is some(label) {
+        setup.encloses_edit(label, change, source)
+        label_is_harmless(change, source, machine)
+      }
+    }
+  }
+}
+
+proof fn label_is_harmless(change: Edit, source: [u8], machine: [u8]) {
+  require setup.is_inside(change, source) or setup.is_new_label(change, source, machine)
+  claim is_allowed(change, source, machine)
+    and edits.is_harmless(change, source)
+    and not edits.replaces_number(change, source)
+}
+
+proof fn checks_every_offset(source: [u8], calls: [Block], count: Int, from: ToolList) {
+  require are_calls_of(calls, count, source), spindle.offsets_belong(calls, from)
+  claim rules.names_own_offsets(lines_of(source), from)
+}
+
+proof fn writes_planned_numbers(
+  source: [u8],
+  changes: [Edit],
+  matches: Map<Int, Match>,
+  after: [[Word]],
+) {
+  require every change in changes { is_planned(change, source, matches) }
+  require replace_every_call(changes, source),
+    edits.differs_only_by(changes, source, lines_of(source), after)
+  claim rules.is_renumbered(lines_of(source), after, matches)
+}

@@ -1,0 +1,60 @@
+// The rules of NOTES.md, for claims to use. `before` is the lines of the program that was given,
+// and `after` is the lines of the one that's written.
+part proofs/rules
+
+import ./matching { Match }
+import ./meaning { is_call, loaded, value_of }
+import ./reading { Word }
+import ./renumbering { are_good_matches, becomes, is_replaced_well, new_number }
+import ./tool_list { ToolList }
+
+// The same words are on the same lines, and only a T, an H or a D can have another number.
+pub spec fn keeps_tuning(before: [[Word]], after: [[Word]]) -> Bool {
+  after.size == before.size and every at, line in before { keeps_words(line, after[at]) }
+}
+
+pub spec fn keeps_words(was: [Word], now: [Word]) -> Bool {
+  now.size == was.size and every at, word in was {
+    now[at].letter == word.letter
+      and if is_call(word.letter) {
+        value_of(now[at]) is some(number) and (number == 0) == (value_of(word) == 0)
+      } else {
+        now[at].number == word.number
+      }
+  }
+}
+
+// At every line, the cutter that's loaded and the one that was called last can each do the work of
+// the one that it replaces.
+pub spec fn keeps_cutters(before: [[Word]], after: [[Word]], from: ToolList, to: ToolList) -> Bool {
+  after.size == before.size and every end in 0..=before.size {
+    is_replaced_well(loaded(before[..end]), loaded(after[..end]), from, to)
+      and is_replaced_well(meaning.called(before[..end]), meaning.called(after[..end]), from, to)
+  }
+}
+
+// Two lines share a cutter only if they did before, and always if they did.
+pub spec fn keeps_cutters_apart(before: [[Word]], after: [[Word]]) -> Bool {
+  after.size == before.size and every a in 0..=before.size {
+    every b in 0..=before.size {
+      (loaded(after[..a]) == loaded(after[..b])) == (loaded(before[..a]) == loaded(before[..b]))
+    }
+  }
+}
+
+// Every H and D is 0, or belongs to the cutter that's loaded at its line.
+pub spec fn names_own_offsets(lines: [[Word]], list: ToolList) -> Bool {
+  every at, line in lines {
+    every word in line {
+      if word.letter is 'H' | 'D' {
+        is_own_offset(word.letter, value_of(word), loaded(lines[..at + 1]), list)
+      }
+    }
+  }
+}
+
+pub spec fn is_own_offset(letter: u8, number: Int?, tool: Int, list: ToolList) -> Bool {
+  if number == 0 { return true }
+  list.cutters.get(tool) is some(cutter)
+    and number == if letter == 'H' { cutter.length_offset } else { cutter.radius_offset }
+}
