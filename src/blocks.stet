@@ -3,6 +3,7 @@
 // Codes are listed and not just passed over, since an unknown one may choose a tool or an offset in
 // a way that isn't tracked here, as macros, subprograms and G10 do.
 import ./meaning
+import ./moves
 import ./problem { Problem }
 import ./reading { is_line_start, is_number_of, line_index, lines_of, read, word_index }
 import ./tokens { Line, Span, Token, Word }
@@ -47,6 +48,32 @@ pub spec fn describes(block: Block, words: [reading.Word], source: [u8], line: I
     and is_call_in(block.length_offset, 'H', words, source, line)
     and is_call_in(block.radius_offset, 'D', words, source, line)
     and block.changes_tool == meaning.changes_tool(words)
+    and describes_moves(block, words)
+}
+
+pub spec fn describes_moves(block: Block, words: [reading.Word]) -> Bool {
+  block.length_switch == switch_in(words, :length)
+    and block.radius_switch == switch_in(words, :radius)
+    and block.feed_switch == switch_in(words, :feed)
+    and block.cycle_switch == switch_in(words, :cycle)
+    and block.absolute_switch == switch_in(words, :absolute)
+    and block.has_x == meaning.has_letter(words, 'X')
+    and block.has_z == meaning.has_letter(words, 'Z')
+    and block.has_nonzero_z == moves.has_nonzero_z(words)
+    and block.has_other_coordinates == moves.has_other_coordinates(words)
+    and block.dwells == moves.dwells(words)
+    and block.goes_home == moves.goes_home(words)
+    and block.ignores_offsets == moves.leaves_work(words)
+}
+
+pub spec fn switch_in(words: [reading.Word], mode: moves.Mode) -> Switch? {
+  if moves.starts(words, mode) { :on } else if moves.ends(words, mode) { :off } else { none }
+}
+
+// A line that may be skipped leaves the offsets as they are.
+pub spec fn describes_skipping(block: Block, words: [reading.Word]) -> Bool {
+  block.is_optional == meaning.is_optional(words)
+    and (if block.is_optional { block.length_switch is none and block.radius_switch is none })
 }
 
 // The call is the only word with this letter, if there is one, and knows just where its digits are.
@@ -91,6 +118,7 @@ pub fn Reader.next(edit self, source: [u8]) -> Block? {
   claim if succeeds and result is some(block) {
     count < lines.size
       and describes(block, lines[count], source, count)
+      and describes_skipping(block, lines[count])
       and meaning.is_understood(lines[count])
       and @is_between_lines(source)
       and @lines_read(source) == count + 1
@@ -120,6 +148,7 @@ fn read_block(source: [u8], line: Line) -> Block? {
     if result is some(block) {
       lines_of(source[..line.span.end]) == earlier + [words]
         and describes(block, words, source, earlier.size)
+        and describes_skipping(block, words)
         and meaning.is_understood(words)
     } else {
       lines_of(source[..line.span.end]) == earlier
@@ -133,6 +162,7 @@ fn read_block(source: [u8], line: Line) -> Block? {
   var block = Block { line: line.number }, has_words = false
   for at, token in code {
     invariant every i in 0..at { tokens.is_plain(code[i]) }
+    invariant not block.is_optional
     invariant has_words == (any i in 0..at { code[i] is :word(_) })
     invariant every i in 1..at { code[i] is not :other('/') }
     invariant if is_plain {
@@ -179,6 +209,10 @@ fn Block.make_optional(edit self) {
 }
 
 fn Block.add(edit self, word: Word, source: [u8]) {
+  claim if succeeds and source.slice(word.number.start, word.number.end) is some(number) {
+    meaning.is_supported(reading.Word { letter: word.letter, number })
+  }
+
   match word.letter {
     'T' => @tool = @only_call(@tool, word, source)
     'H' => @length_offset = @only_call(@length_offset, word, source)

@@ -39,6 +39,16 @@ pub spec fn loaded(lines: [[Word]]) -> Int {
   if changes_tool(last) { called(lines) } else { loaded(lines[..lines.size - 1]) }
 }
 
+// The tool that was loaded when the last H, or the last D, was given.
+pub spec fn loaded_at_last(lines: [[Word]], letter: u8) -> Int {
+  last = lines.last() else return 0
+  if number_in(last, letter) is none {
+    loaded_at_last(lines[..lines.size - 1], letter)
+  } else {
+    loaded(lines)
+  }
+}
+
 // Every word is in README.md's subset, and it's clear which T, H and D the line gives.
 pub spec fn is_understood(line: [Word]) -> Bool {
   (every word in line { is_supported(word) })

@@ -2,6 +2,9 @@
 // it. Some controls cancel offsets at a tool change and some don't, so a program that relies on
 // that may be safe on one machine and crash the next.
 import ./blocks { Block, Call, Switch }
+import ./meaning { last_number, loaded_at_last }
+import ./moves { is_on_after }
+import ./reading { Word }
 import ./spindle { Spindle }
 
 // Whose offset the control holds. That the number is that cutter's own is for spindle.check to say.
@@ -20,9 +23,56 @@ pub data Modes {
 // A program may begin in G1 or in G90, but a reset ends a drilling cycle.
 data Motion { may_feed: Bool = true, may_drill: Bool = false, may_be_absolute: Bool = true }
 
+// This is the control's state after these lines.
+pub spec fn Modes.follows(self, lines: [[Word]]) -> Bool {
+  opaque
+  @spindle.loaded == meaning.loaded(lines)
+    and (@spindle.waiting else @spindle.loaded) == meaning.called(lines)
+    and @has_changed_tool == lines.any(meaning.changes_tool)
+    and @length.follows(lines, 'H', :length)
+    and @radius.follows(lines, 'D', :radius)
+    and @motion.may_feed == is_on_after(lines, :feed)
+    and @motion.may_drill == is_on_after(lines, :cycle)
+    and @motion.may_be_absolute == is_on_after(lines, :absolute)
+}
+
+spec fn Offset.follows(self, lines: [[Word]], letter: u8, mode: moves.Mode) -> Bool {
+  (@switch == :on) == is_on_after(lines, mode) and match @owner {
+    :unknown => last_number(lines, letter) is none
+    :nobody => last_number(lines, letter) == 0
+    :tool(tool) => last_number(lines, letter) is not none and tool == loaded_at_last(lines, letter)
+  }
+}
+
+// The last H or D was 0, or was given for the cutter that's loaded now.
+pub spec fn is_current(lines: [[Word]], letter: u8) -> Bool {
+  last_number(lines, letter) is some(number)
+    and (number == 0 or loaded_at_last(lines, letter) == meaning.loaded(lines))
+}
+
+pub spec fn is_safe(lines: [[Word]], at: Int) -> Bool {
+  opaque
+  line = lines.get(at) else return false
+  (if moves.may_cut(lines[..at], line) { lines[..at + 1].any(meaning.changes_tool) })
+    and (if moves.uses_length(lines[..at], line) { is_current(lines[..at + 1], 'H') })
+    and (if moves.is_on(lines[..at], line, :radius) { is_current(lines[..at + 1], 'D') })
+}
+
 // Fails if the block would use an offset that doesn't belong to the loaded cutter, or would cut
 // with whatever the last job left in the spindle.
 pub fn Modes.run(edit self, block: Block) {
+  claim every source: List<u8> {
+    lines = reading.lines_of(source)
+    every at, line in lines {
+      if succeeds
+          and (old self).follows(lines[..at])
+          and blocks.describes(block, line, source, at)
+          and blocks.describes_skipping(block, line) {
+        @follows(lines[..at + 1]) and is_safe(lines, at)
+      }
+    }
+  }
+
   @spindle = @spindle.after(block)
   if block.changes_tool { @has_changed_tool = true }
   @length.update(block.length_offset, block.length_switch, @spindle.loaded)

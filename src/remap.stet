@@ -39,6 +39,8 @@ pub spec fn keeps_rules(source: [u8], program: [u8], from: ToolList, to: ToolLis
     and rules.keeps_cutters_apart(before, after)
     and rules.names_own_offsets(before, from)
     and rules.names_own_offsets(after, to)
+    and rules.uses_own_offsets(after, to)
+    and rules.cuts_after_tool_change(after)
 }
 
 // Spacing, spelling, line endings and the other comments are all as they were.
@@ -115,6 +117,7 @@ fn rewrite(source: [u8], comment: setup.Comment?, from: ToolList, to: ToolList) 
   proof {
     writes_planned_numbers(source, changes, plan.matches, lines_of(program))
     rules.follow_from_renumbering(lines_of(source), lines_of(program), plan.matches, from, to)
+    rules.stays_safe(lines_of(source), lines_of(program), plan.matches, from, to)
   }
 
   Remapped {
@@ -141,6 +144,10 @@ fn read_calls(source: [u8]) -> List<Block> {
     }
   }
 
+  claim if succeeds {
+    every line in 0..lines.size { modes.is_safe(lines, line) }
+  }
+
   var calls = List<Block>(), in_force = Modes {}, reader = blocks.Reader(source)
   spec var count = 0
   while reader.next(source) is some(block) {
@@ -155,8 +162,11 @@ fn read_calls(source: [u8]) -> List<Block> {
 
     invariant loaded_after(calls) == meaning.loaded(lines[..count])
     invariant last_called(calls) == meaning.called(lines[..count])
+    invariant in_force.follows(lines[..count])
+    invariant every line in 0..count { modes.is_safe(lines, line) }
 
     in_force.run(block)
+    proof reads_one_block(source, count, calls, block)
     if block.has_calls() { calls.push(block) }
     spec count += 1
   }

@@ -4,6 +4,8 @@ part proofs/rules
 
 import ./matching { Match }
 import ./meaning { is_call, loaded, value_of }
+import ./modes
+import ./moves
 import ./reading { Word }
 import ./renumbering { are_good_matches, becomes, is_replaced_well, new_number }
 import ./tool_list { ToolList }
@@ -50,6 +52,27 @@ pub spec fn names_own_offsets(lines: [[Word]], list: ToolList) -> Bool {
         is_own_offset(word.letter, value_of(word), loaded(lines[..at + 1]), list)
       }
     }
+  }
+}
+
+// So does an offset that a line uses without naming it, which is the last one that was given.
+pub spec fn uses_own_offsets(lines: [[Word]], list: ToolList) -> Bool {
+  every at, line in lines {
+    (if moves.uses_length(lines[..at], line) { is_last_offset_own('H', lines[..at + 1], list) })
+      and (if moves.is_on(lines[..at], line, :radius) {
+        is_last_offset_own('D', lines[..at + 1], list)
+      })
+  }
+}
+
+pub spec fn is_last_offset_own(letter: u8, lines: [[Word]], list: ToolList) -> Bool {
+  is_own_offset(letter, meaning.last_number(lines, letter), loaded(lines), list)
+}
+
+// Nothing is cut with whatever the last job left in the spindle.
+pub spec fn cuts_after_tool_change(lines: [[Word]]) -> Bool {
+  every at, line in lines {
+    if moves.may_cut(lines[..at], line) { lines[..at + 1].any(meaning.changes_tool) }
   }
 }
 

@@ -41,6 +41,21 @@ spec fn has_every_call(calls: [Block], source: [u8], line: Int) -> Bool {
   }
 }
 
+// One step of `read_calls`.
+proof fn reads_one_block(source: [u8], line: Int, calls: [Block], block: Block) {
+  spec lines = lines_of(source)
+
+  require 0 <= line < lines.size, blocks.describes(block, lines[line], source, line)
+  require loaded_after(calls) == meaning.loaded(lines[..line]),
+    last_called(calls) == meaning.called(lines[..line])
+
+  spec kept = if block.has_calls() { calls + [block] } else { calls }
+  claim loaded_after(kept) == meaning.loaded(lines[..line + 1])
+    and last_called(kept) == meaning.called(lines[..line + 1])
+  claim has_real_calls(block, meaning.loaded(lines[..line + 1]), source)
+  claim has_every_call(kept, source, line)
+}
+
 // The first `count` blocks hold all of the program's calls.
 spec fn are_calls_of(calls: [Block], count: Int, source: [u8]) -> Bool {
   0 <= count <= calls.size

@@ -69,3 +69,103 @@ pub proof fn follow_from_renumbering(
     follows_tools(before, after, matches, end)
   }
 }
+
+proof fn follows_offsets(
+  before: [[Word]],
+  after: [[Word]],
+  matches: Map<Int, Match>,
+  end: Int,
+  letter: u8,
+) {
+  require is_renumbered(before, after, matches), 0 <= end <= before.size, letter is 'H' | 'D'
+  claim if meaning.last_number(before[..end], letter) is some(number) {
+    meaning.last_number(after[..end], letter) is some(new)
+      and new == new_number(letter, number, meaning.loaded_at_last(before[..end], letter), matches)
+  }
+
+  if end > 0 {
+    follows_offsets(before, after, matches, end - 1, letter)
+    follows_line(before[end - 1], after[end - 1], loaded(before[..end]), matches, letter)
+  }
+}
+
+proof fn keeps_switches(was: [Word], now: [Word], mode: moves.Mode) {
+  require keeps_words(was, now)
+  claim moves.starts(now, mode) == moves.starts(was, mode)
+    and moves.ends(now, mode) == moves.ends(was, mode)
+  claim meaning.is_optional(now) == meaning.is_optional(was)
+}
+
+proof fn keeps_mode(before: [[Word]], after: [[Word]], end: Int, mode: moves.Mode) {
+  require keeps_tuning(before, after), 0 <= end <= before.size
+  claim moves.is_on_after(after[..end], mode) == moves.is_on_after(before[..end], mode)
+
+  if end > 0 {
+    keeps_mode(before, after, end - 1, mode)
+    keeps_switches(before[end - 1], after[end - 1], mode)
+  }
+}
+
+proof fn keeps_moves(before: [[Word]], after: [[Word]], at: Int) {
+  require keeps_tuning(before, after), 0 <= at < before.size
+  claim moves.may_cut(after[..at], after[at]) == moves.may_cut(before[..at], before[at])
+  claim moves.uses_length(after[..at], after[at]) == moves.uses_length(before[..at], before[at])
+  claim moves.is_on(after[..at], after[at], :radius)
+    == moves.is_on(before[..at], before[at], :radius)
+
+  prove every mode: moves.Mode {
+    moves.is_on(after[..at], after[at], mode) == moves.is_on(before[..at], before[at], mode)
+      and moves.starts(after[at], mode) == moves.starts(before[at], mode)
+  } by {
+    keeps_mode(before, after, at, mode)
+    keeps_switches(before[at], after[at], mode)
+  }
+}
+
+proof fn line_stays_safe(
+  before: [[Word]],
+  after: [[Word]],
+  matches: Map<Int, Match>,
+  from: ToolList,
+  to: ToolList,
+  at: Int,
+) {
+  require is_renumbered(before, after, matches),
+    are_good_matches(matches, from, to),
+    0 <= at < before.size
+  claim if modes.is_current(before[..at + 1], 'H') { is_last_offset_own('H', after[..at + 1], to) }
+  claim if modes.is_current(before[..at + 1], 'D') { is_last_offset_own('D', after[..at + 1], to) }
+  claim if before[..at + 1].any(meaning.changes_tool) { after[..at + 1].any(meaning.changes_tool) }
+
+  follows_tools(before, after, matches, at + 1)
+  follows_offsets(before, after, matches, at + 1, 'H')
+  follows_offsets(before, after, matches, at + 1, 'D')
+  if before[..at + 1].find_where(meaning.changes_tool) is some(change) {
+    follows_line(before[change], after[change], loaded(before[..change + 1]), matches, 'T')
+  }
+}
+
+pub proof fn stays_safe(
+  before: [[Word]],
+  after: [[Word]],
+  matches: Map<Int, Match>,
+  from: ToolList,
+  to: ToolList,
+) {
+  require is_renumbered(before, after, matches),
+    are_good_matches(matches, from, to),
+    keeps_tuning(before, after)
+  require every at in 0..before.size { modes.is_safe(before, at) }
+  claim uses_own_offsets(after, to) and cuts_after_tool_change(after)
+
+  prove every at, line in after {
+    (if moves.uses_length(after[..at], line) { is_last_offset_own('H', after[..at + 1], to) })
+      and (if moves.is_on(after[..at], line, :radius) {
+        is_last_offset_own('D', after[..at + 1], to)
+      })
+      and (if moves.may_cut(after[..at], line) { after[..at + 1].any(meaning.changes_tool) })
+  } by {
+    keeps_moves(before, after, at)
+    line_stays_safe(before, after, matches, from, to, at)
+  }
+}
