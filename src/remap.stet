@@ -67,6 +67,8 @@ pub fn remap(source: [u8], from: ToolList, to: ToolList) -> Outcome {
   // A program is left alone if it's labeled for the target, and only then.
   claim is_labeled_for(source, to.machine) == (succeeds and result is :already_labeled)
 
+  claim if succeeds { is_labeled_for(result.program(source), to.machine) }
+
   // One that's labeled for a third machine is refused.
   claim if succeeds and result is :remapped(_) {
     setup_comments(source).is_empty() or is_labeled_for(source, from.machine)
@@ -83,7 +85,25 @@ pub fn remap(source: [u8], from: ToolList, to: ToolList) -> Outcome {
     }
   }
 
-  :remapped(rewrite(source, comment, from, to))
+  remapped = rewrite(source, comment, from, to)
+
+  // This isn't proved of the edits, and without it the program could be remapped twice.
+  if not has_label(remapped.program, to) { panic("the new program isn't labeled for its machine") }
+  :remapped(remapped)
+}
+
+// Running again changes nothing, whichever machine the program is then said to be from.
+pub proof fn second_run_leaves_alone(source: [u8], from: ToolList, other: ToolList, to: ToolList) {
+  claim if remap(source, from, to) returns first {
+    remap(first.program(source), other, to) is :already_labeled
+  }
+}
+
+fn has_label(program: [u8], list: ToolList) -> Bool {
+  claim result == is_labeled_for(program, list.machine)
+
+  comment = setup.find(program) catch _ { return false }
+  comment is some(label) and list.is_named(label.machine.of(program))
 }
 
 fn rewrite(source: [u8], comment: setup.Comment?, from: ToolList, to: ToolList) -> Remapped {
