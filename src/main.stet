@@ -35,6 +35,9 @@ fn failure(cause: Cause, message: Str) -> Failure { Failure { cause, messages: [
 
 fn locate(file: cli.File, found: Problem) -> Text { "{file.text()}:{found.line}: {found.message}" }
 
+// Only these write files.
+claim never uses files except [files.read, write_output, io.update]
+
 fn read_tool_list(file: cli.File) -> ToolList {
   text = io.read_text(file.path()) catch e { fail failure(:bad_input, "{e.unquoted()}") }
   tool_list.read(text) catch e { fail failure(:bad_input, locate(file, e)) }
@@ -82,6 +85,20 @@ fn remap_to_output(options: Options, from: ToolList, to: ToolList) -> Outcome {
   // A program that's refused writes nothing.
   claim before write_output(_, _) { remap.remap returned _ }
 
+  // What's written is the whole answer, for the program that was read and these two lists.
+  claim before write_output(_, program) {
+    any read_program(_) returned source {
+      any remap.remap(given, given_from, given_to) returned outcome {
+        given == source
+          and identical(given_from, from)
+          and identical(given_to, to)
+          and program == outcome.program(source)
+      }
+    }
+  }
+
+  claim if succeeds { write_output returned _ }
+
   source = read_program(options) catch io.Error(e) { fail failure(:bad_input, "{e.unquoted()}") }
   outcome = remap_program(options.program, source, from, to)
   write_output(options.out?.path(), outcome.program(source)) catch e {
@@ -118,6 +135,15 @@ fn write_output(out: Path?, program: [u8]) {
 fn remap_in_place(file: cli.File, from: ToolList, to: ToolList) -> Outcome {
   var outcome = Outcome.already_labeled
   io.update(file.path(), contents => {
+    claim if succeeds {
+      contents is some(had) and any remap.remap(given, given_from, given_to) returned answer {
+        given == had
+          and identical(given_from, from)
+          and identical(given_to, to)
+          and result == answer.program(had)
+      }
+    }
+
     source = contents else fail failure(:bad_input, "{file.text()}: no such file or folder")
     outcome = remap_program(file, source, from, to)
     copy outcome.program(source)
