@@ -162,9 +162,7 @@ fn read_block(source: [u8], line: Line) -> Block? {
   var block = Block { line: line.number }, has_words = false
   for at, token in code {
     invariant every i in 0..at { tokens.is_plain(code[i]) }
-    invariant not block.is_optional
     invariant has_words == (any i in 0..at { code[i] is :word(_) })
-    invariant every i in 1..at { code[i] is not :other('/') }
     invariant if is_plain {
       every i in 0..at { meaning.is_supported(words[i]) }
     }

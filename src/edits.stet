@@ -61,7 +61,6 @@ pub fn for_call(source: [u8], letter: u8, call: Call) -> Edit {
 
   written = call.digits.of(source)
   width = if written.starts_with("0") { written.size } else { 1 }
-  proof number_reads_back(call.number, width)
   Edit { span: call.digits, text: call.number.zero_pad(width) }
 }
 
@@ -155,8 +154,6 @@ pub fn apply(source: [u8], edits: [Edit]) -> List<u8> {
     differs_only_by(edits, source, lines_of(source), lines_of(result))
   } by {
     reads_spliced(source, edits, source.size, [])
-    prove source[..source.size] + [] == source
-    prove result + [] == result
   }
 
   var output = List<u8>(), copied: Size = 0

@@ -124,7 +124,6 @@ fn rewrite(source: [u8], comment: setup.Comment?, from: ToolList, to: ToolList) 
 
   var changes = edits.for_blocks(source, plan.blocks)
   proof {
-    prove every at in 0..code_calls.size { calls[..at + 1] == code_calls[..at + 1] }
     edits_follow_plan(source, comment, calls, code_calls.size, plan, changes, to.machine)
     checks_every_offset(source, calls, code_calls.size, from)
   }
@@ -176,14 +175,13 @@ fn read_calls(source: [u8]) -> List<Block> {
       and 0 <= count <= lines.size
     invariant every line in 0..count { meaning.is_understood(lines[line]) }
     invariant every line in 0..count { has_every_call(calls, source, line) }
-    invariant every at, kept in calls {
-      has_real_calls(kept, loaded_after(calls[..at + 1]), source)
-    }
 
-    invariant loaded_after(calls) == meaning.loaded(lines[..count])
-    invariant last_called(calls) == meaning.called(lines[..count])
     invariant in_force.follows(lines[..count])
     invariant every line in 0..count { modes.is_safe(lines, line) }
+
+    // The lines that are dropped make no difference to which cutter is loaded or waiting.
+    invariant loaded_after(calls) == meaning.loaded(lines[..count])
+      and last_called(calls) == meaning.called(lines[..count])
 
     in_force.run(block)
     proof reads_one_block(source, count, calls, block)

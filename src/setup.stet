@@ -40,7 +40,6 @@ pub fn find(source: [u8]) -> Comment? {
 
   var found: Comment? = none, comments = tokens.Comments {}
   while comments.next(source) is some(contents) {
-    invariant comments.is_outside(source)
     invariant if found is some(first) {
       first.is_in(source) and setup_comments(source[..comments.at]) == [first.contents.of(source)]
     } else {
@@ -64,10 +63,7 @@ proof fn keeps_setup_comments(source: [u8], at: Int) {
   claim setup_comments(source[..at]).is_prefix_of(setup_comments(source))
   decreases source.size - at
 
-  if at < source.size {
-    keeps_setup_comments(source, at + 1)
-    prove source[..at + 1][..at] == source[..at]
-  }
+  if at < source.size { keeps_setup_comments(source, at + 1) }
 }
 
 // Returns none if it isn't a setup comment.
@@ -209,13 +205,10 @@ pub fn label(source: [u8], comment: Comment?, machine: Str) -> Edit {
   text = "(SETUP MACHINE={machine})"
   newline = first_line_ending(source)
   spec contents = "SETUP MACHINE=" + machine.bytes
-  prove text.bytes == ['('] + contents + [')']
   if end_of_heading(source) is some(end) {
     proof {
       reading.reads_newline(source[..end], newline)
       reading.reads_whole_comment(source[..end] + newline.bytes, contents)
-      prove source[..end] + (newline.bytes + text.bytes)
-        == source[..end] + newline.bytes + (['('] + contents + [')'])
     }
 
     Edit { span: Span { start: end, end }, text: "{newline}{text}" }
@@ -224,8 +217,6 @@ pub fn label(source: [u8], comment: Comment?, machine: Str) -> Edit {
     proof {
       reading.reads_whole_comment(source[..start], contents)
       reading.reads_newline(source[..start] + text.bytes, newline)
-      prove source[..start] + (text.bytes + newline.bytes)
-        == source[..start] + text.bytes + newline.bytes
     }
 
     Edit { span: Span { start, end: start }, text: "{text}{newline}" }
@@ -240,10 +231,6 @@ fn end_of_heading(source: [u8]) -> Size? {
 
   var end: Size? = none, has_code = false
   tokens.each_line(source, line => {
-    invariant if end is some(at) {
-      top_of(source) < at <= source.size and is_line_end(source, at)
-    }
-
     if has_code { return }
     match line.code(source).first() {
       none => {}

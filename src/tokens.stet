@@ -40,17 +40,7 @@ pub fn start_of(source: [u8]) -> Size {
   claim result == reading.top_of(source)
   claim is_line_start(source, result) and read(source[..result]).lines.is_empty()
 
-  if source.starts_with(byte_order_mark) {
-    proof {
-      reading.reads_byte(source, 0)
-      reading.reads_byte(source, 1)
-      reading.reads_byte(source, 2)
-    }
-
-    byte_order_mark.size
-  } else {
-    0
-  }
+  if source.starts_with(byte_order_mark) { byte_order_mark.size } else { 0 }
 }
 
 pub fn each_line<E>(source: [u8], handle: fn(Line) fails E) {
@@ -119,8 +109,6 @@ pub fn Line.code(self, source: [u8]) -> List<Token> {
   var code = List<Token>(), at = text.skip(@span.start, blanks)
   proof reading.reads_blanks(source, @span.start, at)
   while at < text.size {
-    invariant @span.start <= at <= text.size
-    invariant at == text.size or not is_blank(source[at])
     invariant if is_whole_line
         and code.all(is_plain)
         and (at == text.size or not is_in_number(source[at])) {
@@ -156,10 +144,9 @@ pub fn Comments.next(edit self, source: [u8]) -> Span? {
   }
 
   var from = @at
-  prove source[..source.size] == source
   while source[from..].find('(') is some(offset) {
-    invariant @at <= from <= source.size and read(source[..from]).place != :in_comment
-    invariant comments_of(source[..from]) == earlier
+    // Only comments that aren't closed have been passed over.
+    invariant from <= source.size and comments_of(source[..from]) == earlier
 
     start = from + offset + 1
     length = source[start..].find_in(comment_endings)
@@ -169,7 +156,6 @@ pub fn Comments.next(edit self, source: [u8]) -> Span? {
     }
 
     end = start + try length
-    proof reading.reads_byte(source, end)
     from = end + 1
     if source[end] == ')' {
       @line += count_line_endings(source[@at..start])

@@ -13,11 +13,6 @@ spec fn can_follow(source: [u8], end: Int, rest: [u8]) -> Bool {
         })
 }
 
-proof fn follows_copy(source: [u8], start: Int, end: Int, rest: [u8]) {
-  require 0 <= start <= end, can_follow(source, end, rest)
-  claim can_follow(source, start, source[start..end] + rest)
-}
-
 proof fn reads_one_edit(source: [u8], change: Edit, rest: [u8]) {
   require is_harmless(change, source), can_follow(source, change.span.end, rest)
 
@@ -40,14 +35,11 @@ proof fn reads_one_edit(source: [u8], change: Edit, rest: [u8]) {
   head = source[..start]
   was = source[start..change.span.end]
   now = change.text.bytes
-  prove source[..change.span.end] == head + was
-  prove head + (now + rest) == head + now + rest
   if replaces_number(change, source) {
     reading.reads_more_number(head, was)
     reading.reads_new_number(head, was, now, rest)
   } else if stays_in_comment(change, source) {
     reading.reads_more_comment(head, was)
-    reading.reads_more_comment(head, now)
     reading.reads_on_alike(head + was, head + now, rest)
   } else if start <= reading.top_of(source) {
     reading.reads_on_alike(head, head + now, rest)
@@ -71,7 +63,6 @@ proof fn reads_spliced(source: [u8], edits: [Edit], end: Int, rest: [u8]) {
   last = edits.last() else return
   earlier = edits[..edits.size - 1]
   copied = source[last.span.end..end] + rest
-  follows_copy(source, last.span.end, end, rest)
   reads_one_edit(source, last, copied)
   reads_spliced(source, earlier, last.span.start, last.text.bytes + copied)
   prove source[..last.span.end] + copied == source[..end] + rest

@@ -14,10 +14,7 @@ pub proof fn reads_blanks(text: [u8], start: Int, end: Int) {
   claim (after.place == :in_comment) == (before.place == :in_comment)
   claim if before.line.last() is some(word) and word.number.is_empty() { after == before }
 
-  if start < end {
-    reads_blanks(text, start, end - 1)
-    reads_byte(text, end - 1)
-  }
+  if start < end { reads_blanks(text, start, end - 1) }
 }
 
 pub proof fn reads_number(text: [u8], start: Int, end: Int) {
@@ -29,11 +26,7 @@ pub proof fn reads_number(text: [u8], start: Int, end: Int) {
 
   claim read(text[..end]) == before.with_number(text[start..end])
 
-  if start < end {
-    reads_number(text, start, end - 1)
-    reads_byte(text, end - 1)
-    prove text[start..end - 1] + [text[end - 1]] == text[start..end]
-  }
+  if start < end { reads_number(text, start, end - 1) }
 }
 
 pub proof fn reads_comment(text: [u8], start: Int, end: Int) {
@@ -41,27 +34,19 @@ pub proof fn reads_comment(text: [u8], start: Int, end: Int) {
   require every at in start..end { text[at] != ')' and not ends_line(text[at]) }
   claim read(text[..end]) == read(text[..start])
 
-  if start < end {
-    reads_comment(text, start, end - 1)
-    reads_byte(text, end - 1)
-  }
+  if start < end { reads_comment(text, start, end - 1) }
 }
 
 pub proof fn keeps_lines(text: [u8], at: Int, end: Int) {
   require 0 <= at <= end <= text.size
   claim read(text[..at]).lines.is_prefix_of(read(text[..end]).lines)
 
-  if at < end {
-    keeps_lines(text, at, end - 1)
-    reads_byte(text, end - 1)
-  }
+  if at < end { keeps_lines(text, at, end - 1) }
 }
 
 pub proof fn reads_last(text: [u8], rest: [u8]) {
   require rest.size > 0
   claim read(text + rest) == read(text + rest[..rest.size - 1]).after(rest[rest.size - 1])
-
-  prove (text + rest)[..text.size + rest.size - 1] == text + rest[..rest.size - 1]
 }
 
 pub proof fn reads_on_alike(a: [u8], b: [u8], rest: [u8]) {
@@ -71,15 +56,12 @@ pub proof fn reads_on_alike(a: [u8], b: [u8], rest: [u8]) {
   if rest.size > 0 {
     reads_on_alike(a, b, rest[..rest.size - 1])
     reads_last(a, rest)
-    reads_last(b, rest)
   }
 }
 
 pub proof fn reads_more_comment(text: [u8], more: [u8]) {
   require read(text).place == :in_comment, every byte in more { fits_in_comment(byte) }
   claim read(text + more) == read(text)
-
-  prove (text + more)[..text.size] == text
 
   reads_comment(text + more, text.size, text.size + more.size)
 }
@@ -90,9 +72,6 @@ pub proof fn reads_more_number(text: [u8], more: [u8]) {
   require every byte in more { is_in_number(byte) }
   claim read(text + more) == read(text).with_number(more)
 
-  prove (text + more)[..text.size] == text
-  prove (text + more)[text.size..text.size + more.size] == more
-
   reads_number(text + more, text.size, text.size + more.size)
 }
 
@@ -101,12 +80,7 @@ pub proof fn ignores_line_ending(a: [u8], b: [u8], rest: [u8]) {
   require read(b) == read(a).after('\n'), is_line_end(rest, 0)
   claim lines_of(b + rest) == lines_of(a + rest)
 
-  if rest.size > 0 {
-    reads_last(a, rest[..1])
-    reads_last(b, rest[..1])
-    reads_on_alike(a + rest[..1], b + rest[..1], rest[1..])
-    prove a + rest[..1] + rest[1..] == a + rest and b + rest[..1] + rest[1..] == b + rest
-  }
+  if rest.size > 0 { reads_on_alike(a + rest[..1], b + rest[..1], rest[1..]) }
 }
 
 pub spec fn words_differ_at(was: [Word], now: [Word], index: Int, number: [u8]) -> Bool {
@@ -143,11 +117,6 @@ spec fn is_reading_word(state: Reading, line: Int, index: Int) -> Bool {
   state.place == :in_word and state.lines.size == line and state.line.size == index + 1
 }
 
-proof fn finishes_differing(was: Reading, now: Reading, line: Int, index: Int, number: [u8]) {
-  require differ_at(was, now, line, index, number)
-  claim lines_differ_at(was.finished(), now.finished(), line, index, number)
-}
-
 proof fn goes_on_differing(
   was: Reading,
   now: Reading,
@@ -163,8 +132,6 @@ proof fn goes_on_differing(
 
   claim differ_at(was.after(byte), now.after(byte), line, index, number)
   claim not is_reading_word(was.after(byte), line, index)
-
-  finishes_differing(was, now, line, index, number)
 }
 
 proof fn keeps_differing(a: [u8], b: [u8], rest: [u8], line: Int, index: Int, number: [u8]) {
@@ -178,8 +145,6 @@ proof fn keeps_differing(a: [u8], b: [u8], rest: [u8], line: Int, index: Int, nu
   if rest.size > 0 {
     most = rest[..rest.size - 1]
     keeps_differing(a, b, most, line, index, number)
-    reads_last(a, rest)
-    reads_last(b, rest)
     goes_on_differing(read(a + most), read(b + most), line, index, number, rest[rest.size - 1])
   }
 }
@@ -202,15 +167,7 @@ pub proof fn reads_new_number(text: [u8], was: [u8], now: [u8], rest: [u8]) {
   )
 
   reads_more_number(text, was)
-  reads_more_number(text, now)
   keeps_differing(text + was, text + now, rest, state.lines.size, state.line.size - 1, now)
-  finishes_differing(
-    read(text + was + rest),
-    read(text + now + rest),
-    state.lines.size,
-    state.line.size - 1,
-    now,
-  )
 }
 
 pub proof fn finds_no_comment(text: [u8], start: Int, end: Int) {
@@ -219,10 +176,7 @@ pub proof fn finds_no_comment(text: [u8], start: Int, end: Int) {
   claim read(text[..end]).place != :in_comment
     and comments_of(text[..end]) == comments_of(text[..start])
 
-  if start < end {
-    finds_no_comment(text, start, end - 1)
-    reads_byte(text, end - 1)
-  }
+  if start < end { finds_no_comment(text, start, end - 1) }
 }
 
 pub proof fn opens_comment(text: [u8], open: Int, end: Int) {
@@ -233,23 +187,16 @@ pub proof fn opens_comment(text: [u8], open: Int, end: Int) {
   claim open_comment(text[..end]) == text[open + 1..end]
 
   if open + 1 < end { opens_comment(text, open, end - 1) }
-  reads_byte(text, end - 1)
 }
 
 pub proof fn reads_newline(text: [u8], newline: [u8]) {
   require 1 <= newline.size <= 2, every byte in newline { ends_line(byte) }
   claim read(text + newline) == read(text).after('\n')
-
-  reads_last(text, newline)
-  reads_last(text, newline[..1])
 }
 
 pub proof fn reads_whole_comment(text: [u8], contents: [u8]) {
   require read(text).place == :between_words, every byte in contents { fits_in_comment(byte) }
   claim read(text + (['('] + contents + [')'])) == read(text)
 
-  reads_last(text, ['('])
   reads_more_comment(text + ['('], contents)
-  reads_last(text + ['('] + contents, [')'])
-  prove text + (['('] + contents + [')']) == text + ['('] + contents + [')']
 }

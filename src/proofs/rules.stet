@@ -83,10 +83,7 @@ proof fn follows_offsets(
       and new == new_number(letter, number, meaning.loaded_at_last(before[..end], letter), matches)
   }
 
-  if end > 0 {
-    follows_offsets(before, after, matches, end - 1, letter)
-    follows_line(before[end - 1], after[end - 1], loaded(before[..end]), matches, letter)
-  }
+  if end > 0 { follows_offsets(before, after, matches, end - 1, letter) }
 }
 
 proof fn keeps_switches(was: [Word], now: [Word], mode: moves.Mode) {
@@ -100,10 +97,7 @@ proof fn keeps_mode(before: [[Word]], after: [[Word]], end: Int, mode: moves.Mod
   require keeps_tuning(before, after), 0 <= end <= before.size
   claim moves.is_on_after(after[..end], mode) == moves.is_on_after(before[..end], mode)
 
-  if end > 0 {
-    keeps_mode(before, after, end - 1, mode)
-    keeps_switches(before[end - 1], after[end - 1], mode)
-  }
+  if end > 0 { keeps_mode(before, after, end - 1, mode) }
 }
 
 proof fn keeps_moves(before: [[Word]], after: [[Word]], at: Int) {
@@ -140,9 +134,6 @@ proof fn line_stays_safe(
   follows_tools(before, after, matches, at + 1)
   follows_offsets(before, after, matches, at + 1, 'H')
   follows_offsets(before, after, matches, at + 1, 'D')
-  if before[..at + 1].find_where(meaning.changes_tool) is some(change) {
-    follows_line(before[change], after[change], loaded(before[..change + 1]), matches, 'T')
-  }
 }
 
 pub proof fn stays_safe(

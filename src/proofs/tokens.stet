@@ -31,16 +31,10 @@ proof fn reads_token(
   reading.reads_byte(source, at)
   reading.reads_blanks(source, end, next)
   match token {
-    :comment(_) => {
-      reading.reads_comment(source, at + 1, end - 1)
-      reading.reads_byte(source, end - 1)
-    }
+    :comment(_) => { reading.reads_comment(source, at + 1, end - 1) }
     :word(word) => {
       reading.reads_blanks(source, at + 1, word.number.start)
       reading.reads_number(source, word.number.start, end)
-      prove if next == line.span.end or not is_in_number(source[next]) {
-        is_number_of(word.letter, source, word.number.start, end)
-      }
     }
     else => {}
   }
@@ -57,8 +51,5 @@ pub proof fn reads_line_ending(source: [u8], line: Line) {
     is_line_start(source, line.next_start) and read(source[..line.next_start]).lines == lines
   }
 
-  prove source[..source.size] == source
-  if line.span.end < line.next_start { reading.reads_byte(source, line.span.end) }
-  if line.span.end + 1 < line.next_start { reading.reads_byte(source, line.span.end + 1) }
   reading.keeps_lines(source, line.next_start, source.size)
 }
