@@ -6,6 +6,8 @@ SPEC.md is a short brief, so these were decided here. The owner may want them ot
 - **May one cutter stand in for two?** No. Two alike are usually a rougher and a finisher, with their own wear offsets.
 - **What if a line uses another cutter's offset?** The edit stops. It may be a slip or a trick, and guessing could crash the spindle. So a program that uses two radius offsets for one cutter is refused too.
 - **Which tool does `M6 T2` load?** T2, as `T2 M6` does. Some older controls load the waiting tool and then fetch T2, and their programs aren't supported.
+- **What may a program do before its first M6?** Move in rapid, even in Z, and go home. A line that may cut is refused, since it would use whatever the last job left in the spindle. That includes a move with no G0 before it.
+- **Is a G53 move a cut if G1 was left on?** No, unless its own line says G1, G2 or G3. Some controls do feed there, but to a point on the machine that no offset changes.
 - **What if a program has no setup comment?** It's taken to be for the `--from` machine, and gets a comment, so that it can't be remapped twice.
 
 ## Rules that must always hold
@@ -14,7 +16,7 @@ SPEC.md is a short brief, so these were decided here. The owner may want them ot
 3. Every offset belongs to the cutter that's in the spindle at that line, and never to the one that's waiting.
 4. Two of my cutters never become one.
 5. If a cutter is missing, or a line isn't understood, nothing is written.
-6. A program that's already labeled for the target machine is left alone.
+6. A program that's already labeled for the target machine is left alone. One that's been remapped is labeled for it, so a second run changes nothing.
 
 ## Other rules
 - Cutters are matched from the shortest reach up. Ties go to the lower tool number, on both machines.
@@ -26,12 +28,12 @@ SPEC.md is a short brief, so these were decided here. The owner may want them ot
 - G43, G41 or G42 with no number uses the last one that was given, which has to be 0 or the loaded cutter's.
 - Changing to another cutter with a radius offset in force is refused. With a length offset in force, a cut or a move in Z is refused until the new H or G49. G52, G53, and G28 or G30 with `G91 Z0`, don't count as moves in Z.
 - A cut is a line with a drilling cycle's code, or with a coordinate or an L while a cycle or a feed may be on. The X of a G4 isn't one. Nor is a line with G28, G30, G52 or G53, unless it has its own G1, G2 or G3, or a cycle is still on.
-- A cut before the first M6 is refused, but a rapid move is allowed. So is a feed after `T0 M6`, since the spindle is then empty on both machines.
+- A feed after `T0 M6` is allowed, since the spindle is then empty on both machines.
 - A program is taken to begin with no offset or cycle on, but perhaps in G1 and G90. Only G0 ends a feed, and a G0, G80 or G91 on a line that begins with / only counts for that line.
 - A line that begins with / can't have T, M6, H, D, G40 to G43 or G49.
 - Code after M2 or M30 is refused, but neither is required.
 - Letters, shapes, headings and machine names may be in either case. Lines may end with LF, CR LF or CR, and comments may be in any encoding that extends ASCII.
-- A setup comment is any that begins with SETUP and has MACHINE followed by = or a colon. A program with two of them, or with two machines in one, is refused.
+- A setup comment is any that begins with SETUP and has MACHINE followed by = or a colon. A program with two of them, or with two machines in one, is refused. The end of a machine's name, as in BIG-MACHINE, is never taken for a field.
 - A new label goes after the O line, or else after the opening %, or else at the top.
 - A program that's labeled for the target isn't checked. It's printed or saved to `--out` as it is, and `--in-place` doesn't touch it.
 - In a list, every cutter has one H and one D, and no two share a T, an H or a D. Sizes have at most 6 decimal places, and a tap's pitch is a length even in inches.

@@ -56,22 +56,46 @@ the target machine is left alone, and one that's labeled for a third machine is 
 comments never change, but there's a warning for each that names a tool by its old number.
 
 ## How it's checked
-**Proved,** of the T, M6, H and D that were read from a program, and the new numbers for them:
-- At every line, the spindle holds a cutter from the target's list with the same shape and diameter
-  as before, and at least the same reach.
-- Every H and D that's named belongs to the cutter that's loaded at its line. None is added or lost,
-  and only a 0 becomes 0.
-- Two cutters never become one, and one never becomes two.
+**Proved,** of the bytes of any program that's remapped and of the bytes that are written for it:
+- Coordinates, feeds and speeds never change. The same words are on the same lines, and only a T, an
+  H or a D can have another number. Only a 0 becomes 0.
+- Every other byte is copied too, apart from what's inside the setup comment, or the line that's
+  added to hold one.
+- Every word outside a comment is in the subset, so no T, M6, H or D is passed over.
+- At every line, the cutter that's loaded and the one that's waiting are from the target's list,
+  with the same shape and diameter as before and at least the same reach. So if one has no
+  replacement, there's no new program.
+- Two cutters that are loaded never become one, and one never becomes two.
+- Every H and D is 0 or belongs to the cutter that's loaded at its line, in both programs.
+- So does an offset that's in force without being named: the radius at every line, and the length at
+  every cut or move in Z. No cut comes before the first tool change. NOTES.md says what a cut is.
 
-It's also proved that the writer copies every byte outside the spans that it's told to replace.
+It's also proved that a program is left alone if it's labeled for the target, and only then, and
+that one that's labeled for a third machine isn't remapped. What's handed over to be printed or
+saved is the whole of that answer, and nothing is handed over for a program that's refused.
 
-**Checked on every run:** a new number only ever overwrites digits that follow its own T, H or D.
+**Checked on every run:** the new program is searched for its label before it's written, and the
+command panics unless that names the target. Given that, it's proved that a second run changes
+nothing. It's also checked that the edits don't overlap.
 
-**Only tested:** reading programs and tool lists, and passing the new numbers to the writer; the
-setup comment, and leaving a labeled program alone; offsets that stay in force without being named;
-that good programs are accepted, and a match is found whenever there is one; and that a refusal, a
-crash or a second run at the same time never leaves a file half edited. Generated programs are
-compared with a plain model, and one of two million lines goes through the built command.
+**Where the proofs stop.** The claims are on `remap` in src/remap.stet, and src/rules.stet has their
+terms. They read a program by a description of their own, in src/reading.stet, meaning.stet,
+moves.stet and labels.stet, so they hold for a control that reads it that way. They take the two
+tool lists as they were read. They don't rule out a panic, or say that any program is accepted.
 
-It only knows what the lists say. Work offsets, holder clearance, travel and the values in the
-offset registers are still for the machinist to check.
+**Only tested:**
+- That good programs are accepted, that a match is found whenever there is one, and that it's the
+  shortest.
+- Reading the tool lists and the command line, the report of matches, the warnings and the messages.
+- Inside the setup comment, that its list of tools gets the right numbers and its other words stay,
+  and where a new one goes.
+- The other refusals in NOTES.md, such as a bare M6 and code after M30.
+- The writing itself: that a crash, a failing disk or a second run at the same time never leaves a
+  file half edited.
+
+Generated programs are compared with two plain models. One draws moves, drilling cycles, ways home
+and lines with /. The other draws both tool lists, the label's place and its list of tools. A
+program of two million lines goes through the built command.
+
+It only knows what the lists say, and hasn't been tried on a real control. Work offsets, holder
+clearance, travel and the values in the offset registers are still for the machinist to check.

@@ -3,16 +3,16 @@ part proofs/remap
 
 import ./blocks { Block, Call }
 import ./edits { Edit }
-import ./matching { Match }
-import ./mentions { StaleMention }
 import ./labels { is_labeled_for, setup_comments }
+import ./matching { Match }
 import ./meaning
-import ./reading { Word, is_number_of, line_index, lines_of, word_index }
-import ./spindle { last_called, loaded_after }
+import ./mentions { StaleMention }
 import ./modes { Modes }
+import ./reading { Word, is_number_of, line_index, lines_of, word_index }
 import ./renumbering
 import ./rules
 import ./setup
+import ./spindle { last_called, loaded_after }
 import ./tool_list { ToolList }
 
 // The matches are in the order of their old tool numbers.
