@@ -22,6 +22,9 @@ pub type Outcome = already_labeled | remapped(Remapped)
 
 // What the target machine should run.
 pub fn Outcome.program(self, source: [u8]) -> [u8] {
+  // The claims in main and below rely on this.
+  claim result == if self is :remapped(done) { done.program[..] } else { source }
+
   match self {
     :already_labeled => source
     :remapped(remapped) => remapped.program

@@ -201,6 +201,7 @@ spec fn is_token(text: [u8], at: Int, token: Token, end: Int) -> Bool {
 
 // Returns the token and where it ends.
 fn read_token(text: [u8], at: Size) -> (Token, Size) {
+  require at < text.size
   claim is_token(text, at, result.0, result.1)
 
   first = text[at]
