@@ -75,6 +75,14 @@ test "refuses a setup comment that it can't trust" {
   expect outcome(source) fails Problem { line, message }
 }
 
+test "a label that only begins with a machine's name isn't for that machine" {
+  name = each("NEW#2", "NEW/2", "NEW\u{2013}2", "OLD+", "OLD/THIRD")
+  expect outcome("(SETUP MACHINE={name})\nT1 M6") fails Problem {
+    line: 1,
+    message: "the program is labeled for {name}, and not for OLD",
+  }
+}
+
 test "refuses an offset that's left over from another cutter" {
   expect outcome("T1 M6\nG43 H1\nT2 M6\nG0 Z5.") fails Problem { line: 4, .. }
 }
