@@ -20,13 +20,12 @@ pub spec fn is_setup_comment(comment: [u8]) -> Bool {
 
 pub spec fn machine_in(comment: [u8]) -> [u8]? {
   value = try after_key(comment, "MACHINE")
-  end = value.find_where(byte => not is_in_name(byte)) else value.size
+  end = value.find_where(separates_words) else value.size
   if end > 0 and after_key(value[end..], "MACHINE") is none { value[..end] } else { none }
 }
 
-pub spec fn is_in_name(byte: u8) -> Bool {
-  byte is 'A'..='Z' | 'a'..='z' | '0'..='9' | '-' | '_' | '.'
-}
+// A name is a whole word, whether or not a tool list could have it: VF2#2 isn't VF2.
+pub spec fn separates_words(byte: u8) -> Bool { is_blank(byte) or byte is ',' | ':' | ';' }
 
 // All that follows the first `KEY=` or `KEY:`, which may be in either case and have blanks by the
 // sign.
