@@ -14,6 +14,7 @@ test "rewrites the machine and the tools, and keeps the rest of the setup commen
     ("(SETUP MACHINE=OLD)", "(SETUP MACHINE=NEW)"),
     ("(SETUP MACHINE=OLD D2 H13 TOOLS=T1,T02)", "(SETUP MACHINE=NEW D2 H13 TOOLS=T2,T01)"),
     ("( setup: machine = old, tools: t3, t1 )", "( setup: machine = NEW, tools: t12, t2 )"),
+    ("(SETUP MACHINE=OLD;VISE)", "(SETUP MACHINE=NEW;VISE)"),
     ("O7 (DIE) (SETUP THE MACHINE, MACHINE:OLD)", "O7 (DIE) (SETUP THE MACHINE, MACHINE:NEW)"),
   )
   expect remapped("{before}\nT1 M6 H1") == "{after}\nT2 M6 H32".bytes

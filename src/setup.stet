@@ -14,6 +14,7 @@ import ./tool_list { name_characters }
 pub data Comment { line: Int, contents: Span, machine: Span }
 
 const separators = ascii_set(", \t")
+const name_endings = ascii_set(",:; \t")
 
 pub fn Comment.problem(self, message: Str) -> Problem { Problem { line: @line, message } }
 
@@ -84,7 +85,7 @@ fn read_comment(source: [u8], line: Int, contents: Span) -> Comment? {
   }
 
   start = try find_field(source, contents, "MACHINE")
-  end = source[..contents.end].skip(start, name_characters)
+  end = start + (source[start..contents.end].find_in(name_endings) else contents.end - start)
   comment = Comment { line, contents, machine: Span { start, end } }
   if start == end {
     fail comment.problem("the setup comment doesn't name its machine")
