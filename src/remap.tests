@@ -88,6 +88,10 @@ test "refuses an offset that's left over from another cutter" {
   expect outcome("T1 M6\nG43 H1\nT2 M6\nG0 Z5.") fails Problem { line: 4, .. }
 }
 
+test "a second program can't cut with the first one's cutter" {
+  expect outcome("%\nO1\nT1 M6\nG43 H1\n%\n%\nO2\nG1 Z-5.\n%\n") fails Problem { line: 7, .. }
+}
+
 test "a comment needn't be UTF-8" {
   diameter_sign: List<u8> = [0xd8]
   expect remapped(concat(["(SETUP MACHINE=OLD ", diameter_sign, ")T1"]))
