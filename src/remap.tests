@@ -9,6 +9,17 @@ fn remapped(source: [u8]) -> List<u8> {
   done.program
 }
 
+// The ways that a program can begin.
+table Heading       | text: Str {
+  bare              | ""
+  mark              | "%\n"
+  number            | "O7\n"
+  both              | "%\nO7 (DIE)\n"
+  after_notes       | "(DIE)\n%\n(OP 1)\n\no7\n"
+  after_empty_block | "%\n;\nO7;\n"
+  on_numbered_line  | "%\nN1 O7\n"
+}
+
 test "rewrites the machine and the tools, and keeps the rest of the setup comment" {
   (before, after) = each(
     ("(SETUP MACHINE=OLD)", "(SETUP MACHINE=NEW)"),
@@ -90,6 +101,18 @@ test "refuses an offset that's left over from another cutter" {
 
 test "a second program can't cut with the first one's cutter" {
   expect outcome("%\nO1\nT1 M6\nG43 H1\n%\n%\nO2\nG1 Z-5.\n%\n") fails Problem { line: 7, .. }
+}
+
+test "programs that are accepted alone are refused together, whatever marks the join" {
+  (ending, heading) = (each("", "M2\n", "M30\n", "%\n", "/M30\n%\n"), each(Heading.all).text)
+  first = "{each(Heading.all).text}T1 M6\n{ending}"
+  second = "{heading}T2 M6\n"
+  expect outcome(first) is :remapped(_) and outcome(second) is :remapped(_)
+  if ending.is_empty() and heading.is_empty() {
+    expect outcome(first + second) is :remapped(_)
+  } else {
+    expect outcome(first + second) fails Problem { .. }
+  }
 }
 
 test "a comment needn't be UTF-8" {
