@@ -32,6 +32,7 @@ pub data Block {
   goes_home: Bool = false,              // G28 or G30
   ignores_offsets: Bool = false,        // G52 or G53
   is_optional: Bool = false,            // /
+  begins_program: Bool = false,         // O
   ends_program: Bool = false,           // M2 or M30
 }
 
@@ -93,8 +94,9 @@ pub spec fn is_call_in(
     and every at, word in words { (word.letter == letter) == (at == index) }
 }
 
-// Gives a block for each line that has code.
-pub data Reader { at: Size, line_number: Int = 1, has_ended: Bool = false }
+// Gives a block for each line that has code. A second program is refused, since it can be started
+// by itself, with any cutter in the spindle.
+pub data Reader { at: Size, line_number: Int = 1, has_begun: Bool = false, has_ended: Bool = false }
 
 pub fn Reader.new(source: [u8]) -> Reader {
   claim result.is_between_lines(source) and result.lines_read(source) == 0
@@ -131,8 +133,17 @@ pub fn Reader.next(edit self, source: [u8]) -> Block? {
     proof tokens.reads_line_ending(source, line)
     @at = line.next_start
     @line_number += 1
-    block = read_block(source, line) else continue
+    block = read_block(source, line) else {
+      if @has_begun and line.code(source) is [:other('%')] { @has_ended = true }
+      continue
+    }
+
     if @has_ended { fail block.problem("there's code after the program's end") }
+    if @has_begun and block.begins_program {
+      fail block.problem("an O number begins a program, so it has to be on the first line of code")
+    }
+
+    @has_begun = true
     @has_ended = block.ends_program
     return block
   }
@@ -223,7 +234,8 @@ fn Block.add(edit self, word: Word, source: [u8]) {
       if word.number.of(source).any(byte => byte is '1'..='9') { @has_nonzero_z = true }
     }
     'Y' | 'A' | 'B' | 'C' | 'I' | 'J' | 'K' | 'R' | 'L' => @has_other_coordinates = true
-    'F' | 'S' | 'N' | 'O' | 'P' | 'Q' => {}
+    'O' => @begins_program = true
+    'F' | 'S' | 'N' | 'P' | 'Q' => {}
     else => fail @unsupported(spelling(word, source))
   }
 }

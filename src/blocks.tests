@@ -62,3 +62,8 @@ test "refuses a second program" {
     message: "there's code after the program's end",
   }
 }
+
+expect blocks_of("G21\nO2") fails Problem {
+  line: 2,
+  message: "an O number begins a program, so it has to be on the first line of code",
+}
