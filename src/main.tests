@@ -122,6 +122,15 @@ test "a refused program changes no file" with scenarios {
   })
 }
 
+test "an empty file doesn't replace a good program" with scenarios {
+  with_program("", () => {
+    write_file("new.nc", new_program)
+    expect run_command("{command} --out new.nc")
+      == CommandResult { exit_code: 1, stderr: "toolremap: die.nc:1: the program has no code\n" }
+    expect read_file("new.nc") == new_program
+  })
+}
+
 test "--out never overwrites an input" with scenarios {
   with_program(old_program, () => {
     for input in ["./die.nc", "old.csv", "new.csv"] {
