@@ -36,7 +36,8 @@ pub spec fn keeps_rules(source: [u8], program: [u8], from: ToolList, to: ToolLis
   opaque
   before = lines_of(source)
   after = lines_of(program)
-  (every line in before { meaning.is_understood(line) })
+  not before.is_empty()
+    and (every line in before { meaning.is_understood(line) })
     and rules.keeps_tuning(before, after)
     and rules.keeps_cutters(before, after, from, to)
     and rules.keeps_cutters_apart(before, after)
