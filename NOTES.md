@@ -31,7 +31,7 @@ SPEC.md is a short brief, so these were decided here. The owner may want them ot
 - A feed after `T0 M6` is allowed, since the spindle is then empty on both machines.
 - A program is taken to begin with no offset or cycle on, but perhaps in G1 and G90. Only G0 ends a feed, and a G0, G80 or G91 on a line that begins with / only counts for that line.
 - A line that begins with / can't have T, M6, H, D, G40 to G43 or G49.
-- A file holds one program. An O number can only be on the first line of code, and code after M2, M30 or a closing % is refused. None of those is required.
+- A file holds one program, and one with no code is refused. An O number can only be on the first line of code, and code after M2, M30 or a closing % is refused. None of those is required.
 - Letters, shapes, headings and machine names may be in either case. Lines may end with LF, CR LF or CR, and comments may be in any encoding that extends ASCII.
 - A setup comment is any that begins with SETUP and has MACHINE followed by = or a colon. A program with two of them, or with two MACHINE fields in one, is refused.
 - The name in a label runs to a blank, a comma, a colon or a semicolon, so VF2#2 and VF2/VF3 aren't VF2. The end of a name, as in BIG-MACHINE, is never taken for a field.

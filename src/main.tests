@@ -38,7 +38,7 @@ test "a program that's labeled for the target is passed on as it is" with scenar
 }
 
 test "warns of a comment that names a tool by its old number" with scenarios {
-  notes = "(ROUGH WITH t01)\n(SLOT1 IN 6061-T2, NOT T9 OR T)\n"
+  notes = "(ROUGH WITH t01)\n(SLOT1 IN 6061-T2, NOT T9 OR T)\nM30\n"
   with_program("(SETUP MACHINE=OLD T2 LAST TOOLS=T1,T2)\n{notes}", () => {
     expect run_command(command) == CommandResult {
       stdout: "(SETUP MACHINE=NEW T2 LAST TOOLS=T2,T1)\n{notes}",

@@ -84,8 +84,8 @@ type Step =
   | note(Tool)
 
 data Model {
-  before: Text = "(SETUP MACHINE=OLD)",
-  after: Text = "(SETUP MACHINE=NEW)",
+  before: Text = "O7 (SETUP MACHINE=OLD)",
+  after: Text = "O7 (SETUP MACHINE=NEW)",
   loaded: Tool = :empty,
   waiting: Tool? = none,
   is_spindle_known: Bool = false,

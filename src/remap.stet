@@ -8,6 +8,7 @@ import ./matching { Match }
 import ./meaning
 import ./mentions { StaleMention }
 import ./modes { Modes }
+import ./problem { Problem }
 import ./reading { Word, is_number_of, line_index, lines_of, word_index }
 import ./renumbering
 import ./rules
@@ -153,6 +154,7 @@ fn rewrite(source: [u8], comment: setup.Comment?, from: ToolList, to: ToolList) 
 // A die's program can have millions of moves, so only the blocks with calls are kept.
 fn read_calls(source: [u8]) -> List<Block> {
   spec lines = lines_of(source)
+  claim if succeeds { not lines.is_empty() }
   claim if succeeds {
     every line in lines { meaning.is_understood(line) }
   }
@@ -171,8 +173,7 @@ fn read_calls(source: [u8]) -> List<Block> {
     every line in 0..lines.size { modes.is_safe(lines, line) }
   }
 
-  var calls = List<Block>(), in_force = Modes {}, reader = blocks.Reader(source)
-  spec var count = 0
+  var calls = List<Block>(), in_force = Modes {}, reader = blocks.Reader(source), count = 0
   while reader.next(source) is some(block) {
     invariant reader.is_between_lines(source)
       and reader.lines_read(source) == count
@@ -190,8 +191,9 @@ fn read_calls(source: [u8]) -> List<Block> {
     in_force.run(block)
     proof reads_one_block(source, count, calls, block)
     if block.has_calls() { calls.push(block) }
-    spec count += 1
+    count += 1
   }
 
+  if count == 0 { fail Problem { line: 1, message: "the program has no code" } }
   calls
 }

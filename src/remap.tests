@@ -38,13 +38,12 @@ test "a tool in the setup comment isn't waiting" {
 }
 
 test "a tool in the setup comment needs a replacement" {
-  expect outcome("(SETUP MACHINE=OLD TOOLS=T5)") fails MissingCutters { .. }
+  expect outcome("(SETUP MACHINE=OLD TOOLS=T5)\nM30") fails MissingCutters { .. }
 }
 
 test "adds a label after the heading" {
   label = "(SETUP MACHINE=NEW)"
   (before, after) = each(
-    ("", "{label}\n"),
     ("T1", "{label}\nT2"),
     ("\u{feff}T1\r", "\u{feff}{label}\rT2\r"),
     ("(SETUP ON PARALLELS)\nT1", "{label}\n(SETUP ON PARALLELS)\nT2"),
@@ -59,8 +58,8 @@ test "adds a label after the heading" {
 test "a machine's name isn't taken for a field" {
   name = each("BIG-MACHINE", "ACME-TOOLS")
   named = tool_list.read(samples.new_csv.replace("NEW", name))
-  source = "(SETUP MACHINE=OLD: VISE ON THE LEFT TOOLS=T2)"
-  expected = "(SETUP MACHINE={name}: VISE ON THE LEFT TOOLS=T1)"
+  source = "(SETUP MACHINE=OLD: VISE ON THE LEFT TOOLS=T2)\nM30"
+  expected = "(SETUP MACHINE={name}: VISE ON THE LEFT TOOLS=T1)\nM30"
   expect remap(source, old_mill(), named).program(source) == expected.bytes
   expect remap(expected, old_mill(), named) == :already_labeled
   expect remap(expected, named, old_mill()).program(expected) == source.bytes
@@ -84,7 +83,12 @@ test "refuses a setup comment that it can't trust" {
     ("(SETUP MACHINE=OLD TOOLS=T)", 1, bad_list),
     ("(SETUP TOOLS=T1 MACHINE=OLD)", 1, bad_list),
   )
-  expect outcome(source) fails Problem { line, message }
+  expect outcome("{source}\nM30") fails Problem { line, message }
+}
+
+test "refuses a file that has no code" {
+  source = each("", "\u{feff} \r\n", "%\n;\n%\n", "%\n(SETUP MACHINE=OLD TOOLS=T1)\n")
+  expect outcome(source) fails Problem { line: 1, message: "the program has no code" }
 }
 
 test "a label that only begins with a machine's name isn't for that machine" {
