@@ -49,6 +49,16 @@ test "warns of a comment that names a tool by its old number" with scenarios {
   })
 }
 
+test "warns of an old number in a call that's commented out, or after a dash" with scenarios {
+  notes = "(N10T1M6)\n(FINISH-T2)\n"
+  with_program(old_program + notes, () => {
+    expect run_command(command).stderr
+      == matches_table
+        + "toolremap: die.nc:7: warning: a comment still says T1, which is now T2\n"
+        + "toolremap: die.nc:8: warning: a comment still says T2, which is now T1\n"
+  })
+}
+
 test "missing cutters are all named, and nothing is printed" with scenarios {
   with_program("T1 M6\nT4 M6\nT5 M6\nT6 M6\n", () => {
     expect run_command(command) == CommandResult {
