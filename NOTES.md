@@ -35,6 +35,7 @@ SPEC.md is a short brief, so these were decided here. The owner may want them ot
 - Letters, shapes, headings and machine names may be in either case. Lines may end with LF, CR LF or CR, and comments may be in any encoding that extends ASCII.
 - A setup comment is any that begins with SETUP and has MACHINE followed by = or a colon. A program with two of them, or with two MACHINE fields in one, is refused.
 - The name in a label runs to a blank, a comma, a colon or a semicolon, so VF2#2 and VF2/VF3 aren't VF2. The end of a name, as in BIG-MACHINE, is never taken for a field.
+- A comment names a tool by T or TOOL and its number, with no letter just before. An alloy's temper, as in 6061-T6, isn't a tool.
 - A new label goes after the O line, or else after the opening %, or else at the top.
 - A program that's labeled for the target isn't checked. It's printed or saved to `--out` as it is, and `--in-place` doesn't touch it.
 - In a list, every cutter has one H and one D, and no two share a T, an H or a D. Sizes have at most 6 decimal places, and a tap's pitch is a length even in inches.

@@ -53,7 +53,8 @@ The setup comment labels a program with its machine, and may end with a list of 
 
 Those two fields are rewritten, and a program with no label gets one. A program that's labeled for
 the target machine is left alone, and one that's labeled for a third machine is refused. Other
-comments never change, but there's a warning for each that names a tool by its old number.
+comments never change, but there's a warning for each that names one of the program's tools by its
+old number, as `T1` or `TOOL 1`.
 
 ## How it's checked
 **Proved,** of the bytes of any program that's remapped and of the bytes that are written for it:

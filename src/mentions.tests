@@ -1,5 +1,6 @@
 import ./remap
 import ./samples { new_mill, old_csv }
+import ./tool_list
 
 fn stale_in(comment: Str, from: Str = "OLD") -> List<StaleMention> {
   list = tool_list.read(old_csv.replace("OLD", from))
