@@ -50,6 +50,7 @@ test "adds a label after the heading" {
     ("%\r\nT1\r\n%\r\n", "%\r\n{label}\r\nT2\r\n%\r\n"),
     ("%\n(DIE)\n\nO7 (OP 1)\nT1", "%\n(DIE)\n\nO7 (OP 1)\n{label}\nT2"),
     ("O7 T1", "O7 T2\n{label}"),
+    ("%\nN1 O7\nN2 T1", "%\nN1 O7\n{label}\nN2 T2"),
   )
   expect remapped(before) == after.bytes
   expect outcome(after) == :already_labeled
