@@ -56,6 +56,13 @@ test "adds a label after the heading" {
   expect outcome(after) == :already_labeled
 }
 
+test "a new label follows the whole heading, whatever lines without code come before it" {
+  heading = each(Heading.all)
+  if heading == :bare { return }
+  top = "{each("", "\n", " \t\n", "(O9)\n", ";\n", "/\n", "(DIE);\n")}{heading.text}"
+  expect remapped("{top}T1 M6\n%") == "{top}(SETUP MACHINE=NEW)\nT2 M6\n%".bytes
+}
+
 test "a machine's name isn't taken for a field" {
   name = each("BIG-MACHINE", "ACME-TOOLS")
   named = tool_list.read(samples.new_csv.replace("NEW", name))
