@@ -233,14 +233,10 @@ fn end_of_heading(source: [u8]) -> Size? {
   var end: Size? = none, has_code = false
   tokens.each_line(source, line => {
     if has_code { return }
-    match line.code(source).first() {
-      none => {}
-      some(:other('%')) => if end is none { end = line.span.end }
-      some(token) => {
-        has_code = true
-        if token is :word(word) and word.letter == 'O' { end = line.span.end }
-      }
-    }
+    code = line.code(source)
+    has_code = code.any(token => token is :word(_))
+    has_number = code.any(token => token is :word(word) and word.letter == 'O')
+    if has_number or (end is none and code is [:other('%')]) { end = line.span.end }
   })
 
   end
