@@ -8,7 +8,13 @@ SPEC.md is a short brief, so these were decided here. The owner may want them ot
 - **Which tool does `M6 T2` load?** T2, as `T2 M6` does. Some older controls load the waiting tool and then fetch T2, and their programs aren't supported.
 - **What may a program do before its first M6?** Move in rapid, even in Z, and go home. A line that may cut is refused, since it would use whatever the last job left in the spindle. That includes a move with no G0 before it.
 - **Is a G53 move a cut if G1 was left on?** No, unless its own line says G1, G2 or G3. Some controls do feed there, but to a point on the machine that no offset changes.
-- **What if a program has no setup comment?** It's taken to be for the `--from` machine, and gets a comment, so that it can't be remapped twice.
+- **What if a program has no setup comment?** It's taken to be for the `--from` machine, and gets a comment, so that it can't be remapped twice. That includes one whose label is in another form, such as `(OP1 SETUP MACHINE=DMU50)` or `(SETUP MACHINE DMU50)`, which is remapped with no warning. Refusing every unlabeled program would be safer.
+- **Is `MACHINE=DMU50 EVO` a label for DMU50?** Yes, since EVO can't be told from a note, and `MACHINE=VF2,VF3` is one for VF2. Only forbidding notes in the setup comment would rule that out.
+- **Should a program that's labeled for the target be checked?** It isn't, as the brief says to leave it alone. So it exits with 0 even if it calls a tool that the target lacks, or an unlabeled program follows it in the file.
+- **Does a program need its M30?** No. So a file that was cut short is remapped with no warning, even if F180. has become F1. Requiring an M2, an M30 or a closing % would catch that.
+- **Which cutter makes a move on an M6's own line?** The new one, so `G1 Z-5. T1 M6` may begin a program. A control that moves first would cut with the old one. Such lines could be refused.
+- **Is an H or a D always an offset?** Yes, even beside a drilling cycle, where some controls take D for a clearance. If it happens to be the loaded cutter's number, as in `G83 Z-5. R1. Q1. D1`, it's renumbered. Such lines could be refused.
+- **May a cutter cut with no length offset on?** Yes, after G49 or with no G43. That's only right if the work offset is set for that cutter on the new machine.
 
 ## Rules that must always hold
 1. My coordinates, feeds and speeds never change. Nor does anything else but tool numbers, offset numbers and the setup comment.
@@ -37,7 +43,7 @@ SPEC.md is a short brief, so these were decided here. The owner may want them ot
 - The name in a label runs to a blank, a comma, a colon or a semicolon, so VF2#2 and VF2/VF3 aren't VF2. The end of a name, as in BIG-MACHINE, is never taken for a field.
 - A comment names a tool by T or TOOL and its number, with no letter just before. An alloy's temper, as in 6061-T6, isn't a tool.
 - A new label goes after the O line, or else after the opening %, or else at the top.
-- A program that's labeled for the target isn't checked. It's printed or saved to `--out` as it is, and `--in-place` doesn't touch it.
+- A program that's labeled for the target is printed or saved to `--out` as it is, and `--in-place` doesn't touch it.
 - In a list, every cutter has one H and one D, and no two share a T, an H or a D. Sizes have at most 6 decimal places, and a tap's pitch is a length even in inches.
 - A machine's name has only letters, digits, -, _ and dots, and the two lists can't have the same one.
 - `--out` can't name an input.

@@ -37,15 +37,15 @@ nothing is written.
 | | The supported subset |
 |-|-|
 | Tools | `T` fetches a cutter, and `M6` loads the one that's waiting or is called on its line |
-| Offsets | `H` with G43 and G49, and `D` with G40 to G42. They have to be the loaded cutter's |
+| Offsets | `H` for G43 and G49, and `D` for G40 to G42. On any line, they have to be the loaded cutter's |
 | Other G codes | 0–4, 9, 17–21, 28, 30, 52–59, 61, 64, 73, 74, 76, 80–91, 94, 95, 98, 99 |
 | Other M codes | 0–5, 7–9, 19, 29, 30 |
 | Other words | A B C F I J K L N O P Q R S X Y Z, each with a plain number |
 | Marks | `(comments)`, `%` on its own line, `;` at a line's end, and `/` at its start |
 
 Anything else is refused with its line number, including macros, subprograms and G10. So is a cut
-before the first tool change, and a cut or a move in Z with an offset that's still in force from an
-earlier cutter.
+before the first tool change, a cut or a move in Z with an offset that's still in force from an
+earlier cutter, and a file with no code or with two programs.
 
 The setup comment labels a program with its machine, and may end with a list of its tools:
 
@@ -59,7 +59,7 @@ old number, as `T1` or `TOOL 1`.
 ## How it's checked
 **Proved,** of the bytes of any program that's remapped and of the bytes that are written for it:
 - Coordinates, feeds and speeds never change. The same words are on the same lines, and only a T, an
-  H or a D can have another number. Only a 0 becomes 0.
+  H or a D can have another number. Only a 0 becomes 0. Every H and D is taken for an offset.
 - Every other byte is copied too, apart from what's inside the setup comment, or the line that's
   added to hold one.
 - Every word outside a comment is in the subset, so no T, M6, H or D is passed over.
@@ -69,11 +69,13 @@ old number, as `T1` or `TOOL 1`.
 - Two cutters that are loaded never become one, and one never becomes two.
 - Every H and D is 0 or belongs to the cutter that's loaded at its line, in both programs.
 - So does an offset that's in force without being named: the radius at every line, and the length at
-  every cut or move in Z. No cut comes before the first tool change. NOTES.md says what a cut is.
+  every cut or move in Z. NOTES.md says what those are. A cut with no offset on is allowed.
+- No cut comes before the line of the first tool change, though a rapid move may.
 
 It's also proved that a program is left alone if it's labeled for the target, and only then, and
-that one that's labeled for a third machine isn't remapped. What's handed over to be printed or
-saved is the whole of that answer, and nothing is handed over for a program that's refused.
+that it isn't remapped if it's labeled for a third machine or has no code. What's handed over to be
+printed or saved is the whole of that answer, and nothing is handed over for a program that's
+refused. Nothing but its label is checked in a program that's left alone.
 
 **Checked on every run:** the new program is searched for its label before it's written, and the
 command panics unless that names the target. Given that, it's proved that a second run changes
@@ -90,7 +92,7 @@ tool lists as they were read. They don't rule out a panic, or say that any progr
 - Reading the tool lists and the command line, the report of matches, the warnings and the messages.
 - Inside the setup comment, that its list of tools gets the right numbers and its other words stay,
   and where a new one goes.
-- The other refusals in NOTES.md, such as a bare M6 and code after M30.
+- The other refusals in NOTES.md, such as a bare M6, code after M30 and a second program.
 - The writing itself: that a crash, a failing disk or a second run at the same time never leaves a
   file half edited.
 
