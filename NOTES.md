@@ -2,19 +2,10 @@
 
 ## Open questions
 SPEC.md is a short brief, so these were decided here. The owner may want them otherwise.
-- **Is a reground cutter suitable?** No: the diameter has to be exactly the same, since a path that's cut without G41 or G42 can't make up for any difference.
-- **May one cutter stand in for two?** No. Two alike are usually a rougher and a finisher, with their own wear offsets.
-- **What if a line uses another cutter's offset?** The edit stops. It may be a slip or a trick, and guessing could crash the spindle. So a program that uses two radius offsets for one cutter is refused too.
-- **Which tool does `M6 T2` load?** T2, as `T2 M6` does. Some older controls load the waiting tool and then fetch T2, and their programs aren't supported.
-- **What may a program do before its first M6?** Move in rapid, even in Z, and go home. A line that may cut is refused, since it would use whatever the last job left in the spindle. That includes a move with no G0 before it.
-- **Is a G53 move a cut if G1 was left on?** No, unless its own line says G1, G2 or G3. Some controls do feed there, but to a point on the machine that no offset changes.
 - **What if a program has no setup comment?** It's taken to be for the `--from` machine, and gets a comment, so that it can't be remapped twice. That includes one whose label is in another form, such as `(OP1 SETUP MACHINE=DMU50)` or `(SETUP MACHINE DMU50)`, which is remapped with no warning. Refusing every unlabeled program would be safer.
-- **Is `MACHINE=DMU50 EVO` a label for DMU50?** Yes, since EVO can't be told from a note, and `MACHINE=VF2,VF3` is one for VF2. Only forbidding notes in the setup comment would rule that out.
-- **Should a program that's labeled for the target be checked?** It isn't, as the brief says to leave it alone. So it exits with 0 even if it calls a tool that the target lacks, or an unlabeled program follows it in the file.
 - **Does a program need its M30?** No. So a file that was cut short is remapped with no warning, even if F180. has become F1. Requiring an M2, an M30 or a closing % would catch that.
 - **Which cutter makes a move on an M6's own line?** The new one, so `G1 Z-5. T1 M6` may begin a program. A control that moves first would cut with the old one. Such lines could be refused.
 - **Is an H or a D always an offset?** Yes, even beside a drilling cycle, where some controls take D for a clearance. If it happens to be the loaded cutter's number, as in `G83 Z-5. R1. Q1. D1`, it's renumbered. Such lines could be refused.
-- **May a cutter cut with no length offset on?** Yes, after G49 or with no G43. That's only right if the work offset is set for that cutter on the new machine.
 
 ## Rules that must always hold
 1. My coordinates, feeds and speeds never change. Nor does anything else but tool numbers, offset numbers and the setup comment.
@@ -25,15 +16,22 @@ SPEC.md is a short brief, so these were decided here. The owner may want them ot
 6. A program that's already labeled for the target machine is left alone. One that's been remapped is labeled for it, so a second run changes nothing.
 
 ## Other rules
+- A replacement has exactly the same diameter, so a reground cutter isn't suitable: a path that's cut without G41 or G42 can't make up for any difference.
+- One cutter never stands in for two, even if they're alike. They're usually a rougher and a finisher, with their own wear offsets.
 - Cutters are matched from the shortest reach up. Ties go to the lower tool number, on both machines.
 - A cutter that only waits, or is only in the setup comment's list, still needs a replacement.
 - T0, H0 and D0 mean no tool and no offset, and stay as they are.
 - A number with a leading zero keeps its width: T01 becomes T07, and T1 becomes T7.
 - Within a line, T acts first, then M6, and then H and D. A line can have only one of each, and can't turn an offset both on and off.
+- `M6 T2` loads T2, as `T2 M6` does. Programs for older controls, which load the waiting tool and then fetch T2, aren't supported.
+- A line that uses another cutter's offset is refused, and so is a program that uses two radius offsets for one cutter.
 - M6 needs a T since the last M6, and an H or a D needs a cutter that this program loaded.
 - G43, G41 or G42 with no number uses the last one that was given, which has to be 0 or the loaded cutter's.
 - Changing to another cutter with a radius offset in force is refused. With a length offset in force, a cut or a move in Z is refused until the new H or G49. G52, G53, and G28 or G30 with `G91 Z0`, don't count as moves in Z.
 - A cut is a line with a drilling cycle's code, or with a coordinate or an L while a cycle or a feed may be on. The X of a G4 isn't one. Nor is a line with G28, G30, G52 or G53, unless it has its own G1, G2 or G3, or a cycle is still on.
+- So a G53 move with G1 left on isn't a cut. Some controls do feed there, but to a point on the machine that no offset changes.
+- Before its first M6, a program may move in rapid, even in Z, and go home. A line that may cut is refused, which includes a move with no G0 before it.
+- A cutter may cut with no length offset on, after G49 or with no G43. That's only right if the work offset is set for that cutter on the new machine.
 - A feed after `T0 M6` is allowed, since the spindle is then empty on both machines.
 - A program is taken to begin with no offset or cycle on, but perhaps in G1 and G90. Only G0 ends a feed, and a G0, G80 or G91 on a line that begins with / only counts for that line.
 - A line that begins with / can't have T, M6, H, D, G40 to G43 or G49.
@@ -41,9 +39,11 @@ SPEC.md is a short brief, so these were decided here. The owner may want them ot
 - Letters, shapes, headings and machine names may be in either case. Lines may end with LF, CR LF or CR, and comments may be in any encoding that extends ASCII.
 - A setup comment is any that begins with SETUP and has MACHINE followed by = or a colon. A program with two of them, or with two MACHINE fields in one, is refused.
 - The name in a label runs to a blank, a comma, a colon or a semicolon, so VF2#2 and VF2/VF3 aren't VF2. The end of a name, as in BIG-MACHINE, is never taken for a field.
+- What follows that name is a note, so `MACHINE=DMU50 EVO` is a label for DMU50, and `MACHINE=VF2,VF3` is one for VF2.
 - A comment names a tool by T or TOOL and its number, with no letter just before. An alloy's temper, as in 6061-T6, isn't a tool.
 - A new label goes after the O line, or else after the opening %, or else at the top.
 - A program that's labeled for the target is printed or saved to `--out` as it is, and `--in-place` doesn't touch it.
+- Nothing else is checked in such a program. It exits with 0 even if it calls a tool that the target lacks, or an unlabeled program follows it in the file.
 - In a list, every cutter has one H and one D, and no two share a T, an H or a D. Sizes have at most 6 decimal places, and a tap's pitch is a length even in inches.
 - A machine's name has only letters, digits, -, _ and dots, and the two lists can't have the same one.
 - `--out` can't name an input.
