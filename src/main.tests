@@ -162,6 +162,15 @@ test "a file that can't be replaced is reported" with scenarios {
   })
 }
 
+test "--in-place exits with 2 for a folder, or a program in a missing one" with scenarios {
+  (path, reason) = each(("dies", "it's a folder"), ("gone/die.nc", "no such file or folder"))
+  with_program(old_program, () => {
+    write_file("dies/die.nc", old_program)
+    expect run_command("{path} --from old.csv --to new.csv --in-place")
+      == CommandResult { exit_code: 2, stderr: "toolremap: {path}: {reason}\n" }
+  })
+}
+
 test "whatever fails, a file holds the old program or the new one" (in_place: Bool) with scenarios {
   option = if in_place { "--in-place" } else { "--out new.nc" }
   with_program(old_program, () => check_all_or_nothing("{command} {option}"))
