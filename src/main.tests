@@ -171,6 +171,27 @@ test "--in-place exits with 2 for a folder, or a program in a missing one" with 
   })
 }
 
+test "a program that can't be read gets the same answer, wherever the output goes" with scenarios {
+  folder = each("", "dies/", "gone/", "die.nc/")
+  arguments = "{folder}{each(".", "x", "x/", "dies", "locked.nc")} --from old.csv --to new.csv"
+  with_program(old_program, () => {
+    write_file("dies/die.nc", old_program)
+    write_file("locked.nc", old_program)
+    scenarios.main_host().edit_disk(disk => disk.denied.push("locked.nc"))
+    printing = run_command(arguments)
+    expect printing.exit_code == 2
+    expect run_command("{arguments} {each("--in-place", "--out new.nc")}") == printing
+  })
+}
+
+test "a good program that can't be replaced exits with 3" with scenarios {
+  with_program(old_program, () => {
+    scenarios.main_host().edit_disk(disk => { disk.free_bytes = 0 })
+    expect run_command("{command} --in-place").exit_code == 3
+    expect read_file("die.nc") == old_program
+  })
+}
+
 test "whatever fails, a file holds the old program or the new one" (in_place: Bool) with scenarios {
   option = if in_place { "--in-place" } else { "--out new.nc" }
   with_program(old_program, () => check_all_or_nothing("{command} {option}"))
