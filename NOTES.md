@@ -47,3 +47,4 @@ SPEC.md is a short brief, so these were decided here. The owner may want them ot
 - In a list, every cutter has one H and one D, and no two share a T, an H or a D. Sizes have at most 6 decimal places, and a tap's pitch is a length even in inches.
 - A machine's name has only letters, digits, -, _ and dots, and the two lists can't have the same one.
 - `--out` can't name an input.
+- A program that's a folder, is missing or can't be opened is a bad input file, with `--in-place` too.

@@ -133,6 +133,9 @@ fn write_output(out: Path?, program: [u8]) {
 
 // Runs on the same file take turns, so the second sees the first one's label.
 fn remap_in_place(file: cli.File, from: ToolList, to: ToolList) -> Outcome {
+  // A failure of io.update doesn't say whether it was reading or writing.
+  check_readable(file.path()) catch e { fail failure(:bad_input, "{e.unquoted()}") }
+
   var outcome = Outcome.already_labeled
   io.update(file.path(), contents => {
     claim if succeeds {
@@ -152,6 +155,11 @@ fn remap_in_place(file: cli.File, from: ToolList, to: ToolList) -> Outcome {
   }
 
   outcome
+}
+
+// This reads nothing, so a pipe can't keep it waiting.
+fn check_readable(path: Path) {
+  if io.open(path).stat().kind == :folder { fail io.error(path, :is_folder) }
 }
 
 fn tell(message: Str) { Log.line("toolremap: {system.unquoted_line(message)}") }
