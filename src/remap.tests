@@ -111,6 +111,17 @@ test "refuses an offset that's left over from another cutter" {
   expect outcome("T1 M6\nG43 H1\nT2 M6\nG0 Z5.") fails Problem { line: 4, .. }
 }
 
+test "refuses a cut on the line of a tool change" {
+  (source, line) = each(
+    ("G1 Z-5. F100. T1 M6\nM30\n", 1),
+    ("O1\nT1 M6\nG0 G43 H1 Z5.\nG1 Z-5. F100.\nG49\nX9. T2 M6\nM30\n", 6),
+  )
+  expect outcome(source) fails Problem {
+    line,
+    message: "this may cut before its M6 has changed the cutter: give the M6 a line of its own",
+  }
+}
+
 test "a second program can't cut with the first one's cutter" {
   expect outcome("%\nO1\nT1 M6\nG43 H1\n%\n%\nO2\nG1 Z-5.\n%\n") fails Problem { line: 7, .. }
 }
