@@ -39,6 +39,11 @@ pub spec fn loaded(lines: [[Word]]) -> Int {
   if changes_tool(last) { called(lines) } else { loaded(lines[..lines.size - 1]) }
 }
 
+// An earlier line has changed the tool, and this one doesn't.
+pub spec fn has_settled_cutter(earlier: [[Word]], line: [Word]) -> Bool {
+  earlier.any(changes_tool) and not changes_tool(line)
+}
+
 // The tool that was loaded when the last H, or the last D, was given.
 pub spec fn loaded_at_last(lines: [[Word]], letter: u8) -> Int {
   last = lines.last() else return 0

@@ -72,6 +72,7 @@ type Step =
   | fetch(Tool)
   | change
   | change_to(Tool)
+  | change_and_move(Tool, Move)
   | length_of(Tool)
   | radius_of(Tool)
   | own_length
@@ -120,6 +121,14 @@ fn Model.take_step(edit self, step: Step) -> Bool {
       @write("N2 M06 t{tool.t} S2100", "N2 M06 t{tool.new_t} S2100")
       @fetch(tool)
       @loaded = @waiting.take() else return false
+      @is_spindle_known = true
+    }
+    :change_and_move(tool, move) => {
+      @write("T{tool.t} M6 {move.text}", "T{tool.new_t} M6 {move.text}")
+      @fetch(tool)
+      @loaded = @waiting.take() else return false
+      @is_spindle_known = false  // The control may move first.
+      if not @run(move, is_optional: false) { return false }
       @is_spindle_known = true
     }
     :length_of(tool) => {
@@ -216,6 +225,16 @@ test "agrees with the model on any two moves, at the start or with another cutte
     for second in moves {
       check_steps([first, second], "\n")
       check_steps([:change_to(:flat), :own_length, first, :change_to(:ball), second], "\n")
+    }
+  }
+}
+
+test "agrees with the model on any move beside an M6, after any other" {
+  first = each(Move.all)
+  for earlier in [Step.move(first), Step.optional_move(first)] {
+    for move in Move.all {
+      check_steps([earlier, :change_and_move(:flat, move)], "\n")
+      check_steps([:change_to(:flat), earlier, :change_and_move(:ball, move)], "\n")
     }
   }
 }

@@ -53,7 +53,7 @@ pub spec fn is_current(lines: [[Word]], letter: u8) -> Bool {
 pub spec fn is_safe(lines: [[Word]], at: Int) -> Bool {
   opaque
   line = lines.get(at) else return false
-  (if moves.may_cut(lines[..at], line) { lines[..at + 1].any(meaning.changes_tool) })
+  (if moves.may_cut(lines[..at], line) { meaning.has_settled_cutter(lines[..at], line) })
     and (if moves.uses_length(lines[..at], line) { is_current(lines[..at + 1], 'H') })
     and (if moves.is_on(lines[..at], line, :radius) { is_current(lines[..at + 1], 'D') })
 }

@@ -69,10 +69,11 @@ pub spec fn is_last_offset_own(letter: u8, lines: [[Word]], list: ToolList) -> B
   is_own_offset(letter, meaning.last_number(lines, letter), loaded(lines), list)
 }
 
-// Nothing is cut with whatever the last job left in the spindle.
+// Nothing is cut with whatever the last job left in the spindle, or with a cutter that's on its way
+// out, whether a control moves first or changes tools first.
 pub spec fn cuts_after_tool_change(lines: [[Word]]) -> Bool {
   every at, line in lines {
-    if moves.may_cut(lines[..at], line) { lines[..at + 1].any(meaning.changes_tool) }
+    if moves.may_cut(lines[..at], line) { meaning.has_settled_cutter(lines[..at], line) }
   }
 }
 

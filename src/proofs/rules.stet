@@ -129,7 +129,9 @@ proof fn line_stays_safe(
     0 <= at < before.size
   claim if modes.is_current(before[..at + 1], 'H') { is_last_offset_own('H', after[..at + 1], to) }
   claim if modes.is_current(before[..at + 1], 'D') { is_last_offset_own('D', after[..at + 1], to) }
-  claim if before[..at + 1].any(meaning.changes_tool) { after[..at + 1].any(meaning.changes_tool) }
+  claim if meaning.has_settled_cutter(before[..at], before[at]) {
+    meaning.has_settled_cutter(after[..at], after[at])
+  }
 
   follows_tools(before, after, matches, at + 1)
   follows_offsets(before, after, matches, at + 1, 'H')
@@ -154,7 +156,7 @@ pub proof fn stays_safe(
       and (if moves.is_on(after[..at], line, :radius) {
         is_last_offset_own('D', after[..at + 1], to)
       })
-      and (if moves.may_cut(after[..at], line) { after[..at + 1].any(meaning.changes_tool) })
+      and (if moves.may_cut(after[..at], line) { meaning.has_settled_cutter(after[..at], line) })
   } by {
     keeps_moves(before, after, at)
     line_stays_safe(before, after, matches, from, to, at)
