@@ -4,7 +4,6 @@
 SPEC.md is a short brief, so these were decided here. The owner may want them otherwise.
 - **What if a program has no setup comment?** It's taken to be for the `--from` machine, and gets a comment, so that it can't be remapped twice. That includes one whose label is in another form, such as `(OP1 SETUP MACHINE=DMU50)` or `(SETUP MACHINE DMU50)`, which is remapped with no warning. Refusing every unlabeled program would be safer.
 - **Does a program need its M30?** No. So a file that was cut short is remapped with no warning, even if F180. has become F1. Requiring an M2, an M30 or a closing % would catch that.
-- **Which cutter makes a move on an M6's own line?** The new one, so `G1 Z-5. T1 M6` may begin a program. A control that moves first would cut with the old one. Such lines could be refused.
 - **Is an H or a D always an offset?** Yes, even beside a drilling cycle, where some controls take D for a clearance. If it happens to be the loaded cutter's number, as in `G83 Z-5. R1. Q1. D1`, it's renumbered. Such lines could be refused.
 
 ## Rules that must always hold
@@ -31,6 +30,7 @@ SPEC.md is a short brief, so these were decided here. The owner may want them ot
 - A cut is a line with a drilling cycle's code, or with a coordinate or an L while a cycle or a feed may be on. The X of a G4 isn't one. Nor is a line with G28, G30, G52 or G53, unless it has its own G1, G2 or G3, or a cycle is still on.
 - So a G53 move with G1 left on isn't a cut. Some controls do feed there, but to a point on the machine that no offset changes.
 - Before its first M6, a program may move in rapid, even in Z, and go home. A line that may cut is refused, which includes a move with no G0 before it.
+- A line with an M6 can't be a cut, since a control that moves first would make it with the cutter from before. It may move in rapid, or go home if no drilling cycle is on.
 - A cutter may cut with no length offset on, after G49 or with no G43. That's only right if the work offset is set for that cutter on the new machine.
 - A feed after `T0 M6` is allowed, since the spindle is then empty on both machines.
 - A program is taken to begin with no offset or cycle on, but perhaps in G1 and G90. Only G0 ends a feed, and a G0, G80 or G91 on a line that begins with / only counts for that line.

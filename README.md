@@ -44,8 +44,8 @@ nothing is written.
 | Marks | `(comments)`, `%` on its own line, `;` at a line's end, and `/` at its start |
 
 Anything else is refused with its line number, including macros, subprograms and G10. So is a cut
-before the first tool change, a cut or a move in Z with an offset that's still in force from an
-earlier cutter, and a file with no code or with two programs.
+before the first tool change or on a line with an M6, a cut or a move in Z with an offset that's
+still in force from an earlier cutter, and a file with no code or with two programs.
 
 The setup comment labels a program with its machine, and may end with a list of its tools:
 
@@ -70,7 +70,7 @@ old number, as `T1` or `TOOL 1`.
 - Every H and D is 0 or belongs to the cutter that's loaded at its line, in both programs.
 - So does an offset that's in force without being named: the radius at every line, and the length at
   every cut or move in Z. NOTES.md says what those are. A cut with no offset on is allowed.
-- No cut comes before the line of the first tool change, though a rapid move may.
+- No cut comes before the first tool change or shares a line with one, though a rapid move may.
 
 It's also proved that a program is left alone if it's labeled for the target, and only then, and
 that it isn't remapped if it's labeled for a third machine or has no code. What's handed over to be

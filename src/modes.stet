@@ -59,7 +59,7 @@ pub spec fn is_safe(lines: [[Word]], at: Int) -> Bool {
 }
 
 // Fails if the block would use an offset that doesn't belong to the loaded cutter, or would cut
-// with whatever the last job left in the spindle.
+// with whatever was in the spindle before.
 pub fn Modes.run(edit self, block: Block) {
   claim every source: List<u8> {
     lines = reading.lines_of(source)
@@ -79,6 +79,12 @@ pub fn Modes.run(edit self, block: Block) {
   @radius.update(block.radius_offset, block.radius_switch, @spindle.loaded)
   motion = @motion.during(block)
   @motion = if block.is_optional { @motion.worse(motion) } else { motion }
+
+  if block.changes_tool and motion.cuts(block) {
+    fail block.problem(
+      "this may cut before its M6 has changed the cutter: give the M6 a line of its own"
+    )
+  }
 
   if not @has_changed_tool and motion.cuts(block) {
     fail block.problem("this may cut before a cutter is loaded: give a T and M6 first, or G0")

@@ -93,12 +93,26 @@ test "refuses a cut with whatever was left in the spindle" {
   }
 }
 
+test "refuses a cut beside an M6" {
+  (lines, line) = each(
+    ("G1 X5. T1 M6", 1),
+    ("M6 T0 X5.", 1),
+    ("T1 M6|T2|G81 M6", 3),
+    ("T1 M6|G81 R1. Z-5.|G91 G28 Z0 T2 M6", 3),
+  )
+  expect run_from_start(lines) fails Problem {
+    line,
+    message: "this may cut before its M6 has changed the cutter: give the M6 a line of its own",
+  }
+}
+
 test "accepts the usual ways to begin" {
   run_from_start(
     each(
       "G17 G40 G49 G80 G90|G91 G28 Z0|G28 X0 Y0|G53 Z0|G4 X1.",
       "G0 X0 Y0|Z100.|G1 F100",
-      "G1 X5. T1 M6",
+      "G0 X5. T1 M6|G1 X6.",
+      "G91 G28 Z0 T1 M6|G53 Z0 T2 M6|G4 X1. T1 M6|G1 F100 T2 M6",
       "T0 M6|G1 X5.",
     )
   )
