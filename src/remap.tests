@@ -122,6 +122,14 @@ test "refuses a cut on the line of a tool change" {
   }
 }
 
+test "refuses a D beside a drilling cycle, which may be a clearance" {
+  (holes, line) = each(("G83 Z-5. R1. Q1. D23", 4), ("G83 Z-5. R1. Q1. F70.\nX9. D23", 5))
+  expect outcome("O1\nT3 M6\nG0 G43 H3 Z5.\n{holes}\nG80\nM30\n") fails Problem {
+    line,
+    message: "a D in a drilling cycle may be a clearance: take it out, or give G80 first",
+  }
+}
+
 test "a second program can't cut with the first one's cutter" {
   expect outcome("%\nO1\nT1 M6\nG43 H1\n%\n%\nO2\nG1 Z-5.\n%\n") fails Problem { line: 7, .. }
 }
