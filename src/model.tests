@@ -82,6 +82,7 @@ type Step =
   | cut(Int)
   | move(Move)
   | optional_move(Move)
+  | move_with_radius(Move)
   | note(Tool)
 
 data Model {
@@ -139,6 +140,7 @@ fn Model.take_step(edit self, step: Step) -> Bool {
     :radius_of(tool) => {
       @write("G42 D{tool.d} F21", "G42 D{tool.new_d} F21")
       @radius = tool
+      if @may_be_clearance(tool.d) { return false }
     }
     :own_length => return @take_step(:length_of(@loaded))
     :own_radius => return @take_step(:radius_of(@loaded))
@@ -161,6 +163,11 @@ fn Model.take_step(edit self, step: Step) -> Bool {
     :optional_move(move) => {
       @write("/{move.text}", "/{move.text}")
       return @run(move, is_optional: true)
+    }
+    :move_with_radius(move) => {
+      @write("G42 D{@loaded.d} {move.text}", "G42 D{@loaded.new_d} {move.text}")
+      @radius = @loaded
+      return @run(move, is_optional: false) and not @may_be_clearance(@loaded.d)
     }
     :note(tool) => @write("(T{tool.t} M6 D{tool.d})", "(T{tool.t} M6 D{tool.d})")
   }
@@ -189,6 +196,10 @@ fn Model.fetch(edit self, tool: Tool) {
 }
 
 fn Model.is_own(self, offset: Tool) -> Bool { offset == :empty or offset == @loaded }
+
+fn Model.may_be_clearance(self, d: Int) -> Bool {
+  d != 0 and @controls.any(control => control.motion == :cycle)
+}
 
 // A step that should be refused is tried and then left out, so that programs grow long.
 fn check_steps(steps: [Step], newline: Str) {
@@ -235,6 +246,15 @@ test "agrees with the model on any move beside an M6, after any other" {
     for move in Move.all {
       check_steps([earlier, :change_and_move(:flat, move)], "\n")
       check_steps([:change_to(:flat), earlier, :change_and_move(:ball, move)], "\n")
+    }
+  }
+}
+
+test "agrees with the model on a D beside any move, in a drilling cycle or out of one" {
+  (first, start) = (each(Move.all), each(Move.drill, Move.feed))
+  for earlier in [Step.move(first), Step.optional_move(first)] {
+    for last in Move.all.map(move => Step.move_with_radius(move)) + [Step.radius_of(:empty)] {
+      check_steps([:change_to(:drill), :move(start), earlier, last], "\n")
     }
   }
 }

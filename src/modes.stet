@@ -56,6 +56,7 @@ pub spec fn is_safe(lines: [[Word]], at: Int) -> Bool {
   (if moves.may_cut(lines[..at], line) { meaning.has_settled_cutter(lines[..at], line) })
     and (if moves.uses_length(lines[..at], line) { is_current(lines[..at + 1], 'H') })
     and (if moves.is_on(lines[..at], line, :radius) { is_current(lines[..at + 1], 'D') })
+    and not moves.may_have_clearance(lines[..at], line)
 }
 
 // Fails if the block would use an offset that doesn't belong to the loaded cutter, or would cut

@@ -1,6 +1,6 @@
 // Which lines cut, and which offsets they use, for claims to use. Where it depends on the control
 // or on whether a line with / is skipped, these give the worse case.
-import ./meaning { has_letter, is_code, is_g, is_optional }
+import ./meaning { has_letter, is_code, is_g, is_optional, value_of }
 import ./reading { Word }
 
 pub table Mode | may_be_on_at_start: Bool {
@@ -82,4 +82,8 @@ pub spec fn may_move_tip(earlier: [[Word]], line: [Word]) -> Bool {
 
 pub spec fn uses_length(earlier: [[Word]], line: [Word]) -> Bool {
   is_on(earlier, line, :length) and (may_cut(earlier, line) or may_move_tip(earlier, line))
+}
+
+pub spec fn may_have_clearance(earlier: [[Word]], line: [Word]) -> Bool {
+  is_on(earlier, line, :cycle) and line.any(word => word.letter == 'D' and value_of(word) != 0)
 }

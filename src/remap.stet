@@ -40,6 +40,7 @@ pub spec fn keeps_rules(source: [u8], program: [u8], from: ToolList, to: ToolLis
   not before.is_empty()
     and (every line in before { meaning.is_understood(line) })
     and rules.keeps_tuning(before, after)
+    and rules.has_no_clearances(before)
     and rules.keeps_cutters(before, after, from, to)
     and rules.keeps_cutters_apart(before, after)
     and rules.names_own_offsets(before, from)

@@ -26,6 +26,11 @@ pub spec fn keeps_words(was: [Word], now: [Word]) -> Bool {
   }
 }
 
+// While a drilling cycle may be on, a D may be a clearance. Only a 0 means the same either way.
+pub spec fn has_no_clearances(lines: [[Word]]) -> Bool {
+  every at, line in lines { not moves.may_have_clearance(lines[..at], line) }
+}
+
 // At every line, the cutter that's loaded and the one that was called last can each do the work of
 // the one that it replaces.
 pub spec fn keeps_cutters(before: [[Word]], after: [[Word]], from: ToolList, to: ToolList) -> Bool {

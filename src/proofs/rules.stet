@@ -150,6 +150,7 @@ pub proof fn stays_safe(
     keeps_tuning(before, after)
   require every at in 0..before.size { modes.is_safe(before, at) }
   claim uses_own_offsets(after, to) and cuts_after_tool_change(after)
+  claim has_no_clearances(before)
 
   prove every at, line in after {
     (if moves.uses_length(after[..at], line) { is_last_offset_own('H', after[..at + 1], to) })
