@@ -4,7 +4,6 @@
 SPEC.md is a short brief, so these were decided here. The owner may want them otherwise.
 - **What if a program has no setup comment?** It's taken to be for the `--from` machine, and gets a comment, so that it can't be remapped twice. That includes one whose label is in another form, such as `(OP1 SETUP MACHINE=DMU50)` or `(SETUP MACHINE DMU50)`, which is remapped with no warning. Refusing every unlabeled program would be safer.
 - **Does a program need its M30?** No. So a file that was cut short is remapped with no warning, even if F180. has become F1. Requiring an M2, an M30 or a closing % would catch that.
-- **Is an H or a D always an offset?** Yes, even beside a drilling cycle, where some controls take D for a clearance. If it happens to be the loaded cutter's number, as in `G83 Z-5. R1. Q1. D1`, it's renumbered. Such lines could be refused.
 
 ## Rules that must always hold
 1. My coordinates, feeds and speeds never change. Nor does anything else but tool numbers, offset numbers and the setup comment.
@@ -24,6 +23,7 @@ SPEC.md is a short brief, so these were decided here. The owner may want them ot
 - Within a line, T acts first, then M6, and then H and D. A line can have only one of each, and can't turn an offset both on and off.
 - `M6 T2` loads T2, as `T2 M6` does. Programs for older controls, which load the waiting tool and then fetch T2, aren't supported.
 - A line that uses another cutter's offset is refused, and so is a program that uses two radius offsets for one cutter.
+- A D other than 0 is refused on any line where a drilling cycle may be on, from the cycle's own line onward, since some controls take it for a clearance. The line that cancels the cycle, by G80 or G0 to G3, may have one. An H is always an offset.
 - M6 needs a T since the last M6, and an H or a D needs a cutter that this program loaded.
 - G43, G41 or G42 with no number uses the last one that was given, which has to be 0 or the loaded cutter's.
 - Changing to another cutter with a radius offset in force is refused. With a length offset in force, a cut or a move in Z is refused until the new H or G49. G52, G53, and G28 or G30 with `G91 Z0`, don't count as moves in Z.

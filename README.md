@@ -45,7 +45,8 @@ nothing is written.
 
 Anything else is refused with its line number, including macros, subprograms and G10. So is a cut
 before the first tool change or on a line with an M6, a cut or a move in Z with an offset that's
-still in force from an earlier cutter, and a file with no code or with two programs.
+still in force from an earlier cutter, a D other than 0 while a drilling cycle may be on, and a file
+with no code or with two programs.
 
 The setup comment labels a program with its machine, and may end with a list of its tools:
 
@@ -60,6 +61,7 @@ old number, as `T1` or `TOOL 1`.
 **Proved,** of the bytes of any program that's remapped and of the bytes that are written for it:
 - Coordinates, feeds and speeds never change. The same words are on the same lines, and only a T, an
   H or a D can have another number. Only a 0 becomes 0. Every H and D is taken for an offset.
+- Wherever a drilling cycle may be on, there's no D but D0, so a cycle's clearance never changes.
 - Every other byte is copied too, apart from what's inside the setup comment, or the line that's
   added to hold one.
 - Every word outside a comment is in the subset, so no T, M6, H or D is passed over.

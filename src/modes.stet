@@ -59,8 +59,8 @@ pub spec fn is_safe(lines: [[Word]], at: Int) -> Bool {
     and not moves.may_have_clearance(lines[..at], line)
 }
 
-// Fails if the block would use an offset that doesn't belong to the loaded cutter, or would cut
-// with whatever was in the spindle before.
+// Fails if the block would use an offset that doesn't belong to the loaded cutter, would cut with
+// whatever was in the spindle before, or has a D that may not be an offset.
 pub fn Modes.run(edit self, block: Block) {
   claim every source: List<u8> {
     lines = reading.lines_of(source)
@@ -89,6 +89,10 @@ pub fn Modes.run(edit self, block: Block) {
 
   if not @has_changed_tool and motion.cuts(block) {
     fail block.problem("this may cut before a cutter is loaded: give a T and M6 first, or G0")
+  }
+
+  if motion.may_drill and block.radius_offset is some(call) and call.number != 0 {
+    fail block.problem("a D in a drilling cycle may be a clearance: take it out, or give G80 first")
   }
 
   if @radius.is_stale(@spindle.loaded) {

@@ -106,6 +106,19 @@ test "refuses a cut beside an M6" {
   }
 }
 
+test "refuses a D wherever a drilling cycle may be on" {
+  (lines, line) =
+    each(("G80 G81 D21", 2), ("/G81|D21", 3), ("G81|/G80|D21", 4), ("G81|T2 M6 D22", 3))
+  expect run_from_start("T1 M6|{lines}") fails Problem {
+    line,
+    message: "a D in a drilling cycle may be a clearance: take it out, or give G80 first",
+  }
+}
+
+test "accepts an H or a D0 in a drilling cycle, and a D on the line that cancels it" {
+  run_from_start("T1 M6|G83 Z-5. R1. Q1. H1 D00|X9. H1 D0|{each("G80", "G0", "G1 X1.")} D21")
+}
+
 test "accepts the usual ways to begin" {
   run_from_start(
     each(
