@@ -94,6 +94,20 @@ test "refuses a setup comment that it can't trust" {
   expect outcome("{source}\nM30") fails Problem { line, message }
 }
 
+test "refuses a program whose label is in another form" {
+  (heading, line) = each(
+    ("(OP1 SETUP MACHINE=NEW)\nT2 M6", 2),
+    ("(MACHINE: NEW)\nT2 M6", 2),
+    ("(SETUP MACHINE NEW)\nT2 M6", 2),
+    ("(DIE PLATE)\nT2 M6 (proved on new, op 1)", 3),
+  )
+  expect outcome("O1\n{heading}\nG0 G43 H2 Z5.\nG1 Z-5. F300.\nM30\n") fails Problem {
+    line,
+    message: "this comment may say which machine the program is for: "
+      + "add (SETUP MACHINE=OLD) if it's for OLD, or (SETUP MACHINE=NEW) if it's for NEW",
+  }
+}
+
 test "refuses a file that has no code" {
   source = each("", "\u{feff} \r\n", "%\n;\n%\n", "%\n(SETUP MACHINE=OLD TOOLS=T1)\n")
   expect outcome(source) fails Problem { line: 1, message: "the program has no code" }
