@@ -24,6 +24,23 @@ pub spec fn machine_in(comment: [u8]) -> [u8]? {
   if end > 0 and after_key(value[end..], "MACHINE") is none { value[..end] } else { none }
 }
 
+// Whatever its form, the comment may be saying that the program is for this machine.
+pub spec fn may_be_label_for(comment: [u8], machine: [u8]) -> Bool {
+  after_key(comment, "MACHINE") is not none or names(comment, machine)
+}
+
+pub spec fn names(comment: [u8], machine: [u8]) -> Bool {
+  any at in 0..comment.size {
+    begins_with(comment[at..], machine)
+      and not is_letter_or_digit(comment.get(at - 1))
+      and not is_letter_or_digit(comment.get(at + machine.size))
+  }
+}
+
+pub spec fn is_letter_or_digit(byte: u8?) -> Bool {
+  byte is some('A'..='Z' | 'a'..='z' | '0'..='9')
+}
+
 // A name is a whole word, whether or not a tool list could have it: VF2#2 isn't VF2.
 pub spec fn separates_words(byte: u8) -> Bool { is_blank(byte) or byte is ',' | ':' | ';' }
 

@@ -80,6 +80,11 @@ pub fn remap(source: [u8], from: ToolList, to: ToolList) -> Outcome {
     setup_comments(source).is_empty() or is_labeled_for(source, from.machine)
   }
 
+  // So is one that may be for the target, unless its label says otherwise.
+  claim if succeeds and result is :remapped(_) and not is_labeled_for(source, from.machine) {
+    every note in reading.comments_of(source) { not labels.may_be_label_for(note, to.machine) }
+  }
+
   comment = setup.find(source)
   if comment is some(label) {
     machine = label.machine.of(source)

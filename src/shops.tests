@@ -1,6 +1,7 @@
 // Compares whole jobs with a plain model, where both tool lists are drawn, and so are the label's
 // place and its list of tools. The programs are safe ones: model.tests has the unsafe ones.
 import ./matching { MissingCutters }
+import ./problem { Problem }
 import ./remap
 import ./tool_list
 
@@ -101,6 +102,14 @@ fn check_job(job: Job, from: Machine, to: Machine, name: Str, newline: Str) {
   to_list = tool_list.read(to.csv(name))
   old_numbers = List.filled_by(from.rack.size, at => from.numbers(at))
   source = job.program("OLD", old_numbers, is_remapped: false).replace("\n", newline)
+
+  // Without a label, the note (T1 H1) names a machine that's called T1.
+  lines = source.replace(newline, "\n").lines()
+  if job.place == :missing and name == "T1" and lines.find("M06 (T1 H1)") is some(at) {
+    expect remap.remap(source, from_list, to_list) fails Problem { line: at + 1, .. }
+    return
+  }
+
   numbers = new_numbers(job, from, to) else {
     expect remap.remap(source, from_list, to_list) fails MissingCutters { .. }
     return

@@ -1,0 +1,38 @@
+import ./remap
+import ./samples { new_mill, old_mill }
+
+// Without a label, the note is refused or is passed over. With one, it makes no difference.
+fn check_note(note: [u8], is_refused: Bool) {
+  (from, to) = (old_mill(), new_mill())
+  source = concat(["(DIE)\r\nT1 M6 (", note, ")\r\n(", note, ")\r\nM30\r\n"])
+  expected = source.replace("T1 M6", "T2 M6")
+  if is_refused {
+    expect remap.remap(source, from, to) fails Problem { line: 2, .. }
+  } else {
+    expect remap.remap(source, from, to).program(source)
+      == concat(["(SETUP MACHINE=NEW)\r\n", expected])
+  }
+
+  labeled = concat([source, "(SETUP MACHINE=OLD)"])
+  relabeled = concat([expected, "(SETUP MACHINE=NEW)"])
+  expect remap.remap(labeled, from, to).program(labeled) == relabeled
+  expect remap.remap(relabeled, from, to) == :already_labeled
+}
+
+test "a note names the target unless a letter or a digit is just before or after the name" {
+  byte = u8(each(0..256))
+  if byte is ')' | '\r' | '\n' { return }
+  is_apart = byte is not 'A'..='Z' | 'a'..='z' | '0'..='9'
+  check_note(concat([[byte], "NEW"]), is_refused: is_apart)
+  check_note(concat(["RENEWED ON nEw", [byte]]), is_refused: is_apart)
+}
+
+test "a note with a MACHINE field is refused, whatever is around it" {
+  key = "{each("", "OP1 ", "SUB", "MACHINE ")}{each("MACHINE", "machine")}{each("", " \t")}"
+  check_note("{key}{each("=", ":")}{each("", "OLD", " THIRD")}", is_refused: true)
+}
+
+test "other notes about machines are passed over" {
+  note = each("", "MACHINE THE POCKET", "MACHINED: 2", "MACHINE", "NE W", "FROM OLD", "NEW2 2NEW")
+  check_note(note, is_refused: false)
+}
