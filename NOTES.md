@@ -2,7 +2,6 @@
 
 ## Open questions
 SPEC.md is a short brief, so these were decided here. The owner may want them otherwise.
-- **What if a program has no setup comment?** It's taken to be for the `--from` machine, and gets a comment, so that it can't be remapped twice. That includes one whose label is in another form, such as `(OP1 SETUP MACHINE=DMU50)` or `(SETUP MACHINE DMU50)`, which is remapped with no warning. Refusing every unlabeled program would be safer.
 - **Does a program need its M30?** No. So a file that was cut short is remapped with no warning, even if F180. has become F1. Requiring an M2, an M30 or a closing % would catch that.
 
 ## Rules that must always hold
@@ -12,6 +11,7 @@ SPEC.md is a short brief, so these were decided here. The owner may want them ot
 4. Two of my cutters never become one.
 5. If a cutter is missing, or a line isn't understood, nothing is written.
 6. A program that's already labeled for the target machine is left alone. One that's been remapped is labeled for it, so a second run changes nothing.
+7. If a comment names the target machine, my program is only remapped when its setup comment says that it's for the `--from` machine.
 
 ## Other rules
 - A replacement has exactly the same diameter, so a reground cutter isn't suitable: a path that's cut without G41 or G42 can't make up for any difference.
@@ -40,6 +40,7 @@ SPEC.md is a short brief, so these were decided here. The owner may want them ot
 - A setup comment is any that begins with SETUP and has MACHINE followed by = or a colon. A program with two of them, or with two MACHINE fields in one, is refused.
 - The name in a label runs to a blank, a comma, a colon or a semicolon, so VF2#2 and VF2/VF3 aren't VF2. The end of a name, as in BIG-MACHINE, is never taken for a field.
 - What follows that name is a note, so `MACHINE=DMU50 EVO` is a label for DMU50, and `MACHINE=VF2,VF3` is one for VF2.
+- A program with no setup comment is refused at the first comment that has the target's name, with no letter or digit just before or after it, or has MACHINE and then = or a colon, with or without blanks between. Only ASCII letters and digits count, since a comment's encoding isn't known. Where there's a setup comment, it alone decides.
 - A comment names a tool by T or TOOL and its number, with no letter just before. An alloy's temper, as in 6061-T6, isn't a tool.
 - A new label goes after the O line, or else after the opening %, or else at the top.
 - A program that's labeled for the target is printed or saved to `--out` as it is, and `--in-place` doesn't touch it.

@@ -57,6 +57,11 @@ the target machine is left alone, and one that's labeled for a third machine is 
 comments never change, but there's a warning for each that names one of the program's tools by its
 old number, as `T1` or `TOOL 1`.
 
+A program with no label is refused if a comment names the target machine, or has `MACHINE=` or
+`MACHINE:`. Add a setup comment to say which machine it's for. **Any other unlabeled program is taken
+to be for the `--from` machine,** so one that's already for the target, and doesn't say so, is
+remapped to the wrong cutters.
+
 ## How it's checked
 **Proved,** of the bytes of any program that's remapped and of the bytes that are written for it:
 - Coordinates, feeds and speeds never change. The same words are on the same lines, and only a T, an
@@ -75,9 +80,10 @@ old number, as `T1` or `TOOL 1`.
 - No cut comes before the first tool change or shares a line with one, though a rapid move may.
 
 It's also proved that a program is left alone if it's labeled for the target, and only then, and
-that it isn't remapped if it's labeled for a third machine or has no code. What's handed over to be
-printed or saved is the whole of that answer, and nothing is handed over for a program that's
-refused. Nothing but its label is checked in a program that's left alone.
+that it isn't remapped if it's labeled for a third machine or has no code. If a comment names the
+target or has a MACHINE field, it's only remapped when it's labeled for the `--from` machine. What's
+handed over to be printed or saved is the whole of that answer, and nothing is handed over for a
+program that's refused. Nothing but its label is checked in a program that's left alone.
 
 **Checked on every run:** the new program is searched for its label before it's written, and the
 command panics unless that names the target. Given that, it's proved that a second run changes

@@ -94,6 +94,8 @@ pub fn remap(source: [u8], from: ToolList, to: ToolList) -> Outcome {
         "the program is labeled for {machine.utf8_lossy()}, and not for {from.machine}"
       )
     }
+  } else {
+    setup.check_unlabeled(source, from.machine, to.machine)
   }
 
   remapped = rewrite(source, comment, from, to)

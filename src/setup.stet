@@ -5,9 +5,11 @@
 // Only those two fields are rewritten. Elsewhere in a comment, D2 or H13 may well be a tool steel.
 import ./blocks { Block, Call }
 import ./edits { Edit, adds_wordless_line }
-import ./labels { after_key, is_setup_comment, label_of, machine_in, setup_comments }
+import ./labels {
+  after_key, is_setup_comment, label_of, machine_in, may_be_label_for, setup_comments,
+}
 import ./problem { Problem }
-import ./reading { fits_in_comment, is_line_end, read, top_of }
+import ./reading { comments_of, fits_in_comment, is_line_end, read, top_of }
 import ./tokens { Span, blanks, digits }
 import ./tool_list { name_characters }
 
@@ -96,6 +98,45 @@ fn read_comment(source: [u8], line: Int, contents: Span) -> Comment? {
   }
 
   comment
+}
+
+// A program with no setup comment is taken to be for `from`. This fails if a comment puts that in
+// doubt.
+pub fn check_unlabeled(source: [u8], from: Str, to: Str) {
+  claim if succeeds {
+    every note in comments_of(source) { not may_be_label_for(note, to) }
+  }
+
+  var comments = tokens.Comments {}
+  while comments.next(source) is some(contents) {
+    invariant every note in comments_of(source[..comments.at]) { not may_be_label_for(note, to) }
+
+    if find_field(source, contents, "MACHINE") is not none or has_name(contents.of(source), to) {
+      fail Problem {
+        line: comments.line,
+        message: "this comment may say which machine the program is for: "
+          + "add (SETUP MACHINE={from}) if it's for {from}, or (SETUP MACHINE={to}) if it's for {to}",
+      }
+    }
+  }
+}
+
+fn has_name(text: [u8], name: Str) -> Bool {
+  claim result == labels.names(text, name)
+
+  for at in 0..text.size {
+    if text[at..].first_items(name.size).equals_no_case_ascii(name)
+        and not continues_word(text.get(at - 1))
+        and not continues_word(text.get(at + name.size)) {
+      return true
+    }
+  }
+
+  false
+}
+
+fn continues_word(neighbor: u8?) -> Bool {
+  neighbor is some(byte) and (byte.is_letter() or byte.is_digit())
 }
 
 // Returns where the value begins, after the key and an = or a colon.
