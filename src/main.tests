@@ -12,8 +12,9 @@ fn with_program(program: Str, scene: fn()) {
   scenarios.run(main, autostart: false, files: files, scene)
 }
 
-const old_program = "(SETUP MACHINE=OLD)\nT1 M6\nT2\nG43 H1 Z5.\nM6\nG43 H2 Z5. F200\n"
-const new_program = "(SETUP MACHINE=NEW)\nT2 M6\nT1\nG43 H32 Z5.\nM6\nG43 H31 Z5. F200\n"
+const old_body = "(SETUP MACHINE=OLD)\nT1 M6\nT2\nG43 H1 Z5.\nM6\nG43 H2 Z5. F200\n"
+const old_program = "{old_body}M30\n"
+const new_program = "(SETUP MACHINE=NEW)\nT2 M6\nT1\nG43 H32 Z5.\nM6\nG43 H31 Z5. F200\nM30\n"
 
 const matches_table = """
   OLD        NEW        cutter on NEW
@@ -50,8 +51,8 @@ test "warns of a comment that names a tool by its old number" with scenarios {
 }
 
 test "warns of an old number in a call that's commented out, or after a dash" with scenarios {
-  notes = "(N10T1M6)\n(FINISH-T2)\n"
-  with_program(old_program + notes, () => {
+  notes = "(N10T1M6)\n(FINISH-T2)\nM30\n"
+  with_program(old_body + notes, () => {
     expect run_command(command).stderr
       == matches_table
         + "toolremap: die.nc:7: warning: a comment still says T1, which is now T2\n"
@@ -60,7 +61,7 @@ test "warns of an old number in a call that's commented out, or after a dash" wi
 }
 
 test "missing cutters are all named, and nothing is printed" with scenarios {
-  with_program("T1 M6\nT4 M6\nT5 M6\nT6 M6\n", () => {
+  with_program("T1 M6\nT4 M6\nT5 M6\nT6 M6\nM30\n", () => {
     expect run_command(command) == CommandResult {
       exit_code: 1,
       stderr: "toolremap: NEW has no cutter for T5 (tap 1, diameter 6 mm, reach 20 mm)\n"
@@ -71,7 +72,7 @@ test "missing cutters are all named, and nothing is printed" with scenarios {
 }
 
 test "a bad last line stops the whole edit" with scenarios {
-  with_program("{old_program}M98 P1", () => {
+  with_program("{old_body}M98 P1 M30", () => {
     expect run_command(command) == CommandResult {
       exit_code: 1,
       stderr: "toolremap: die.nc:7: M98 isn't in the supported subset\n",
@@ -120,7 +121,7 @@ test "--out saves a copy, and --in-place replaces the program" with scenarios {
 }
 
 test "a refused program changes no file" with scenarios {
-  program = "{old_program}{each("T5", "H1", "M98")}"
+  program = "{old_body}{each("T5", "H1", "M98")}\nM30"
   with_program(program, () => {
     write_file("earlier.nc", "earlier")
     for option in ["--in-place", "--out new.nc", "--out earlier.nc"] {

@@ -4,8 +4,8 @@ import ./tool_list
 
 fn stale_in(comment: Str, from: Str = "OLD") -> List<StaleMention> {
   list = tool_list.read(old_csv.replace("OLD", from))
-  :remapped(done) =
-    remap.remap("({comment})\nT1 M6", list, new_mill()) else panic("the program was left alone")
+  :remapped(done) = remap.remap("({comment})\nT1 M6\nM30", list, new_mill())
+    else panic("the program was left alone")
   done.stale_mentions
 }
 

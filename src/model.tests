@@ -209,14 +209,14 @@ fn check_steps(steps: [Step], newline: Str) {
   for step in steps {
     var next = model
     is_safe = next.take_step(step)
-    source = next.before.replace("\n", newline)
+    source = "{next.before}\nM30".replace("\n", newline)
     if not is_safe {
-      last_line = source.lines().size
-      expect remap.remap(source, from, to) fails Problem { line: last_line, .. }
+      step_line = next.before.lines().size
+      expect remap.remap(source, from, to) fails Problem { line: step_line, .. }
     } else if next.needs_tap {
       expect remap.remap(source, from, to) fails MissingCutters { .. }
     } else {
-      expected = next.after.replace("\n", newline)
+      expected = "{next.after}\nM30".replace("\n", newline)
       expect remap.remap(source, from, to).program(source) == expected.bytes
       expect remap.remap(expected, from, to) == :already_labeled
       model = next

@@ -28,13 +28,13 @@ test "rewrites the machine and the tools, and keeps the rest of the setup commen
     ("(SETUP MACHINE=OLD;VISE)", "(SETUP MACHINE=NEW;VISE)"),
     ("O7 (DIE) (SETUP THE MACHINE, MACHINE:OLD)", "O7 (DIE) (SETUP THE MACHINE, MACHINE:NEW)"),
   )
-  expect remapped("{before}\nT1 M6 H1") == "{after}\nT2 M6 H32".bytes
+  expect remapped("{before}\nT1 M6 H1\nM30") == "{after}\nT2 M6 H32\nM30".bytes
 }
 
 test "a tool in the setup comment isn't waiting" {
-  expect outcome("(SETUP MACHINE=OLD TOOLS=T1)\nM6") fails Problem { line: 2, .. }
-  expect remapped("T1\n(SETUP MACHINE=OLD TOOLS=T2)\nM6 H1")
-    == "T2\n(SETUP MACHINE=NEW TOOLS=T1)\nM6 H32".bytes
+  expect outcome("(SETUP MACHINE=OLD TOOLS=T1)\nM6\nM30") fails Problem { line: 2, .. }
+  expect remapped("T1\n(SETUP MACHINE=OLD TOOLS=T2)\nM6 H1\nM30")
+    == "T2\n(SETUP MACHINE=NEW TOOLS=T1)\nM6 H32\nM30".bytes
 }
 
 test "a tool in the setup comment needs a replacement" {
@@ -44,13 +44,13 @@ test "a tool in the setup comment needs a replacement" {
 test "adds a label after the heading" {
   label = "(SETUP MACHINE=NEW)"
   (before, after) = each(
-    ("T1", "{label}\nT2"),
-    ("\u{feff}T1\r", "\u{feff}{label}\rT2\r"),
-    ("(SETUP ON PARALLELS)\nT1", "{label}\n(SETUP ON PARALLELS)\nT2"),
+    ("M30 T1", "{label}\nM30 T2"),
+    ("\u{feff}T1\rM30\r", "\u{feff}{label}\rT2\rM30\r"),
+    ("(SETUP ON PARALLELS)\nT1\nM30", "{label}\n(SETUP ON PARALLELS)\nT2\nM30"),
     ("%\r\nT1\r\n%\r\n", "%\r\n{label}\r\nT2\r\n%\r\n"),
-    ("%\n(DIE)\n\nO7 (OP 1)\nT1", "%\n(DIE)\n\nO7 (OP 1)\n{label}\nT2"),
-    ("O7 T1", "O7 T2\n{label}"),
-    ("%\nN1 O7\nN2 T1", "%\nN1 O7\n{label}\nN2 T2"),
+    ("%\n(DIE)\n\nO7 (OP 1)\nT1\n%", "%\n(DIE)\n\nO7 (OP 1)\n{label}\nT2\n%"),
+    ("O7 M30 T1", "O7 M30 T2\n{label}"),
+    ("%\nN1 O7\nN2 T1\n%", "%\nN1 O7\n{label}\nN2 T2\n%"),
   )
   expect remapped(before) == after.bytes
   expect outcome(after) == :already_labeled
@@ -115,14 +115,14 @@ test "refuses a file that has no code" {
 
 test "a label that only begins with a machine's name isn't for that machine" {
   name = each("NEW#2", "NEW/2", "NEW\u{2013}2", "OLD+", "OLD/THIRD")
-  expect outcome("(SETUP MACHINE={name})\nT1 M6") fails Problem {
+  expect outcome("(SETUP MACHINE={name})\nT1 M6\nM30") fails Problem {
     line: 1,
     message: "the program is labeled for {name}, and not for OLD",
   }
 }
 
 test "refuses an offset that's left over from another cutter" {
-  expect outcome("T1 M6\nG43 H1\nT2 M6\nG0 Z5.") fails Problem { line: 4, .. }
+  expect outcome("T1 M6\nG43 H1\nT2 M6\nG0 Z5.\nM30") fails Problem { line: 4, .. }
 }
 
 test "refuses a cut on the line of a tool change" {
@@ -151,8 +151,9 @@ test "a second program can't cut with the first one's cutter" {
 test "programs that are accepted alone are refused together, whatever marks the join" {
   (ending, heading) = (each("", "M2\n", "M30\n", "%\n", "/M30\n%\n"), each(Heading.all).text)
   first = "{each(Heading.all).text}T1 M6\n{ending}"
-  second = "{heading}T2 M6\n"
-  expect outcome(first) is :remapped(_) and outcome(second) is :remapped(_)
+  second = "{heading}T2 M6\nM30\n"
+  expect outcome(if ending.is_empty() { "{first}M30\n" } else { first }) is :remapped(_)
+  expect outcome(second) is :remapped(_)
   if ending.is_empty() and heading.is_empty() {
     expect outcome(first + second) is :remapped(_)
   } else {
@@ -162,6 +163,6 @@ test "programs that are accepted alone are refused together, whatever marks the 
 
 test "a comment needn't be UTF-8" {
   diameter_sign: List<u8> = [0xd8]
-  expect remapped(concat(["(SETUP MACHINE=OLD ", diameter_sign, ")T1"]))
-    == concat(["(SETUP MACHINE=NEW ", diameter_sign, ")T2"])
+  expect remapped(concat(["(SETUP MACHINE=OLD ", diameter_sign, ")T1\nM30"]))
+    == concat(["(SETUP MACHINE=NEW ", diameter_sign, ")T2\nM30"])
 }
