@@ -113,6 +113,17 @@ test "refuses a file that has no code" {
   expect outcome(source) fails Problem { line: 1, message: "the program has no code" }
 }
 
+test "refuses a file that was cut short" {
+  (source, line) = each(
+    ("%\nO1\nT1 M6\nG0 G43 H1 Z5.\nG1 Z-6. F180.\nG41 D21 X19.8 F420.", 6),
+    ("%\nO1\nT1 M6\nG0 G43 H1 Z5.\n/M30\nG1 Z-6. F1\n\n(ROUGH)\n", 6),
+  )
+  expect outcome(source) fails Problem {
+    line,
+    message: "the program has no end, and may have been cut short: if it's whole, add M30",
+  }
+}
+
 test "a label that only begins with a machine's name isn't for that machine" {
   name = each("NEW#2", "NEW/2", "NEW\u{2013}2", "OLD+", "OLD/THIRD")
   expect outcome("(SETUP MACHINE={name})\nT1 M6\nM30") fails Problem {
