@@ -1,6 +1,6 @@
 // What a program's lines tell a control to do, for claims to use. Each fact is found by looking
 // back through the words, with none of the code's types.
-import ./reading { Word }
+import ./reading { Word, is_line_end, lines_of, read }
 
 pub spec fn value_of(word: Word) -> Int? { word.number.parse_digits(10) }
 
@@ -53,6 +53,30 @@ pub spec fn loaded_at_last(lines: [[Word]], letter: u8) -> Int {
     loaded(lines)
   }
 }
+
+pub spec fn is_end_code(word: Word) -> Bool {
+  is_code(word, 'M', 2, 2) or is_code(word, 'M', 30, 30)
+}
+
+pub spec fn ends_program(line: [Word]) -> Bool { line.any(is_end_code) and not is_optional(line) }
+
+// The program ends after this many lines of code, by the last of them or by a % line that follows.
+pub spec fn ends_after(text: [u8], count: Int) -> Bool {
+  last = lines_of(text).get(count - 1) else return false
+  ends_program(last) or any at in 0..=text.size { is_percent_line(text, at, count) }
+}
+
+// A line that has only a % ends at this position, and this many lines of code come before it.
+pub spec fn is_percent_line(text: [u8], at: Int, count: Int) -> Bool {
+  if not 0 <= at <= text.size { return false }
+  so_far = read(text[..at])
+  is_line_end(text, at)
+    and so_far.lines.size == count
+    and so_far.line is [word]
+    and word.letter == '%'
+}
+
+pub spec fn has_end(text: [u8]) -> Bool { ends_after(text, lines_of(text).size) }
 
 // Every word is in README.md's subset, and it's clear which T, H and D the line gives.
 pub spec fn is_understood(line: [Word]) -> Bool {

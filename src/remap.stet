@@ -38,6 +38,7 @@ pub spec fn keeps_rules(source: [u8], program: [u8], from: ToolList, to: ToolLis
   before = lines_of(source)
   after = lines_of(program)
   not before.is_empty()
+    and meaning.has_end(source)
     and (every line in before { meaning.is_understood(line) })
     and rules.keeps_tuning(before, after)
     and rules.has_no_clearances(before)
@@ -162,7 +163,7 @@ fn rewrite(source: [u8], comment: setup.Comment?, from: ToolList, to: ToolList) 
 // A die's program can have millions of moves, so only the blocks with calls are kept.
 fn read_calls(source: [u8]) -> List<Block> {
   spec lines = lines_of(source)
-  claim if succeeds { not lines.is_empty() }
+  claim if succeeds { not lines.is_empty() and meaning.has_end(source) }
   claim if succeeds {
     every line in lines { meaning.is_understood(line) }
   }

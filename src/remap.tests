@@ -124,6 +124,16 @@ test "refuses a file that was cut short" {
   }
 }
 
+test "a copy that stops anywhere before the program's end is refused" {
+  body = "%\r\nO1 (M30)\n(SETUP MACHINE=OLD)\nT1 M6 (%)\n/M2\n/M30;\nG1 Z-6. F180.\rM3 S30\n"
+  end = each("M2", "m02", "M30", "G0 Z5. M030", "%", "(DONE)\n;\n %")
+  tail = each("", ";", " (END)\n\n/\n(NOTE)", "\n%\n")
+  if end.ends_with("%") and tail == ";" { return }  // A % has to be on its own line.
+  whole = body + end + tail
+  expect outcome(whole) is :remapped(_)
+  for size in 0..body.size + end.size { expect outcome(whole.bytes[..size]) fails Problem { .. } }
+}
+
 test "a label that only begins with a machine's name isn't for that machine" {
   name = each("NEW#2", "NEW/2", "NEW\u{2013}2", "OLD+", "OLD/THIRD")
   expect outcome("(SETUP MACHINE={name})\nT1 M6\nM30") fails Problem {
