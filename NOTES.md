@@ -1,8 +1,7 @@
 # Notes
 
 ## Open questions
-SPEC.md is a short brief, so these were decided here. The owner may want them otherwise.
-- **Does a program need its M30?** No. So a file that was cut short is remapped with no warning, even if F180. has become F1. Requiring an M2, an M30 or a closing % would catch that.
+None.
 
 ## Rules that must always hold
 1. My coordinates, feeds and speeds never change. Nor does anything else but tool numbers, offset numbers and the setup comment.
@@ -12,6 +11,7 @@ SPEC.md is a short brief, so these were decided here. The owner may want them ot
 5. If a cutter is missing, or a line isn't understood, nothing is written.
 6. A program that's already labeled for the target machine is left alone. One that's been remapped is labeled for it, so a second run changes nothing.
 7. If a comment names the target machine, my program is only remapped when its setup comment says that it's for the `--from` machine.
+8. A program with no end is never remapped.
 
 ## Other rules
 - A replacement has exactly the same diameter, so a reground cutter isn't suitable: a path that's cut without G41 or G42 can't make up for any difference.
@@ -35,7 +35,8 @@ SPEC.md is a short brief, so these were decided here. The owner may want them ot
 - A feed after `T0 M6` is allowed, since the spindle is then empty on both machines.
 - A program is taken to begin with no offset or cycle on, but perhaps in G1 and G90. Only G0 ends a feed, and a G0, G80 or G91 on a line that begins with / only counts for that line.
 - A line that begins with / can't have T, M6, H, D, G40 to G43 or G49.
-- A file holds one program, and one with no code is refused. An O number can only be on the first line of code, and code after M2, M30 or a closing % is refused. None of those is required.
+- A file holds one program, and one with no code is refused. An O number can only be on the first line of code, and code after M2, M30 or a closing % is refused.
+- An end is an M2 or M30 on a line that doesn't begin with /, or a % line after the code. A program with none is refused at its last line of code.
 - Letters, shapes, headings and machine names may be in either case. Lines may end with LF, CR LF or CR, and comments may be in any encoding that extends ASCII.
 - A setup comment is any that begins with SETUP and has MACHINE followed by = or a colon. A program with two of them, or with two MACHINE fields in one, is refused.
 - The name in a label runs to a blank, a comma, a colon or a semicolon, so VF2#2 and VF2/VF3 aren't VF2. The end of a name, as in BIG-MACHINE, is never taken for a field.

@@ -48,6 +48,10 @@ before the first tool change or on a line with an M6, a cut or a move in Z with 
 still in force from an earlier cutter, a D other than 0 while a drilling cycle may be on, and a file
 with no code or with two programs.
 
+A program has to have an end, or it may have been cut short. That's an M2 or M30 on a line that
+doesn't begin with `/`, or a `%` line after the code. A copy that stops inside `M29`, just after the
+2, can't be told from one that ends with M2.
+
 The setup comment labels a program with its machine, and may end with a list of its tools:
 
     (SETUP MACHINE=VF2 VISE ON THE LEFT TOOLS=T1,T2,T3)
@@ -78,6 +82,7 @@ remapped to the wrong cutters.
 - So does an offset that's in force without being named: the radius at every line, and the length at
   every cut or move in Z. NOTES.md says what those are. A cut with no offset on is allowed.
 - No cut comes before the first tool change or shares a line with one, though a rapid move may.
+- The program that was given has an end, after the last of its code or on that line.
 
 It's also proved that a program is left alone if it's labeled for the target, and only then, and
 that it isn't remapped if it's labeled for a third machine or has no code. If a comment names the

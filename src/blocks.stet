@@ -100,6 +100,7 @@ pub data Reader { at: Size, line_number: Int = 1, has_begun: Bool = false, has_e
 
 pub fn Reader.new(source: [u8]) -> Reader {
   claim result.is_between_lines(source) and result.lines_read(source) == 0
+  claim result.is_right_about_end(source, 0)
 
   Reader { at: tokens.start_of(source) }
 }
@@ -112,11 +113,19 @@ pub spec fn Reader.lines_read(self, source: [u8]) -> Int {
   if @at >= source.size { lines_of(source).size } else { read(source[..@at]).lines.size }
 }
 
+// After this many lines of code, the reader only says that the program has ended if it has.
+pub spec fn Reader.is_right_about_end(self, source: [u8], count: Int) -> Bool {
+  @has_begun == (count > 0) and (if @has_ended { meaning.ends_after(source, count) })
+}
+
 pub fn Reader.next(edit self, source: [u8]) -> Block? {
-  proved require @is_between_lines(source)
+  proved require @is_between_lines(source), @is_right_about_end(source, @lines_read(source))
   spec lines = lines_of(source)
   spec count = (old self).lines_read(source)
-  claim if succeeds and result is none { count == lines.size }
+  claim if succeeds and result is none {
+    count == lines.size and @is_right_about_end(source, count)
+  }
+
   claim if succeeds and result is some(block) {
     count < lines.size
       and describes(block, lines[count], source, count)
@@ -124,10 +133,12 @@ pub fn Reader.next(edit self, source: [u8]) -> Block? {
       and meaning.is_understood(lines[count])
       and @is_between_lines(source)
       and @lines_read(source) == count + 1
+      and @is_right_about_end(source, count + 1)
   }
 
   while @at < source.size {
     invariant @is_between_lines(source) and @lines_read(source) == count
+    invariant @is_right_about_end(source, count)
 
     line = tokens.line_at(source, @at, @line_number)
     proof tokens.reads_line_ending(source, line)
@@ -160,6 +171,7 @@ fn read_block(source: [u8], line: Line) -> Block? {
       lines_of(source[..line.span.end]) == earlier + [words]
         and describes(block, words, source, earlier.size)
         and describes_skipping(block, words)
+        and (if block.ends_program { meaning.ends_program(words) })
         and meaning.is_understood(words)
     } else {
       lines_of(source[..line.span.end]) == earlier
@@ -179,6 +191,7 @@ fn read_block(source: [u8], line: Line) -> Block? {
     }
 
     invariant if is_plain { describes(block, words[..at], source, earlier.size) }
+    invariant if is_plain and block.ends_program { words[..at].any(meaning.is_end_code) }
 
     match token {
       :word(word) => {

@@ -183,9 +183,11 @@ fn read_calls(source: [u8]) -> List<Block> {
   }
 
   var calls = List<Block>(), in_force = Modes {}, reader = blocks.Reader(source), count = 0
+  var last_line = 1
   while reader.next(source) is some(block) {
     invariant reader.is_between_lines(source)
       and reader.lines_read(source) == count
+      and reader.is_right_about_end(source, count)
       and 0 <= count <= lines.size
     invariant every line in 0..count { meaning.is_understood(lines[line]) }
     invariant every line in 0..count { has_every_call(calls, source, line) }
@@ -201,8 +203,16 @@ fn read_calls(source: [u8]) -> List<Block> {
     proof reads_one_block(source, count, calls, block)
     if block.has_calls() { calls.push(block) }
     count += 1
+    last_line = block.line
   }
 
   if count == 0 { fail Problem { line: 1, message: "the program has no code" } }
+  if not reader.has_ended {
+    fail Problem {
+      line: last_line,
+      message: "the program has no end, and may have been cut short: if it's whole, add M30",
+    }
+  }
+
   calls
 }
