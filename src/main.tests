@@ -121,7 +121,11 @@ test "--out saves a copy, and --in-place replaces the program" with scenarios {
 }
 
 test "a refused program changes no file" with scenarios {
-  program = "{old_body}{each("T5", "H1", "M98")}\nM30"
+  program = each(
+    "{old_body}{each("T5", "H1", "M98", "G83 Z-5. D22", "G49 G1 Z-5. T1 M6")}\nM30",
+    old_body,
+    old_program.replace("SETUP MACHINE=OLD", "OP1 SETUP MACHINE=NEW"),
+  )
   with_program(program, () => {
     write_file("earlier.nc", "earlier")
     for option in ["--in-place", "--out new.nc", "--out earlier.nc"] {

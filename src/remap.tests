@@ -74,7 +74,12 @@ test "a machine's name isn't taken for a field" {
 }
 
 test "a program for the target is left alone, whatever else is in it" {
-  source = each("(SETUP MACHINE=new TOOLS=ALL)\nT99 M6\nM98 P1", "#1=2\nT1 (SETUP MACHINE=NEW)")
+  source = each(
+    "(SETUP MACHINE=new TOOLS=ALL)\nT99 M6\nM98 P1",
+    "#1=2\nT1 (SETUP MACHINE=NEW)",
+    "(SETUP MACHINE=NEW)\nG1 Z-5. F100. T14 M6\nG83 Z-5. R1. Q1. D2\n",
+    "(SETUP MACHINE=NEW EVO)\n(MACHINE: OLD)",
+  )
   expect outcome(source) == :already_labeled
 }
 
@@ -180,6 +185,19 @@ test "programs that are accepted alone are refused together, whatever marks the 
   } else {
     expect outcome(first + second) fails Problem { .. }
   }
+}
+
+test "accepts a program that only comes close to each refusal" {
+  heading = "%\nO1 (MACHINE THE POCKET, NOT ON THE NEW0)\n"
+  holes = "G83 Z-5. R1. Q1. F70.\nX9. D0\n"
+  expect remapped("{heading}T3 M6 G0 X0. Y0.\nG43 H3 Z5.\n{holes}G80 D23\n%\n")
+    == "{heading}(SETUP MACHINE=NEW)\nT12 M6 G0 X0. Y0.\nG43 H42 Z5.\n{holes}G80 D12\n%\n".bytes
+}
+
+test "a setup comment decides, whatever another comment says" {
+  (note, ending) = ("(SPARE MACHINE: NEW)", "Z5.\nG1 Z-5. F300.\nM02")
+  expect remapped("(SETUP MACHINE=OLD)\n{note}\nT2 M6\nG0 G43 H2 {ending}")
+    == "(SETUP MACHINE=NEW)\n{note}\nT1 M6\nG0 G43 H31 {ending}".bytes
 }
 
 test "a comment needn't be UTF-8" {
