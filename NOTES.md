@@ -1,7 +1,7 @@
 # Notes
 
 ## Open questions
-None.
+- **Is `G1 G4 X1.` a cut?** It's taken for one, since a control may obey the G1 and feed to that X. So it can't share a line with M6, though the X of any other G4 is a time.
 
 ## Rules that must always hold
 1. My coordinates, feeds and speeds never change. Nor does anything else but tool numbers, offset numbers and the setup comment.
@@ -27,7 +27,7 @@ None.
 - M6 needs a T since the last M6, and an H or a D needs a cutter that this program loaded.
 - G43, G41 or G42 with no number uses the last one that was given, which has to be 0 or the loaded cutter's.
 - Changing to another cutter with a radius offset in force is refused. With a length offset in force, a cut or a move in Z is refused until the new H or G49. G52, G53, and G28 or G30 with `G91 Z0`, don't count as moves in Z.
-- A cut is a line with a drilling cycle's code, or with a coordinate or an L while a cycle or a feed may be on. The X of a G4 isn't one. Nor is a line with G28, G30, G52 or G53, unless it has its own G1, G2 or G3, or a cycle is still on.
+- A cut is a line with a drilling cycle's code, or with a coordinate or an L while a cycle or a feed may be on. The X of a G4 isn't one, unless its line also has G1, G2 or G3. Nor is a line with G28, G30, G52 or G53, unless it has its own G1, G2 or G3, or a cycle is still on.
 - So a G53 move with G1 left on isn't a cut. Some controls do feed there, but to a point on the machine that no offset changes.
 - Before its first M6, a program may move in rapid, even in Z, and go home. A line that may cut is refused, which includes a move with no G0 before it.
 - A line with an M6 can't be a cut, since a control that moves first would make it with the cutter from before. It may move in rapid, or go home if no drilling cycle is on.

@@ -102,9 +102,11 @@ tool lists as they were read. They don't rule out a panic, or say that any progr
 **Only tested:**
 - That good programs are accepted, that a match is found whenever there is one, and that it's the
   shortest.
-- Reading the tool lists and the command line, the report of matches, the warnings and the messages.
+- Reading the tool lists and the command line, the report of matches, the warnings, the messages
+  and the exit codes.
 - Inside the setup comment, that its list of tools gets the right numbers and its other words stay,
   and where a new one goes.
+- Which line a refusal names.
 - The other refusals in NOTES.md, such as a bare M6, code after M30 and a second program.
 - The writing itself: that a crash, a failing disk or a second run at the same time never leaves a
   file half edited.
