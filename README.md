@@ -62,8 +62,8 @@ comments never change, but there's a warning for each that names one of the prog
 old number, as `T1` or `TOOL 1`.
 
 A program with no label is refused if a comment names the target machine, or has `MACHINE=` or
-`MACHINE:`. Add a setup comment to say which machine it's for. **Any other unlabeled program is taken
-to be for the `--from` machine,** so one that's already for the target, and doesn't say so, is
+`MACHINE:`. Add a setup comment to say which machine it's for. **Any other unlabeled program is
+taken to be for the `--from` machine,** so one that's already for the target, and doesn't say so, is
 remapped to the wrong cutters.
 
 ## How it's checked

@@ -115,7 +115,8 @@ pub fn check_unlabeled(source: [u8], from: Str, to: Str) {
       fail Problem {
         line: comments.line,
         message: "this comment may say which machine the program is for: "
-          + "add (SETUP MACHINE={from}) if it's for {from}, or (SETUP MACHINE={to}) if it's for {to}",
+          + "add (SETUP MACHINE={from}) if it's for {from}, "
+          + "or (SETUP MACHINE={to}) if it's for {to}",
       }
     }
   }
