@@ -192,6 +192,7 @@ fn read_calls(source: [u8]) -> List<Block> {
     invariant every line in 0..count { meaning.is_understood(lines[line]) }
     invariant every line in 0..count { has_every_call(calls, source, line) }
 
+    // Each line is judged by the modes that the earlier ones left on.
     invariant in_force.follows(lines[..count])
     invariant every line in 0..count { modes.is_safe(lines, line) }
 

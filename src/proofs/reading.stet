@@ -62,8 +62,6 @@ pub proof fn reads_on_alike(a: [u8], b: [u8], rest: [u8]) {
 pub proof fn reads_more_comment(text: [u8], more: [u8]) {
   require read(text).place == :in_comment, every byte in more { fits_in_comment(byte) }
   claim read(text + more) == read(text)
-
-  reads_comment(text + more, text.size, text.size + more.size)
 }
 
 pub proof fn reads_more_number(text: [u8], more: [u8]) {
@@ -71,8 +69,6 @@ pub proof fn reads_more_number(text: [u8], more: [u8]) {
     read(text).line.last() is some(word) and word.number.is_empty()
   require every byte in more { is_in_number(byte) }
   claim read(text + more) == read(text).with_number(more)
-
-  reads_number(text + more, text.size, text.size + more.size)
 }
 
 // A line ending makes no difference just before another, or at the end.

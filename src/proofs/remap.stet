@@ -152,6 +152,7 @@ proof fn edits_follow_plan(
       and is_planned(change, source, plan.matches)
   } by {
     if plan.blocks.find_where(block => edits.writes_call_of(change, block)) is some(at) {
+      // The edit is of a call in the code, or else of a tool in the setup comment's list.
       if at < count {
         edit_follows_plan(
           source,
