@@ -1,7 +1,7 @@
 # Notes
 
 ## Open questions
-- **Is `G1 G4 X1.` a cut?** It's taken for one, since a control may obey the G1 and feed to that X. So it can't share a line with M6, though the X of any other G4 is a time.
+- **Which line is named when subprograms follow a main program that has no M2 or M30?** The ticket doesn't say. It's the first subprogram's O line, as it is for a second program in a file with no calls.
 
 ## Rules that must always hold
 1. My coordinates, feeds and speeds never change. Nor does anything else but tool numbers, offset numbers and the setup comment.
@@ -12,6 +12,9 @@
 6. A program that's already labeled for the target machine is left alone. One that's been remapped is labeled for it, so a second run changes nothing.
 7. If a comment names the target machine, my program is only remapped when its setup comment says that it's for the `--from` machine.
 8. A program with no end is never remapped.
+9. Every time a subprogram's line runs, on every call and every repeat, its offsets belong to the cutter that's then in the spindle.
+10. A remapped program never calls code that wasn't remapped with it.
+11. A file with no M98 or M99 gets the same exit code and output as it did before subprograms were accepted.
 
 ## Other rules
 - A replacement has exactly the same diameter, so a reground cutter isn't suitable: a path that's cut without G41 or G42 can't make up for any difference.
@@ -27,7 +30,7 @@
 - M6 needs a T since the last M6, and an H or a D needs a cutter that this program loaded.
 - G43, G41 or G42 with no number uses the last one that was given, which has to be 0 or the loaded cutter's.
 - Changing to another cutter with a radius offset in force is refused. With a length offset in force, a cut or a move in Z is refused until the new H or G49. G52, G53, and G28 or G30 with `G91 Z0`, don't count as moves in Z.
-- A cut is a line with a drilling cycle's code, or with a coordinate or an L while a cycle or a feed may be on. The X of a G4 isn't one, unless its line also has G1, G2 or G3. Nor is a line with G28, G30, G52 or G53, unless it has its own G1, G2 or G3, or a cycle is still on.
+- A cut is a line with a drilling cycle's code, or with a coordinate or an L while a cycle or a feed may be on. The X of a G4 isn't one, unless its line also has G1, G2 or G3, as `G1 G4 X1.` does. Nor is a line with G28, G30, G52 or G53, unless it has its own G1, G2 or G3, or a cycle is still on.
 - So a G53 move with G1 left on isn't a cut. Some controls do feed there, but to a point on the machine that no offset changes.
 - Before its first M6, a program may move in rapid, even in Z, and go home. A line that may cut is refused, which includes a move with no G0 before it.
 - A line with an M6 can't be a cut, since a control that moves first would make it with the cutter from before. It may move in rapid, or go home if no drilling cycle is on.
@@ -35,15 +38,22 @@
 - A feed after `T0 M6` is allowed, since the spindle is then empty on both machines.
 - A program is taken to begin with no offset or cycle on, but perhaps in G1 and G90. Only G0 ends a feed, and a G0, G80 or G91 on a line that begins with / only counts for that line.
 - A line that begins with / can't have T, M6, H, D, G40 to G43 or G49.
-- A file holds one program, and one with no code is refused. An O number can only be on the first line of code, and code after M2, M30 or a closing % is refused.
-- An end is an M2 or M30 on a line that doesn't begin with /, or a % line after the code. A program with none is refused at its last line of code.
+- A file holds one main program and its subprograms, and one with no code is refused. The main program's O can only be on the first line of code. Only subprograms may follow its M2 or M30, and no code may follow a closing %.
+- An end is an M2 or M30 on a line that doesn't begin with /, or a % line after the code. A program with none is refused at its last line of code. If subprograms follow, only M2 or M30 will do.
+- Every rule applies to the lines in the order that they run, with each call replaced by its subprogram, once for each repeat. A subprogram's O line, an M98 line and an M99 line are never cuts.
+- The words of those three lines may be in any order, and none may be given twice, even N.
+- An M2 or M30 in a subprogram is refused even on a line that begins with /.
+- The main program's O may be any number, but no subprogram can have the same one, and it can't be called.
+- A call is refused at its own line if its subprogram isn't in the file, is already running or would be a fifth level.
+- A subprogram is refused at its O line if it never runs or its number was used before, and at its last line of code if it has no M99.
+- If a subprogram's line is refused as it runs, the message ends with the calls that led there, nearest first.
 - Letters, shapes, headings and machine names may be in either case. Lines may end with LF, CR LF or CR, and comments may be in any encoding that extends ASCII.
 - A setup comment is any that begins with SETUP and has MACHINE followed by = or a colon. A program with two of them, or with two MACHINE fields in one, is refused.
 - The name in a label runs to a blank, a comma, a colon or a semicolon, so VF2#2 and VF2/VF3 aren't VF2. The end of a name, as in BIG-MACHINE, is never taken for a field.
 - What follows that name is a note, so `MACHINE=DMU50 EVO` is a label for DMU50, and `MACHINE=VF2,VF3` is one for VF2.
 - A program with no setup comment is refused at the first comment that has the target's name, with no letter or digit just before or after it, or has MACHINE and then = or a colon, with or without blanks between. Only ASCII letters and digits count, since a comment's encoding isn't known. Where there's a setup comment, it alone decides.
 - A comment names a tool by T or TOOL and its number, with no letter just before. An alloy's temper, as in 6061-T6, isn't a tool.
-- A new label goes after the O line, or else after the opening %, or else at the top.
+- One setup comment labels the whole file, even from inside a subprogram. A new one goes after the main program's O line, or else after the opening %, or else at the top.
 - A program that's labeled for the target is printed or saved to `--out` as it is, and `--in-place` doesn't touch it.
 - Nothing else is checked in such a program. It exits with 0 even if it calls a tool that the target lacks, or an unlabeled program follows it in the file.
 - In a list, every cutter has one H and one D, and no two share a T, an H or a D. Sizes have at most 6 decimal places, and a tap's pitch is a length even in inches.
