@@ -1,7 +1,7 @@
 // The subset of machine code that can be remapped. A block is what one line tells the machine.
 //
 // Codes are listed and not just passed over, since an unknown one may choose a tool or an offset in
-// a way that isn't tracked here, as macros, subprograms and G10 do.
+// a way that isn't tracked here, as macros, M97 and G10 do.
 import ./meaning
 import ./moves
 import ./problem { Problem }
@@ -12,6 +12,13 @@ import ./tokens { Line, Span, Token, Word }
 pub data Call { number: Int, digits: Span } where number >= 0
 
 pub type Switch = on | off
+
+// What a line has to do with subprograms. The main program's O line is an ordinary one.
+pub type Role =
+  | ordinary
+  | heading(number: Int)             // O
+  | jump(number: Int, repeats: Int)  // M98
+  | ending                           // M99
 
 pub data Block {
   line: Int,
@@ -33,8 +40,13 @@ pub data Block {
   ignores_offsets: Bool = false,        // G52 or G53
   is_optional: Bool = false,            // /
   begins_program: Bool = false,         // O
-  ends_program: Bool = false,           // M2 or M30
+  has_end_code: Bool = false,           // M2 or M30
+  has_jump: Bool = false,               // M98 or M99
+  role: Role = :ordinary,
 }
+
+// After a line that may be skipped, the program may go on.
+pub fn Block.ends_program(self) -> Bool { @has_end_code and not @is_optional }
 
 // Whether the block has anything to do with which cutter or offset is used.
 pub fn Block.has_calls(self) -> Bool {
@@ -95,8 +107,15 @@ pub spec fn is_call_in(
 }
 
 // Gives a block for each line that has code. A second program is refused, since it can be started
-// by itself, with any cutter in the spindle.
-pub data Reader { at: Size, line_number: Int = 1, has_begun: Bool = false, has_ended: Bool = false }
+// by itself, with any cutter in the spindle. But once there's been an M98 or an M99, it's for
+// layout.stet to say where each program begins and ends, and only a % ends the file.
+pub data Reader {
+  at: Size,
+  line_number: Int = 1,
+  has_begun: Bool = false,
+  has_ended: Bool = false,
+  has_jumps: Bool = false,
+}
 
 pub fn Reader.new(source: [u8]) -> Reader {
   claim result.is_between_lines(source) and result.lines_read(source) == 0
@@ -144,18 +163,21 @@ pub fn Reader.next(edit self, source: [u8]) -> Block? {
     proof tokens.reads_line_ending(source, line)
     @at = line.next_start
     @line_number += 1
-    block = read_block(source, line) else {
+    var block = read_block(source, line) else {
       if @has_begun and line.code(source) is [:other('%')] { @has_ended = true }
       continue
     }
 
     if @has_ended { fail block.problem("there's code after the program's end") }
-    if @has_begun and block.begins_program {
+    if block.has_jump { @has_jumps = true }
+    is_heading = @has_begun and block.begins_program
+    if is_heading and not @has_jumps {
       fail block.problem("an O number begins a program, so it has to be on the first line of code")
     }
 
+    if is_heading or block.has_jump { block.role = block.read_role(line.code(source), source) }
     @has_begun = true
-    @has_ended = block.ends_program
+    @has_ended = block.ends_program() and not @has_jumps
     return block
   }
 
@@ -171,7 +193,7 @@ fn read_block(source: [u8], line: Line) -> Block? {
       lines_of(source[..line.span.end]) == earlier + [words]
         and describes(block, words, source, earlier.size)
         and describes_skipping(block, words)
-        and (if block.ends_program { meaning.ends_program(words) })
+        and (if block.ends_program() { meaning.ends_program(words) })
         and meaning.is_understood(words)
     } else {
       lines_of(source[..line.span.end]) == earlier
@@ -191,7 +213,7 @@ fn read_block(source: [u8], line: Line) -> Block? {
     }
 
     invariant if is_plain { describes(block, words[..at], source, earlier.size) }
-    invariant if is_plain and block.ends_program { words[..at].any(meaning.is_end_code) }
+    invariant if is_plain and block.has_end_code { words[..at].any(meaning.is_end_code) }
 
     match token {
       :word(word) => {
@@ -211,6 +233,55 @@ fn read_block(source: [u8], line: Line) -> Block? {
   if has_words { block } else { none }
 }
 
+// The line has an M98, an M99 or a subprogram's O. Controls differ on when they'd obey anything
+// else on it.
+fn Block.read_role(self, code: [Token], source: [u8]) -> Role {
+  if not @has_jump {
+    if not has_only(code, "NO") { fail @crowded("a subprogram's O line", "an N") }
+    return :heading(@small_number(find_word(code, 'O') else panic("the line has an O"), source))
+  }
+
+  if find_word(code, 'M')?.number.whole_number(source) == 99 {
+    if not has_only(code, "NM") { fail @crowded("an M99 line", "an N") }
+    return :ending
+  }
+
+  if not has_only(code, "NMPL") { fail @crowded("an M98 line", "a P, an L and an N") }
+  number =
+    find_word(code, 'P') else fail @problem("M98 needs a P, to say which subprogram it calls")
+  repeats = if find_word(code, 'L') is some(count) { @small_number(count, source) } else { 1 }
+  :jump(@small_number(number, source), repeats)
+}
+
+fn is_word(token: Token, letter: u8) -> Bool { token is :word(word) and word.letter == letter }
+
+fn find_word(code: [Token], letter: u8) -> Word? {
+  :word(word) = code[try code.find_where(token => is_word(token, letter))] else return none
+  word
+}
+
+// Apart from a closing ;, the line has only these letters, and none of them twice.
+fn has_only(code: [Token], letters: [u8]) -> Bool {
+  for at, token in code {
+    if token is :other(';') { continue }
+    :word(word) = token else return false
+    if not letters.has(word.letter) or code[..at].any(other => is_word(other, word.letter)) {
+      return false
+    }
+  }
+
+  true
+}
+
+fn Block.crowded(self, kind: Str, extras: Str) -> Problem {
+  @problem("{kind} can have {extras}, but no other code and no /")
+}
+
+fn Block.small_number(self, word: Word, source: [u8]) -> Int {
+  if word.number.whole_number(source) is some(number) and 1 <= number <= 9999 { return number }
+  fail @problem("{spelling(word, source)} has to be digits alone, from 1 to 9999")
+}
+
 fn unexpected(byte: u8) -> Text {
   match byte {
     'A'..='Z' | 'a'..='z' => "{Char(byte)} isn't followed by a plain number"
@@ -227,7 +298,6 @@ fn Block.make_optional(edit self) {
   }
 
   @is_optional = true
-  @ends_program = false  // The program may go on.
 }
 
 fn Block.add(edit self, word: Word, source: [u8]) {
@@ -295,7 +365,8 @@ fn Block.add_m(edit self, code: Int) {
   match code {
     6 if @changes_tool => fail @problem("a line can only have one M6")
     6 => @changes_tool = true
-    2 | 30 => @ends_program = true
+    2 | 30 => @has_end_code = true
+    98 | 99 => @has_jump = true
     0 | 1 | 3..=5 | 7..=9 | 19 | 29 => {}
     else => fail @unsupported("M{code}")
   }

@@ -22,8 +22,8 @@ test "ordinary code has no calls" {
 
 test "refuses what's outside the subset" {
   (line, message) = each(
-    ("M98 P100", "M98 isn't in the supported subset"),
-    ("M99", "M99 isn't in the supported subset"),
+    ("M97 P100", "M97 isn't in the supported subset"),
+    ("G65 P100", "G65 isn't in the supported subset"),
     ("G10 L12 P1 R5.", "G10 isn't in the supported subset"),
     ("G44 H1", "G44 isn't in the supported subset"),
     ("G43.4 H1", "G43.4 isn't in the supported subset"),
@@ -66,4 +66,45 @@ test "refuses a second program" {
 expect blocks_of("G21\nO2") fails Problem {
   line: 2,
   message: "an O number begins a program, so it has to be on the first line of code",
+}
+
+test "reads the lines that call, begin and end a subprogram" {
+  (line, role) = each(
+    ("M98 P1001", Role.jump(1001, 1)),
+    ("N50 M98 P01001 L3 (ROUGH);", :jump(1001, 3)),
+    ("l09999 p 9999 m098 n1", :jump(9999, 9999)),
+    ("N5 O0020 (HOLES);", :heading(20)),
+    ("N5 m099 (DONE);", :ending),
+    ("G98 G99 P1 L3 (M98)", :ordinary),
+  )
+  expect blocks_of("O7 G21\nM98 P1\nM30\n{line}").map(block => block.role)
+    == [:ordinary, :jump(1, 1), :ordinary, role]
+}
+
+test "refuses anything else on those lines" {
+  (line, message) = each(
+    ("M98 P1 L2", "an M98 line can have a P, an L and an N, but no other code and no /"),
+    ("M99", "an M99 line can have an N, but no other code and no /"),
+    ("O2", "a subprogram's O line can have an N, but no other code and no /"),
+  )
+  extra = each("X1.", "G0", "F1", "T1", "H0", "D0", "M6", "M8", "M30", "O3", "P1", "L1", "N1 N2")
+  for crowded in ["{line} {extra}", "/{line}", "{line} {line}"] {
+    expect blocks_of("M98 P1\n{crowded}") fails Problem { line: 2, message }
+  }
+
+  expect blocks_of("M98 P1\n{extra} {line}") fails Problem { line: 2, .. }
+}
+
+test "refuses a P, an L or a subprogram's O that isn't digits from 1 to 9999" {
+  (start, letter) = each(("M98 ", "P"), ("M98 P1 ", "L"), ("", "O"))
+  word = letter + each("0", "10000", "31001", "1.", "+1", "-1", "99999999999999999999")
+  expect blocks_of("M98 P1\n{start}{word}") fails Problem {
+    line: 2,
+    message: "{word} has to be digits alone, from 1 to 9999",
+  }
+}
+
+expect blocks_of("M98 L2") fails Problem {
+  line: 1,
+  message: "M98 needs a P, to say which subprogram it calls",
 }

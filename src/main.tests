@@ -72,10 +72,10 @@ test "missing cutters are all named, and nothing is printed" with scenarios {
 }
 
 test "a bad last line stops the whole edit" with scenarios {
-  with_program("{old_body}M98 P1 M30", () => {
+  with_program("{old_body}M97 P1 M30", () => {
     expect run_command(command) == CommandResult {
       exit_code: 1,
-      stderr: "toolremap: die.nc:7: M98 isn't in the supported subset\n",
+      stderr: "toolremap: die.nc:7: M97 isn't in the supported subset\n",
     }
   })
 }

@@ -94,7 +94,7 @@ pub spec fn is_supported(word: Word) -> Bool {
       0..=4 | 9 | 17..=21 | 28 | 30 | 40..=43 | 49 | 52..=59 | 61 | 64 | 73 | 74 | 76 | 80..=91 | 94
         | 95 | 98 | 99
     )
-    'M' => value_of(word) is some(0..=9 | 19 | 29 | 30)
+    'M' => value_of(word) is some(0..=9 | 19 | 29 | 30 | 98 | 99)
     else => word.letter is 'A'..='C' | 'F' | 'I'..='L' | 'N'..='S' | 'X'..='Z' | '/' | ';'
   }
 }

@@ -130,10 +130,11 @@ fn rewrite(source: [u8], comment: setup.Comment?, from: ToolList, to: ToolList) 
   claim if succeeds { keeps_rules(source, result.program, from, to) }
   claim if succeeds { keeps_other_bytes(source, result.program, to.machine) }
 
-  // The comment's tools are planned as calls after the program's end, where none can be loaded.
+  // The comment's tools are taken for calls after the program's end, where none can be loaded.
   var calls = read_calls(source)
   spec code_calls = calls
   if comment is some(label) { calls += label.tools(source) }
+  spindle.check(calls, from)
   plan = renumbering.plan(calls, from, to)
 
   var changes = edits.for_blocks(source, plan.blocks)
@@ -149,6 +150,7 @@ fn rewrite(source: [u8], comment: setup.Comment?, from: ToolList, to: ToolList) 
   program = edits.apply(source, changes)
   proof {
     writes_planned_numbers(source, changes, plan.matches, lines_of(program))
+    rules.renumbers_by_loaded_cutter(lines_of(source), lines_of(program), plan.matches, from, to)
     rules.follow_from_renumbering(lines_of(source), lines_of(program), plan.matches, from, to)
     rules.stays_safe(lines_of(source), lines_of(program), plan.matches, from, to)
   }
@@ -200,6 +202,7 @@ fn read_calls(source: [u8]) -> List<Block> {
     invariant loaded_after(calls) == meaning.loaded(lines[..count])
       and last_called(calls) == meaning.called(lines[..count])
 
+    if reader.has_jumps { fail block.problem("subprograms can't be remapped yet") }
     in_force.run(block)
     proof reads_one_block(source, count, calls, block)
     if block.has_calls() { calls.push(block) }

@@ -36,3 +36,7 @@ test "a cutter that's never called doesn't take a replacement" {
 test "a cutter that only waits needs a replacement too" {
   expect new_calls("T1 M6\nT5") fails MissingCutters { .. }
 }
+
+test "an offset goes with its own cutter, whatever order the lines are in" {
+  expect new_calls("T1 M6\nT2 M6\nH1 D21\nH2") == ["T2", "T1", "H32 D2", "H31"]
+}

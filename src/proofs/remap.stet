@@ -72,12 +72,7 @@ spec fn is_planned(change: Edit, source: [u8], matches: Map<Int, Match>) -> Bool
   lines = lines_of(source)
   line = line_index(source, change.span.start)
   lines.get(line)?.get(word_index(source, change.span.start)) is some(word)
-    and rules.is_word_renumbered(
-      word,
-      Word { ..word, number: change.text.bytes },
-      meaning.loaded(lines[..line + 1]),
-      matches,
-    )
+    and rules.is_word_replaced(word, Word { ..word, number: change.text.bytes }, matches)
     and meaning.is_call(word.letter)
 }
 
@@ -99,8 +94,7 @@ proof fn edit_follows_plan(
   matches: Map<Int, Match>,
   change: Edit,
 ) {
-  require has_real_calls(was, loaded, source),
-    renumbering.has_new_numbers(was, now, loaded, matches)
+  require has_real_calls(was, loaded, source), renumbering.has_new_numbers(was, now, matches)
   require edits.writes_call_of(change, now)
   claim edits.replaces_number(change, source) and is_planned(change, source, matches)
 }
@@ -125,7 +119,7 @@ proof fn edits_follow_plan(
   }
 
   require every at, block in calls {
-    renumbering.has_new_numbers(block, plan.blocks[at], loaded_after(calls[..at + 1]), plan.matches)
+    renumbering.has_new_numbers(block, plan.blocks[at], plan.matches)
   }
 
   require every change in changes {
@@ -191,5 +185,5 @@ proof fn writes_planned_numbers(
   require every change in changes { is_planned(change, source, matches) }
   require replace_every_call(changes, source),
     edits.differs_only_by(changes, source, lines_of(source), after)
-  claim rules.is_renumbered(lines_of(source), after, matches)
+  claim rules.is_replaced(lines_of(source), after, matches)
 }

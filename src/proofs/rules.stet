@@ -1,6 +1,37 @@
 part of rules
 
 // Each T, H and D has the number that the matches give it, and every other word is as it was.
+pub spec fn is_replaced(before: [[Word]], after: [[Word]], matches: Map<Int, Match>) -> Bool {
+  after.size == before.size and every at, line in before {
+    after[at].size == line.size
+      and every index, word in line { is_word_replaced(word, after[at][index], matches) }
+  }
+}
+
+pub spec fn is_word_replaced(was: Word, now: Word, matches: Map<Int, Match>) -> Bool {
+  now.letter == was.letter
+    and if is_call(was.letter) {
+      value_of(was) is some(number)
+        and value_of(now) is some(new)
+        and renumbering.is_new_number(was.letter, number, new, matches)
+    } else {
+      now.number == was.number
+    }
+}
+
+pub proof fn renumbers_by_loaded_cutter(
+  before: [[Word]],
+  after: [[Word]],
+  matches: Map<Int, Match>,
+  from: ToolList,
+  to: ToolList,
+) {
+  require is_replaced(before, after, matches), are_good_matches(matches, from, to)
+  require names_own_offsets(before, from)
+  claim is_renumbered(before, after, matches)
+}
+
+// The same, where each H and D is that of the loaded cutter's replacement.
 pub spec fn is_renumbered(before: [[Word]], after: [[Word]], matches: Map<Int, Match>) -> Bool {
   after.size == before.size and every at, line in before {
     is_line_renumbered(line, after[at], loaded(before[..at + 1]), matches)
