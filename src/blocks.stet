@@ -184,6 +184,12 @@ pub fn Reader.next(edit self, source: [u8]) -> Block? {
   none
 }
 
+pub fn read_all(source: [u8]) -> List<Block> {
+  var all = List<Block>(), reader = Reader(source)
+  while reader.next(source) is some(block) { all.push(block) }
+  all
+}
+
 fn read_block(source: [u8], line: Line) -> Block? {
   proved require tokens.is_line(source, line), is_line_start(source, line.span.start)
   spec earlier = read(source[..line.span.start]).lines

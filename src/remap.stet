@@ -4,6 +4,7 @@ part proofs/remap
 import ./blocks { Block, Call }
 import ./edits { Edit }
 import ./labels { is_labeled_for, setup_comments }
+import ./layout
 import ./matching { Match }
 import ./meaning
 import ./mentions { StaleMention }
@@ -202,7 +203,11 @@ fn read_calls(source: [u8]) -> List<Block> {
     invariant loaded_after(calls) == meaning.loaded(lines[..count])
       and last_called(calls) == meaning.called(lines[..count])
 
-    if reader.has_jumps { fail block.problem("subprograms can't be remapped yet") }
+    if reader.has_jumps {
+      _ = layout.read(source)
+      fail block.problem("subprograms can't be remapped yet")
+    }
+
     in_force.run(block)
     proof reads_one_block(source, count, calls, block)
     if block.has_calls() { calls.push(block) }

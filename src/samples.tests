@@ -29,8 +29,4 @@ pub const new_csv = """
 pub fn old_mill() -> ToolList { tool_list.read(old_csv) }
 pub fn new_mill() -> ToolList { tool_list.read(new_csv) }
 
-pub fn blocks_of(source: [u8]) -> List<Block> {
-  var all = List<Block>(), reader = blocks.Reader(source)
-  while reader.next(source) is some(block) { all.push(block) }
-  all
-}
+pub fn blocks_of(source: [u8]) -> List<Block> { blocks.read_all(source) }

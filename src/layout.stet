@@ -1,0 +1,97 @@
+// Where the main program and each subprogram are, in a file that has an M98 or an M99.
+import ./blocks { Block }
+import ./problem { Problem }
+import ./tokens
+
+// There's a block for each line of code, and `headings` has the place of each subprogram's O.
+pub data Layout { blocks: List<Block>, main_size: Size, headings: Map<Int, Size> }
+
+type Part = main | between_programs | subprogram
+
+pub fn read(source: [u8]) -> Layout {
+  all = blocks.read_all(source)
+  main_size = check_parts(all)
+  headings = find_headings(all, main_numbers(source, all[0].line))
+  for block in all {
+    if block.role is :jump(number, _) and not headings.has(number) {
+      fail block.problem(
+        "O{number} isn't a subprogram in this file, so it can't be remapped: add it after the M30"
+      )
+    }
+  }
+
+  Layout {
+    blocks: all,
+    main_size: main_size else panic("there's a call, so a subprogram follows the main program"),
+    headings,
+  }
+}
+
+// Returns the main program's size, or none if it runs to the file's end with no M2 or M30.
+fn check_parts(all: [Block]) -> Size? {
+  var current = Part.main, main_size: Size? = none
+  for at, block in all {
+    match current {
+      :main => {
+        if block.role is :ending { fail block.problem("M99 can only end a subprogram") }
+        if block.role is :heading(_) {
+          fail block.problem("the main program has to end with M2 or M30 before a subprogram")
+        }
+
+        if block.ends_program() {
+          current = :between_programs
+          main_size = at + 1
+        }
+      }
+      :between_programs => {
+        if block.role is not :heading(_) {
+          fail block.problem("there's code between programs: a subprogram begins with an O line")
+        }
+
+        current = :subprogram
+      }
+      :subprogram => {
+        if block.role is :heading(_) { fail unfinished(all[at - 1]) }
+        if block.has_end_code { fail block.problem("a subprogram can't have an M2 or M30") }
+        if block.role is :ending { current = :between_programs }
+      }
+    }
+  }
+
+  if current == :subprogram { fail unfinished(all[all.size - 1]) }
+  main_size
+}
+
+fn unfinished(last: Block) -> Problem {
+  last.problem("the subprogram has no end, and may have been cut short: if it's whole, add M99")
+}
+
+fn find_headings(all: [Block], taken: [F64]) -> Map<Int, Size> {
+  var headings = Map<Int, Size>()
+  for at, block in all {
+    :heading(number) = block.role else continue
+    if headings.has(number) or taken.has(F64(number)) {
+      first = all[headings.get(number) else 0]
+      fail block.problem("O{number} is already used on line {first.line}")
+    }
+
+    headings[number] = at
+  }
+
+  headings
+}
+
+// The main program's O needn't be digits alone, and a control may well take O10. for O10.
+fn main_numbers(source: [u8], first_line: Int) -> List<F64> {
+  var numbers = List<F64>()
+  tokens.each_line(source, line => {
+    if line.number != first_line { return }
+    for token in line.code(source) {
+      if token is :word(word) and word.letter == 'O' {
+        if word.number.of(source).to_float() is some(number) { numbers.push(number) }
+      }
+    }
+  })
+
+  numbers
+}
