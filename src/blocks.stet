@@ -168,7 +168,13 @@ pub fn Reader.next(edit self, source: [u8]) -> Block? {
       continue
     }
 
-    if @has_ended { fail block.problem("there's code after the program's end") }
+    if @has_ended {
+      is_uncalled = block.begins_program and not @has_jumps and has_m99(source)
+      fail block.problem(
+        if is_uncalled { never_runs } else { "there's code after the program's end" }
+      )
+    }
+
     if block.has_jump { @has_jumps = true }
     is_heading = @has_begun and block.begins_program
     if is_heading and not @has_jumps {
@@ -183,6 +189,21 @@ pub fn Reader.next(edit self, source: [u8]) -> Block? {
 
   none
 }
+
+pub const never_runs =
+  "this subprogram never runs, so nothing says which cutter it's for: call it, or take it out"
+
+// This tells a subprogram that nothing calls from a second main program.
+fn has_m99(source: [u8]) -> Bool {
+  var is_found = false
+  tokens.each_line(source, line => {
+    if m_code(line.code(source), source) == 99 { is_found = true }
+  })
+
+  is_found
+}
+
+fn m_code(code: [Token], source: [u8]) -> Int? { find_word(code, 'M')?.number.whole_number(source) }
 
 pub fn read_all(source: [u8]) -> List<Block> {
   var all = List<Block>(), reader = Reader(source)
@@ -247,7 +268,7 @@ fn Block.read_role(self, code: [Token], source: [u8]) -> Role {
     return :heading(@small_number(find_word(code, 'O') else panic("the line has an O"), source))
   }
 
-  if find_word(code, 'M')?.number.whole_number(source) == 99 {
+  if m_code(code, source) == 99 {
     if not has_only(code, "NM") { fail @crowded("an M99 line", "an N") }
     return :ending
   }

@@ -27,6 +27,14 @@ pub fn read(source: [u8]) -> Layout {
   }
 }
 
+// The place of the subprogram's O line, and the one after its M99.
+pub fn Layout.bounds(self, number: Int) -> (Size, Size) {
+  start = @headings.get(number) else panic("every subprogram that's called is in the file")
+  last = @blocks[start..].find_where(block => block.role is :ending)
+    else panic("every subprogram has an M99")
+  (start, start + last + 1)
+}
+
 // Returns the main program's size, or none if it runs to the file's end with no M2 or M30.
 fn check_parts(all: [Block]) -> Size? {
   var current = Part.main, main_size: Size? = none

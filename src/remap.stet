@@ -13,6 +13,7 @@ import ./problem { Problem }
 import ./reading { Word, is_number_of, line_index, lines_of, word_index }
 import ./renumbering
 import ./rules
+import ./running
 import ./setup
 import ./spindle { last_called, loaded_after }
 import ./tool_list { ToolList }
@@ -131,17 +132,19 @@ fn rewrite(source: [u8], comment: setup.Comment?, from: ToolList, to: ToolList) 
   claim if succeeds { keeps_rules(source, result.program, from, to) }
   claim if succeeds { keeps_other_bytes(source, result.program, to.machine) }
 
-  // The comment's tools are taken for calls after the program's end, where none can be loaded.
-  var calls = read_calls(source)
-  spec code_calls = calls
-  if comment is some(label) { calls += label.tools(source) }
-  spindle.check(calls, from)
+  (code_calls, has_jumps) = read_calls(source)
+  listed = if comment is some(label) { label.tools(source) } else { List<Block>() }
+  if has_jumps { running.check(layout.read(source), from) } else { spindle.check(code_calls, from) }
+  spindle.check(listed, from)
+
+  spec count = code_calls.size
+  calls = code_calls + listed
   plan = renumbering.plan(calls, from, to)
 
   var changes = edits.for_blocks(source, plan.blocks)
   proof {
-    edits_follow_plan(source, comment, calls, code_calls.size, plan, changes, to.machine)
-    checks_every_offset(source, calls, code_calls.size, from)
+    edits_follow_plan(source, comment, calls, count, plan, changes, to.machine)
+    checks_every_offset(source, calls, count, from)
   }
 
   label = setup.label(source, comment, to.machine)
@@ -163,8 +166,9 @@ fn rewrite(source: [u8], comment: setup.Comment?, from: ToolList, to: ToolList) 
   }
 }
 
-// A die's program can have millions of moves, so only the blocks with calls are kept.
-fn read_calls(source: [u8]) -> List<Block> {
+// A die's program can have millions of moves, so only the blocks with calls are kept. Also says
+// whether there's an M98 or an M99. If so, the lines from there on haven't been judged.
+fn read_calls(source: [u8]) -> (List<Block>, Bool) {
   spec lines = lines_of(source)
   claim if succeeds { not lines.is_empty() and meaning.has_end(source) }
   claim if succeeds {
@@ -172,12 +176,12 @@ fn read_calls(source: [u8]) -> List<Block> {
   }
 
   claim if succeeds {
-    every line in 0..lines.size { has_every_call(result, source, line) }
+    every line in 0..lines.size { has_every_call(result.0, source, line) }
   }
 
   claim if succeeds {
-    every at, block in result {
-      has_real_calls(block, loaded_after(result[..at + 1]), source)
+    every at, block in result.0 {
+      has_real_calls(block, loaded_after(result.0[..at + 1]), source)
     }
   }
 
@@ -203,12 +207,7 @@ fn read_calls(source: [u8]) -> List<Block> {
     invariant loaded_after(calls) == meaning.loaded(lines[..count])
       and last_called(calls) == meaning.called(lines[..count])
 
-    if reader.has_jumps {
-      _ = layout.read(source)
-      fail block.problem("subprograms can't be remapped yet")
-    }
-
-    in_force.run(block)
+    if not reader.has_jumps { in_force.run(block) }
     proof reads_one_block(source, count, calls, block)
     if block.has_calls() { calls.push(block) }
     count += 1
@@ -216,12 +215,12 @@ fn read_calls(source: [u8]) -> List<Block> {
   }
 
   if count == 0 { fail Problem { line: 1, message: "the program has no code" } }
-  if not reader.has_ended {
+  if not reader.has_ended and not reader.has_jumps {
     fail Problem {
       line: last_line,
       message: "the program has no end, and may have been cut short: if it's whole, add M30",
     }
   }
 
-  calls
+  (calls, reader.has_jumps)
 }

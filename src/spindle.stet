@@ -59,20 +59,26 @@ pub fn check(blocks: [Block], list: ToolList) {
     invariant spindle.loaded == loaded_after(blocks[..at])
     invariant (spindle.waiting else spindle.loaded) == last_called(blocks[..at])
 
-    if block.tool is some(call) and call.number != 0 and not list.cutters.has(call.number) {
-      fail block.problem("T{call.number} isn't in the tool list of {list.machine}")
-    }
-
-    // What a bare M6 loads depends on the kind of tool changer.
-    if block.changes_tool and block.tool is none and spindle.waiting is none {
-      fail block.problem("M6 has no tool waiting: give a T before it or on its line")
-    }
-
+    spindle.check(block, list)
     spindle = spindle.after(block)
-    cutter = list.cutters.get(spindle.loaded)
-    check_offset(block, 'H', block.length_offset, spindle.loaded, cutter?.length_offset)
-    check_offset(block, 'D', block.radius_offset, spindle.loaded, cutter?.radius_offset)
   }
+}
+
+// The same, for the next block to run.
+pub fn Spindle.check(self, block: Block, list: ToolList) {
+  if block.tool is some(call) and call.number != 0 and not list.cutters.has(call.number) {
+    fail block.problem("T{call.number} isn't in the tool list of {list.machine}")
+  }
+
+  // What a bare M6 loads depends on the kind of tool changer.
+  if block.changes_tool and block.tool is none and @waiting is none {
+    fail block.problem("M6 has no tool waiting: give a T before it or on its line")
+  }
+
+  loaded = @after(block).loaded
+  cutter = list.cutters.get(loaded)
+  check_offset(block, 'H', block.length_offset, loaded, cutter?.length_offset)
+  check_offset(block, 'D', block.radius_offset, loaded, cutter?.radius_offset)
 }
 
 fn check_offset(block: Block, letter: Char, call: Call?, loaded: Int, own: Int?) {
