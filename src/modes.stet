@@ -23,6 +23,39 @@ pub data Modes {
 // A program may begin in G1 or in G90, but a reset ends a drilling cycle.
 data Motion { may_feed: Bool = true, may_drill: Bool = false, may_be_absolute: Bool = true }
 
+// The places where the control holds a cutter's number: the spindle, the last T, and whose length
+// and radius were given last.
+pub type Slot = loaded | called | length | radius
+
+pub fn Modes.cutter(self, slot: Slot) -> Int {
+  match slot {
+    :loaded => @spindle.loaded
+    :called => @spindle.waiting else @spindle.loaded
+    :length => @length.cutter()
+    :radius => @radius.cutter()
+  }
+}
+
+// A slot that has no cutter stays as it is.
+pub fn Modes.with_cutters(self, loaded: Int, called: Int, length: Int, radius: Int) -> Modes {
+  Modes {
+    ..self,
+    spindle: Spindle { loaded, waiting: @spindle.waiting.map(_ => called) },
+    length: @length.with_cutter(length),
+    radius: @radius.with_cutter(radius),
+  }
+}
+
+pub fn Modes.without_cutters(self) -> Modes { @with_cutters(0, 0, 0, 0) }
+
+fn Offset.cutter(self) -> Int {
+  if @owner is :tool(tool) { tool } else { 0 }
+}
+
+fn Offset.with_cutter(self, tool: Int) -> Offset {
+  if @owner is :tool(_) { Offset { ..self, owner: :tool(tool) } } else { self }
+}
+
 // This is the control's state after these lines.
 pub spec fn Modes.follows(self, lines: [[Word]]) -> Bool {
   opaque

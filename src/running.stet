@@ -2,6 +2,7 @@
 import ./blocks { Block }
 import ./layout { Layout }
 import ./modes { Modes }
+import ./precedents { Run }
 import ./problem { Problem }
 import ./tool_list { ToolList }
 
@@ -10,7 +11,10 @@ const max_levels = 4
 // A call that hasn't returned yet.
 data Caller { line: Int, subprogram: Int }
 
-data Progress { modes: Modes, has_run: List<Bool> }
+// All that a subprogram's run depends on, apart from the cutters.
+data Setting { subprogram: Int, level: Int, modes: Modes }
+
+data Progress { modes: Modes, has_run: List<Bool>, runs: Map<Setting, List<Run>> = Map() }
 
 // Fails unless every line runs, and makes sense each time, on the machine that it was written for.
 pub fn check(file: Layout, list: ToolList) {
@@ -32,14 +36,43 @@ fn Progress.run_lines(
     if block.role is :jump(number, repeats) {
       check_nesting(block, number, callers) catch e { fail with_callers(e, callers) }
       inner = callers + [Caller { line: block.line, subprogram: number }]
-      (heading, after) = file.bounds(number)
-      for _ in 0..repeats { @run_lines(file, list, heading, after, inner) }
+      @repeat(file, list, number, repeats, inner)
     } else {
       run_block(edit @modes, block, list) catch e { fail with_callers(e, callers) }
     }
 
     @has_run[at] = true
   }
+}
+
+fn Progress.repeat(
+  edit self,
+  file: Layout,
+  list: ToolList,
+  subprogram: Int,
+  repeats: Int,
+  callers: [Caller],
+) {
+  for _ in 0..repeats {
+    entry = @modes
+    @run_once(file, list, subprogram, callers)
+
+    // The other repeats would be just the same. It takes at most four to get here.
+    if @modes == entry { return }
+  }
+}
+
+fn Progress.run_once(edit self, file: Layout, list: ToolList, subprogram: Int, callers: [Caller]) {
+  entry = @modes
+  setting = Setting { subprogram, level: callers.size, modes: entry.without_cutters() }
+  if @runs.get(setting) is some(runs) and precedents.predict(runs, entry) is some(exit) {
+    @modes = exit
+    return
+  }
+
+  (start, end) = file.bounds(subprogram)
+  @run_lines(file, list, start, end, callers)
+  @runs.get_or_insert(setting, []).push(Run { entry, exit: @modes })
 }
 
 fn run_block(edit state: Modes, block: Block, list: ToolList) {

@@ -119,3 +119,18 @@ test "a copy that stops anywhere before the last M99 is refused" {
     expect remapped(whole.first_bytes(size)) fails Problem { .. }
   }
 }
+
+test "four levels of L9999 are answered at once" {
+  calls = "M98 P2 L9999|M30|O2|M98 P3 L9999|M99|O3|M98 P4 L9999|M99|O4|M98 P5 L9999|M99|O5"
+  expect remapped("O1|T2 M6|{calls}|G0 G43 H2 Z5.|G1 G41 D22 X1. F300.|G40 X0.|M99|")
+    == "O1|(SETUP MACHINE=NEW)|T1 M6|{calls}|G0 G43 H31 Z5.|G1 G41 D1 X1. F300.|G40 X0.|M99|"
+}
+
+test "a call is refused after many good ones, if just its cutters differ from theirs" {
+  good = ["1", "2", "3", "4"].map(tool => "T{tool} M6 G43 H{tool}|T1|M98 P1").join("|")
+  expect remapped("{good}|T3 M6|T1|M98 P1|M30|O1|G1 X1.|M99") fails Problem {
+    line: 18,
+    message: "the length offset in force isn't the loaded cutter's: give its H, or G49"
+      + " (called from line 15)",
+  }
+}
