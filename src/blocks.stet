@@ -2,6 +2,7 @@
 //
 // Codes are listed and not just passed over, since an unknown one may choose a tool or an offset in
 // a way that isn't tracked here, as macros, M97 and G10 do.
+import ./flow
 import ./meaning
 import ./moves
 import ./problem { Problem }
@@ -89,6 +90,25 @@ pub spec fn describes_skipping(block: Block, words: [reading.Word]) -> Bool {
     and (if block.is_optional { block.length_switch is none and block.radius_switch is none })
 }
 
+// All that matters of a block once it's been read, wherever its line runs.
+pub spec fn stands_for(block: Block, words: [reading.Word]) -> Bool {
+  opaque
+  block.tool?.number == meaning.number_in(words, 'T')
+    and block.length_offset?.number == meaning.number_in(words, 'H')
+    and block.radius_offset?.number == meaning.number_in(words, 'D')
+    and block.changes_tool == meaning.changes_tool(words)
+    and describes_moves(block, words)
+    and describes_skipping(block, words)
+    and (if block.ends_program() { meaning.ends_program(words) })
+    and meaning.is_understood(words)
+}
+
+spec fn describes_jumps(block: Block, words: [reading.Word]) -> Bool {
+  block.has_jump == (flow.has_m(words, 98) or flow.has_m(words, 99))
+    and block.begins_program == meaning.has_letter(words, 'O')
+    and block.role == :ordinary
+}
+
 // The call is the only word with this letter, if there is one, and knows just where its digits are.
 pub spec fn is_call_in(
   call: Call?,
@@ -155,6 +175,16 @@ pub fn Reader.next(edit self, source: [u8]) -> Block? {
       and @is_right_about_end(source, count + 1)
   }
 
+  claim if succeeds and result is some(block) {
+    count < lines.size
+      and stands_for(block, lines[count])
+      and block.role == flow.role_of(lines[count], count == 0)
+      and flow.only_calls(lines[count])
+      and (@has_jumps or block.role == :ordinary)
+  }
+
+  claim if old @has_jumps { @has_jumps }
+
   while @at < source.size {
     invariant @is_between_lines(source) and @lines_read(source) == count
     invariant @is_right_about_end(source, count)
@@ -181,7 +211,7 @@ pub fn Reader.next(edit self, source: [u8]) -> Block? {
       fail block.problem("an O number begins a program, so it has to be on the first line of code")
     }
 
-    if is_heading or block.has_jump { block.role = block.read_role(line.code(source), source) }
+    if is_heading or block.has_jump { block.role = block.read_role(source, line) }
     @has_begun = true
     @has_ended = block.ends_program() and not @has_jumps
     return block
@@ -206,8 +236,26 @@ fn has_m99(source: [u8]) -> Bool {
 fn m_code(code: [Token], source: [u8]) -> Int? { find_word(code, 'M')?.number.whole_number(source) }
 
 pub fn read_all(source: [u8]) -> List<Block> {
+  spec lines = lines_of(source)
+  claim if succeeds {
+    result.size == lines.size and every at, block in result {
+      stands_for(block, lines[at]) and block.role == flow.role_of(lines[at], at == 0)
+    }
+  }
+
   var all = List<Block>(), reader = Reader(source)
-  while reader.next(source) is some(block) { all.push(block) }
+  while reader.next(source) is some(block) {
+    invariant reader.is_between_lines(source)
+      and reader.lines_read(source) == all.size
+      and reader.is_right_about_end(source, all.size)
+      and all.size <= lines.size
+    invariant every at, each in all {
+      stands_for(each, lines[at]) and each.role == flow.role_of(lines[at], at == 0)
+    }
+
+    all.push(block)
+  }
+
   all
 }
 
@@ -220,6 +268,7 @@ fn read_block(source: [u8], line: Line) -> Block? {
       lines_of(source[..line.span.end]) == earlier + [words]
         and describes(block, words, source, earlier.size)
         and describes_skipping(block, words)
+        and describes_jumps(block, words)
         and (if block.ends_program() { meaning.ends_program(words) })
         and meaning.is_understood(words)
     } else {
@@ -240,6 +289,7 @@ fn read_block(source: [u8], line: Line) -> Block? {
     }
 
     invariant if is_plain { describes(block, words[..at], source, earlier.size) }
+    invariant if is_plain { describes_jumps(block, words[..at]) }
     invariant if is_plain and block.has_end_code { words[..at].any(meaning.is_end_code) }
 
     match token {
@@ -262,7 +312,15 @@ fn read_block(source: [u8], line: Line) -> Block? {
 
 // The line has an M98, an M99 or a subprogram's O. Controls differ on when they'd obey anything
 // else on it.
-fn Block.read_role(self, code: [Token], source: [u8]) -> Role {
+fn Block.read_role(self, source: [u8], line: Line) -> Role {
+  spec words = read(source[..line.span.end]).line
+  proved require tokens.is_line(source, line), is_line_start(source, line.span.start)
+  proved require describes_jumps(self, words)
+  claim if succeeds {
+    result == flow.role_of(words, false) and flow.only_calls(words)
+  }
+
+  code = line.code(source)
   if not @has_jump {
     if not has_only(code, "NO") { fail @crowded("a subprogram's O line", "an N") }
     return :heading(@small_number(find_word(code, 'O') else panic("the line has an O"), source))
@@ -289,6 +347,15 @@ fn find_word(code: [Token], letter: u8) -> Word? {
 
 // Apart from a closing ;, the line has only these letters, and none of them twice.
 fn has_only(code: [Token], letters: [u8]) -> Bool {
+  claim if result {
+    every at, token in code {
+      token is :other(';')
+        or token is :word(word)
+          and letters.has(word.letter)
+          and every earlier in 0..at { not is_word(code[earlier], word.letter) }
+    }
+  }
+
   for at, token in code {
     if token is :other(';') { continue }
     :word(word) = token else return false

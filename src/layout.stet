@@ -1,14 +1,47 @@
 // Where the main program and each subprogram are, in a file that has an M98 or an M99.
-import ./blocks { Block }
+import ./blocks { Block, Role }
+import ./flow
+import ./meaning
 import ./problem { Problem }
+import ./reading { Word, lines_of }
 import ./tokens
 
 // There's a block for each line of code, and `headings` has the place of each subprogram's O.
-pub data Layout { blocks: List<Block>, main_size: Size, headings: Map<Int, Size> }
+pub type Layout {
+  pub readonly blocks: List<Block>,
+  pub readonly main_size: Size,
+  pub readonly headings: Map<Int, Size>,
+}
+  claim are_headings(@headings, @blocks)
 
 type Part = main | between_programs | subprogram
 
+pub spec fn Layout.roles(self) -> [Role] { @blocks.map(block => block.role) }
+
+spec fn are_headings(headings: Map<Int, Size>, all: [Block]) -> Bool {
+  (every number, at in headings { at < all.size and all[at].role == :heading(number) })
+    and every at, block in all {
+      if block.role is :heading(number) { headings.get(number) == at }
+    }
+}
+
+pub spec fn Layout.stands_for(self, lines: [[Word]]) -> Bool {
+  @blocks.size == lines.size
+    and (every at, block in @blocks { blocks.stands_for(block, lines[at]) })
+    and @roles() == flow.roles_of(lines)
+    and @main_size == flow.main_size(@roles())
+}
+
 pub fn read(source: [u8]) -> Layout {
+  spec lines = lines_of(source)
+  claim if succeeds { result.stands_for(lines) }
+  claim if succeeds { flow.is_complete(flow.roles_of(lines)) }
+
+  // The main program can't run on into a subprogram.
+  claim if succeeds {
+    lines.get(result.main_size - 1) is some(last) and meaning.ends_program(last)
+  }
+
   all = blocks.read_all(source)
   main_size = check_parts(all)
   headings = find_headings(all, main_numbers(source, all[0].line))
@@ -29,6 +62,10 @@ pub fn read(source: [u8]) -> Layout {
 
 // The place of the subprogram's O line, and the one after its M99.
 pub fn Layout.bounds(self, number: Int) -> (Size, Size) {
+  claim flow.bounds(@roles(), number) is some((start, end))
+    and result.0 == start
+    and result.1 == end
+
   start = @headings.get(number) else panic("every subprogram that's called is in the file")
   last = @blocks[start..].find_where(block => block.role is :ending)
     else panic("every subprogram has an M99")
@@ -37,8 +74,38 @@ pub fn Layout.bounds(self, number: Int) -> (Size, Size) {
 
 // Returns the main program's size, or none if it runs to the file's end with no M2 or M30.
 fn check_parts(all: [Block]) -> Size? {
+  claim if succeeds and result is some(size) {
+    0 < size <= all.size
+      and all[size - 1].ends_program()
+      and (size == all.size or all[size].role is :heading(_))
+      and every at in 0..size { all[at].role is not :heading(_) | :ending }
+  }
+
+  claim if succeeds {
+    every at, block in all {
+      if block.role is :heading(_) {
+        any last in at..all.size { all[last].role is :ending }
+      }
+    }
+  }
+
   var current = Part.main, main_size: Size? = none
   for at, block in all {
+    invariant (current == :main) == (main_size is none)
+    invariant every i in 0..(main_size else at) {
+      i < at and all[i].role is not :heading(_) | :ending
+    }
+
+    invariant if main_size is some(size) {
+      0 < size <= at
+        and all[size - 1].ends_program()
+        and if size == at { current == :between_programs } else { all[size].role is :heading(_) }
+    }
+
+    invariant current == :subprogram or every i in 0..at {
+      if all[i].role is :heading(_) { all[at - 1].role is :ending }
+    }
+
     match current {
       :main => {
         if block.role is :ending { fail block.problem("M99 can only end a subprogram") }
@@ -75,8 +142,12 @@ fn unfinished(last: Block) -> Problem {
 }
 
 fn find_headings(all: [Block], taken: [F64]) -> Map<Int, Size> {
+  claim if succeeds { are_headings(result, all) }
+
   var headings = Map<Int, Size>()
   for at, block in all {
+    invariant are_headings(headings, all[..at])
+
     :heading(number) = block.role else continue
     if headings.has(number) or taken.has(F64(number)) {
       first = all[headings.get(number) else 0]

@@ -1,0 +1,72 @@
+// The order in which a control runs a file's lines, for claims to use. Every call is written out in
+// full, however long that makes it.
+import ./blocks { Role }
+import ./meaning { has_letter, is_code, number_in }
+import ./reading { Word }
+
+pub spec fn has_m(line: [Word], code: Int) -> Bool {
+  line.any(word => is_code(word, 'M', code, code))
+}
+
+pub spec fn role_of(line: [Word], is_first: Bool) -> Role {
+  if has_m(line, 98) {
+    return :jump(number_in(line, 'P') else 0, number_in(line, 'L') else 1)
+  }
+
+  if has_m(line, 99) { return :ending }
+  if has_letter(line, 'O') and not is_first {
+    :heading(number_in(line, 'O') else 0)
+  } else {
+    :ordinary
+  }
+}
+
+pub spec fn roles_of(lines: [[Word]]) -> [Role] {
+  opaque
+
+  claim result.size == lines.size
+  claim every at in 0..lines.size { result[at] == role_of(lines[at], at == 0) }
+
+  range_list(0, lines.size).map(at => role_of(lines.get(at) else [], at == 0))
+}
+
+// A line with an M98 does nothing but call, and it's clear what it calls and how often.
+pub spec fn only_calls(line: [Word]) -> Bool {
+  opaque
+  if not has_m(line, 98) { return true }
+  has_letter(line, 'P') and every word in line {
+    match word.letter {
+      'M' => is_code(word, 'M', 98, 98)
+      'P' | 'L' => is_code(word, word.letter, 1, 9999)
+        and meaning.value_of(word) == number_in(line, word.letter)
+      else => word.letter is 'N' | ';'
+    }
+  }
+}
+
+pub spec fn main_size(roles: [Role]) -> Int {
+  roles.find_where(role => role is :heading(_)) else roles.size
+}
+
+// A subprogram runs from its O line through the next M99.
+pub spec fn bounds(roles: [Role], number: Int) -> (Int, Int)? {
+  opaque
+  start = try roles.find_where(role => role is :heading(found) and found == number)
+  last = try roles[start..].find_where(role => role is :ending)
+  (start, start + last + 1)
+}
+
+// Each call is to a subprogram in the file, there's no doubt which, and the main program has no
+// M99.
+pub spec fn is_complete(roles: [Role]) -> Bool {
+  opaque
+  (every role in roles {
+    if role is :jump(number, _) { bounds(roles, number) is not none }
+  })
+    and (every a, first in roles {
+      every b, second in roles {
+        if first is :heading(_) and first == second { a == b }
+      }
+    })
+    and every at in 0..main_size(roles) { roles[at] is not :ending }
+}
