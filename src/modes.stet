@@ -1,6 +1,8 @@
 // An offset stays in force until it's replaced or turned off, so a line can use one without naming
 // it. Some controls cancel offsets at a tool change and some don't, so a program that relies on
 // that may be safe on one machine and crash the next.
+part proofs/modes
+
 import ./blocks { Block, Call, Switch }
 import ./meaning { last_number, loaded_at_last }
 import ./moves { is_on_after }
@@ -9,6 +11,14 @@ import ./spindle { Spindle }
 
 // Whose offset the control holds. That the number is that cutter's own is for spindle.check to say.
 type Owner = unknown | nobody | tool(Int)
+
+pub table Refusal | message: Str {
+  cut_beside_m6   | "this may cut before its M6 has changed the cutter: give the M6 a line of its own"
+  no_cutter       | "this may cut before a cutter is loaded: give a T and M6 first, or G0"
+  clearance       | "a D in a drilling cycle may be a clearance: take it out, or give G80 first"
+  stale_radius    | "the radius offset in force isn't the loaded cutter's: give its D, or G40"
+  stale_length    | "the length offset in force isn't the loaded cutter's: give its H, or G49"
+}
 
 data Offset { owner: Owner = :unknown, switch: Switch = :off }
 
@@ -107,34 +117,36 @@ pub fn Modes.run(edit self, block: Block) {
     }
   }
 
-  @spindle = @spindle.after(block)
-  if block.changes_tool { @has_changed_tool = true }
-  @length.update(block.length_offset, block.length_switch, @spindle.loaded)
-  @radius.update(block.radius_offset, block.radius_switch, @spindle.loaded)
+  if @refusal(block) is some(reason) { fail block.problem(reason.message) }
+  self = @after(block)
+}
+
+pub fn Modes.after(self, block: Block) -> Modes {
+  var next = self
+  next.spindle = @spindle.after(block)
+  if block.changes_tool { next.has_changed_tool = true }
+  next.length.update(block.length_offset, block.length_switch, next.spindle.loaded)
+  next.radius.update(block.radius_offset, block.radius_switch, next.spindle.loaded)
   motion = @motion.during(block)
-  @motion = if block.is_optional { @motion.worse(motion) } else { motion }
+  next.motion = if block.is_optional { @motion.worse(motion) } else { motion }
+  next
+}
 
-  if block.changes_tool and motion.cuts(block) {
-    fail block.problem(
-      "this may cut before its M6 has changed the cutter: give the M6 a line of its own"
-    )
-  }
-
-  if not @has_changed_tool and motion.cuts(block) {
-    fail block.problem("this may cut before a cutter is loaded: give a T and M6 first, or G0")
-  }
-
+pub fn Modes.refusal(self, block: Block) -> Refusal? {
+  next = @after(block)
+  motion = @motion.during(block)
+  if block.changes_tool and motion.cuts(block) { return :cut_beside_m6 }
+  if not next.has_changed_tool and motion.cuts(block) { return :no_cutter }
   if motion.may_drill and block.radius_offset is some(call) and call.number != 0 {
-    fail block.problem("a D in a drilling cycle may be a clearance: take it out, or give G80 first")
+    return :clearance
   }
 
-  if @radius.is_stale(@spindle.loaded) {
-    fail block.problem("the radius offset in force isn't the loaded cutter's: give its D, or G40")
+  if next.radius.is_stale(next.spindle.loaded) { return :stale_radius }
+  if next.length.is_stale(next.spindle.loaded) and motion.depends_on_length(block) {
+    return :stale_length
   }
 
-  if @length.is_stale(@spindle.loaded) and motion.depends_on_length(block) {
-    fail block.problem("the length offset in force isn't the loaded cutter's: give its H, or G49")
-  }
+  none
 }
 
 fn Motion.during(self, block: Block) -> Motion {

@@ -3,10 +3,20 @@
 // It isn't enough to remember each state that it began in. A state holds four cutters, so four
 // levels of a hundred calls can have a hundred million of them. But a line only ever copies a
 // cutter, or needs two to be the same. So any two that differed as a good run began are free to.
+part proofs/precedents
+
+import ./blocks { Block }
 import ./modes { Modes, Slot }
+import ./spindle { uses_offsets_of }
+import ./steps { allows, goes_well, state_after }
+import ./tool_list { ToolList }
 
 // A run of a subprogram in which nothing went wrong.
 pub data Run { entry: Modes, exit: Modes }
+
+pub spec fn Run.is_of(self, all: [Block], places: [Int], list: ToolList) -> Bool {
+  goes_well(@entry, all, places, list) and @exit == state_after(@entry, all, places)
+}
 
 // A cutter that a subprogram was handed, or one that it names.
 type Origin = slot(Slot) | tool(Int)
@@ -25,26 +35,35 @@ fn origins(tool: Int) -> [Origin; 5] {
 // Returns how another run would end, or none if these don't show that it's safe. They all began as
 // it does, but for their cutters. Five runs that each get none are enough for any other.
 pub fn predict(runs: [Run], entry: Modes) -> Modes? {
-  first = try runs.first()
-  for slot in Slot.all {
-    for origin in origins(first.entry.cutter(slot)) {
-      may_be_needed = runs.all(run => run.entry.cutter(slot) == origin.of(run.entry))
-      if may_be_needed and entry.cutter(slot) != origin.of(entry) { return none }
-    }
-  }
+  claim if result is some(exit) { is_prediction(runs, entry, exit) }
 
-  first.exit.with_cutters(
-    loaded: exit_origin(runs, :loaded).of(entry),
-    called: exit_origin(runs, :called).of(entry),
-    length: exit_origin(runs, :length).of(entry),
-    radius: exit_origin(runs, :radius).of(entry),
-  )
+  first = try runs.first()
+  if not Slot.all.all(slot => has_precedent(runs, entry, slot)) { return none }
+  loaded = exit_cutter(runs, entry, :loaded)
+  called = exit_cutter(runs, entry, :called)
+  length = exit_cutter(runs, entry, :length)
+  radius = exit_cutter(runs, entry, :radius)
+  prove are_exit_cutters(runs, entry, (loaded, called, length, radius))
+  first.exit.with_cutters(loaded, called, length, radius)
 }
 
-// If several fit, they were the same cutter in every run, so they are in the one that's predicted.
-fn exit_origin(runs: [Run], slot: Slot) -> Origin {
+// Whatever the slot's cutter was the same as in every run may be needed, so it has to be now too.
+fn has_precedent(runs: [Run], entry: Modes, slot: Slot) -> Bool {
+  claim if result { is_like_in(runs, entry, slot) }
+
+  origins(runs[0].entry.cutter(slot)).all(origin => {
+    entry.cutter(slot) == origin.of(entry)
+      or runs.any(run => run.entry.cutter(slot) != origin.of(run.entry))
+  })
+}
+
+// If several origins fit, they were the same cutter in every run, so they are in the one that's
+// predicted.
+fn exit_cutter(runs: [Run], entry: Modes, slot: Slot) -> Int {
+  claim is_exit_cutter(runs, entry, slot, result)
+
   for origin in origins(runs[0].exit.cutter(slot)) {
-    if runs.all(run => run.exit.cutter(slot) == origin.of(run.entry)) { return origin }
+    if runs.all(run => run.exit.cutter(slot) == origin.of(run.entry)) { return origin.of(entry) }
   }
 
   panic("a subprogram ends with a cutter that it was handed, or one that it names")
