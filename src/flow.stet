@@ -70,3 +70,48 @@ pub spec fn is_complete(roles: [Role]) -> Bool {
     })
     and every at in 0..main_size(roles) { roles[at] is not :ending }
 }
+
+// The places of the lines that run from `start` up to `end`. A call gives way to its subprogram's
+// lines, once for each repeat. It only stays if it can't be followed, within this many more levels.
+pub spec fn run(roles: [Role], start: Int, end: Int, levels: Int) -> [Int] {
+  decreases (levels, end - start)
+
+  if end <= start { return [] }
+  earlier = run(roles, start, end - 1, levels)
+  if levels > 0
+      and roles.get(end - 1) is some(:jump(number, repeats))
+      and bounds(roles, number) is some((from, to)) {
+    earlier + repeated(run(roles, from, to, levels - 1), repeats)
+  } else {
+    earlier + [end - 1]
+  }
+}
+
+pub spec fn repeated(places: [Int], count: Int) -> [Int] {
+  claim if count > 0 {
+    every at in places { result.has(at) }
+  }
+
+  if count <= 0 { [] } else { repeated(places, count - 1) + places }
+}
+
+pub spec fn order(roles: [Role]) -> [Int] { run(roles, 0, main_size(roles), 4) }
+
+// Every call is followed, and every other line runs.
+pub spec fn runs_whole(roles: [Role]) -> Bool {
+  opaque
+  (every at in order(roles) { 0 <= at < roles.size and roles[at] is not :jump(_, _) })
+    and every at, role in roles { role is :jump(_, _) or order(roles).has(at) }
+}
+
+pub spec fn at_places(lines: [[Word]], places: [Int]) -> [[Word]] {
+  opaque
+
+  claim result.size == places.size
+  claim every index, at in places { result[index] == (lines.get(at) else []) }
+
+  places.map(at => lines.get(at) else [])
+}
+
+// The program as it would be with each call written out.
+pub spec fn unrolled(lines: [[Word]]) -> [[Word]] { at_places(lines, order(roles_of(lines))) }

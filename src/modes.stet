@@ -105,6 +105,10 @@ pub spec fn is_safe(lines: [[Word]], at: Int) -> Bool {
 // Fails if the block would use an offset that doesn't belong to the loaded cutter, would cut with
 // whatever was in the spindle before, or has a D that may not be an offset.
 pub fn Modes.run(edit self, block: Block) {
+  claim if succeeds {
+    (old self).refusal(block) is none and self == (old self).after(block)
+  }
+
   claim every source: List<u8> {
     lines = reading.lines_of(source)
     every at, line in lines {

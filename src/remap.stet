@@ -4,7 +4,6 @@ part proofs/remap
 import ./blocks { Block, Call }
 import ./edits { Edit }
 import ./labels { is_labeled_for, setup_comments }
-import ./layout
 import ./matching { Match }
 import ./meaning
 import ./mentions { StaleMention }
@@ -134,7 +133,7 @@ fn rewrite(source: [u8], comment: setup.Comment?, from: ToolList, to: ToolList) 
 
   (code_calls, has_jumps) = read_calls(source)
   listed = if comment is some(label) { label.tools(source) } else { List<Block>() }
-  if has_jumps { running.check(layout.read(source), from) } else { spindle.check(code_calls, from) }
+  if has_jumps { running.check(source, from) } else { spindle.check(code_calls, from) }
   spindle.check(listed, from)
 
   spec count = code_calls.size

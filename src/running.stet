@@ -1,9 +1,16 @@
 // Checks a file with subprograms, in the order that a control would run its lines.
+part proofs/running
+
 import ./blocks { Block }
+import ./flow
 import ./layout { Layout }
+import ./meaning
 import ./modes { Modes }
 import ./precedents { Run }
 import ./problem { Problem }
+import ./reading { Word, lines_of }
+import ./rules
+import ./steps
 import ./tool_list { ToolList }
 
 const max_levels = 4
@@ -17,10 +24,38 @@ data Setting { subprogram: Int, level: Int, modes: Modes }
 data Progress { modes: Modes, has_run: List<Bool>, runs: Map<Setting, List<Run>> = Map() }
 
 // Fails unless every line runs, and makes sense each time, on the machine that it was written for.
-pub fn check(file: Layout, list: ToolList) {
+pub fn check(source: [u8], list: ToolList) {
+  spec lines = lines_of(source)
+  spec roles = flow.roles_of(lines)
+  spec run = flow.unrolled(lines)
+  claim if succeeds { flow.is_complete(roles) and flow.runs_whole(roles) }
+  claim if succeeds {
+    lines.get(flow.main_size(roles) - 1) is some(last) and meaning.ends_program(last)
+  }
+
+  claim if succeeds { rules.names_own_offsets(run, list) }
+  claim if succeeds {
+    every at in 0..run.size { modes.is_safe(run, at) }
+  }
+
+  file = layout.read(source)
   var progress = Progress { modes: Modes {}, has_run: List.filled(file.blocks.size, false) }
   progress.run_lines(file, list, 0, file.main_size, [])
   if progress.has_run.find(false) is some(at) { fail file.blocks[at].problem(blocks.never_runs) }
+  proof follows_lines(file.blocks, lines, flow.order(roles), list)
+}
+
+// The lines at these places have run, and nothing went wrong.
+spec fn Progress.is_after(
+  self,
+  before: Progress,
+  file: Layout,
+  list: ToolList,
+  places: [Int],
+) -> Bool {
+  Run { entry: before.modes, exit: @modes }.is_of(file.blocks, places, list)
+    and marks_only(before.has_run, @has_run, file, places)
+    and are_true(@runs, file, list)
 }
 
 fn Progress.run_lines(
@@ -31,7 +66,16 @@ fn Progress.run_lines(
   end: Size,
   callers: [Caller],
 ) {
+  proved require are_true(@runs, file, list), start <= end, flow.is_complete(file.roles())
+  spec levels = max_levels - callers.size
+  claim if succeeds {
+    @is_after(old self, file, list, flow.run(file.roles(), start, end, levels))
+  }
+
   for at in start..end {
+    invariant @is_after(old self, file, list, flow.run(file.roles(), start, at, levels))
+
+    spec before = self
     block = file.blocks[at]
     if block.role is :jump(number, repeats) {
       check_nesting(block, number, callers) catch e { fail with_callers(e, callers) }
@@ -41,7 +85,9 @@ fn Progress.run_lines(
       run_block(edit @modes, block, list) catch e { fail with_callers(e, callers) }
     }
 
+    spec unmarked = self
     @has_run[at] = true
+    proof runs_one_more(old self, before, unmarked, self, file, list, start, at, callers.size)
   }
 }
 
@@ -53,9 +99,19 @@ fn Progress.repeat(
   repeats: Int,
   callers: [Caller],
 ) {
-  for _ in 0..repeats {
+  proved require are_true(@runs, file, list), flow.is_complete(file.roles())
+  spec places = body(file, subprogram, callers.size)
+  claim if succeeds {
+    @is_after(old self, file, list, flow.repeated(places, repeats))
+  }
+
+  for done in 0..repeats {
+    invariant @is_after(old self, file, list, flow.repeated(places, done))
+
+    spec before = self
     entry = @modes
     @run_once(file, list, subprogram, callers)
+    proof repeats_once_more(old self, before, self, file, list, places, done, repeats)
 
     // The other repeats would be just the same. It takes at most four to get here.
     if @modes == entry { return }
@@ -63,19 +119,29 @@ fn Progress.repeat(
 }
 
 fn Progress.run_once(edit self, file: Layout, list: ToolList, subprogram: Int, callers: [Caller]) {
+  proved require are_true(@runs, file, list), flow.is_complete(file.roles())
+  spec places = body(file, subprogram, callers.size)
+  claim if succeeds { @is_after(old self, file, list, places) }
+
   entry = @modes
   setting = Setting { subprogram, level: callers.size, modes: entry.without_cutters() }
   if @runs.get(setting) is some(runs) and precedents.predict(runs, entry) is some(exit) {
+    proof precedents.predicts_well(runs, entry, exit, file.blocks, places, list)
     @modes = exit
     return
   }
 
   (start, end) = file.bounds(subprogram)
   @run_lines(file, list, start, end, callers)
+  prove is_true(Run { entry, exit: @modes }, setting, file, list)
   @runs.get_or_insert(setting, []).push(Run { entry, exit: @modes })
 }
 
 fn run_block(edit state: Modes, block: Block, list: ToolList) {
+  claim if succeeds and block.role is not :jump(_, _) {
+    steps.allows(old state, block, list) and state == (old state).after(block)
+  }
+
   before = state.spindle
   state.run(block)
   before.check(block, list)

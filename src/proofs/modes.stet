@@ -38,3 +38,9 @@ pub proof fn are_same(a: Modes, b: Modes) {
   claim a.with_cutters(b.cutter(:loaded), b.cutter(:called), b.cutter(:length), b.cutter(:radius))
     == b
 }
+
+pub proof fn follows_line(state: Modes, block: Block, lines: [[Word]], at: Int) {
+  require 0 <= at < lines.size, state.follows(lines[..at]), blocks.stands_for(block, lines[at])
+  claim state.after(block).follows(lines[..at + 1])
+  claim if state.refusal(block) is none { is_safe(lines, at) }
+}
