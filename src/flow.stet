@@ -1,8 +1,10 @@
 // The order in which a control runs a file's lines, for claims to use. Every call is written out in
 // full, however long that makes it.
+part proofs/flow
+
 import ./blocks { Role }
 import ./meaning { has_letter, is_code, number_in }
-import ./reading { Word }
+import ./reading { Word, lines_of }
 
 pub spec fn has_m(line: [Word], code: Int) -> Bool {
   line.any(word => is_code(word, 'M', code, code))
@@ -115,3 +117,24 @@ pub spec fn at_places(lines: [[Word]], places: [Int]) -> [[Word]] {
 
 // The program as it would be with each call written out.
 pub spec fn unrolled(lines: [[Word]]) -> [[Word]] { at_places(lines, order(roles_of(lines))) }
+
+// So what's claimed of a program as it runs is claimed of its own lines, if it calls nothing.
+pub proof fn runs_as_written(lines: [[Word]]) {
+  claim if runs_whole(roles_of(lines)) and (every line in lines { not has_m(line, 98) }) {
+    unrolled(lines) == lines
+  }
+
+  roles = roles_of(lines)
+  if runs_whole(roles) and (every line in lines { not has_m(line, 98) }) {
+    runs_in_order(roles, main_size(roles), 4)
+    prove lines.is_empty() or order(roles).has(lines.size - 1)
+  }
+}
+
+// A % will only do for the main program's end if no subprogram follows.
+pub spec fn has_end(text: [u8]) -> Bool {
+  lines = lines_of(text)
+  size = main_size(roles_of(lines))
+  if size == lines.size { return meaning.has_end(text) }
+  lines.get(size - 1) is some(last) and meaning.ends_program(last)
+}

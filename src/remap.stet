@@ -3,6 +3,7 @@ part proofs/remap
 
 import ./blocks { Block, Call }
 import ./edits { Edit }
+import ./flow
 import ./labels { is_labeled_for, setup_comments }
 import ./matching { Match }
 import ./meaning
@@ -39,9 +40,17 @@ pub spec fn keeps_rules(source: [u8], program: [u8], from: ToolList, to: ToolLis
   before = lines_of(source)
   after = lines_of(program)
   not before.is_empty()
-    and meaning.has_end(source)
-    and (every line in before { meaning.is_understood(line) })
+    and flow.has_end(source)
+    and (every line in before { meaning.is_understood(line) and flow.only_calls(line) })
     and rules.keeps_tuning(before, after)
+    and rules.keeps_subprograms(before, after)
+    and runs_safely(flow.unrolled(before), flow.unrolled(after), from, to)
+}
+
+// These are the lines in the order that they run, with every call and every repeat written out.
+pub spec fn runs_safely(before: [[Word]], after: [[Word]], from: ToolList, to: ToolList) -> Bool {
+  opaque
+  rules.keeps_tuning(before, after)
     and rules.has_no_clearances(before)
     and rules.keeps_cutters(before, after, from, to)
     and rules.keeps_cutters_apart(before, after)
@@ -133,7 +142,17 @@ fn rewrite(source: [u8], comment: setup.Comment?, from: ToolList, to: ToolList) 
 
   (code_calls, has_jumps) = read_calls(source)
   listed = if comment is some(label) { label.tools(source) } else { List<Block>() }
-  if has_jumps { running.check(source, from) } else { spindle.check(code_calls, from) }
+  if has_jumps {
+    running.check(source, from)
+  } else {
+    spindle.check(code_calls, from)
+    proof {
+      checks_every_offset(source, code_calls, code_calls.size, from)
+      flow.is_plain_program(lines_of(source))
+    }
+  }
+
+  prove is_checked(source, from)
   spindle.check(listed, from)
 
   spec count = code_calls.size
@@ -141,10 +160,7 @@ fn rewrite(source: [u8], comment: setup.Comment?, from: ToolList, to: ToolList) 
   plan = renumbering.plan(calls, from, to)
 
   var changes = edits.for_blocks(source, plan.blocks)
-  proof {
-    edits_follow_plan(source, comment, calls, count, plan, changes, to.machine)
-    checks_every_offset(source, calls, count, from)
-  }
+  proof edits_follow_plan(source, comment, calls, count, plan, changes, to.machine)
 
   label = setup.label(source, comment, to.machine)
   proof label_is_harmless(label, source, to.machine)
@@ -153,9 +169,7 @@ fn rewrite(source: [u8], comment: setup.Comment?, from: ToolList, to: ToolList) 
   program = edits.apply(source, changes)
   proof {
     writes_planned_numbers(source, changes, plan.matches, lines_of(program))
-    rules.renumbers_by_loaded_cutter(lines_of(source), lines_of(program), plan.matches, from, to)
-    rules.follow_from_renumbering(lines_of(source), lines_of(program), plan.matches, from, to)
-    rules.stays_safe(lines_of(source), lines_of(program), plan.matches, from, to)
+    stays_checked(source, program, plan.matches, from, to)
   }
 
   Remapped {
@@ -169,9 +183,12 @@ fn rewrite(source: [u8], comment: setup.Comment?, from: ToolList, to: ToolList) 
 // whether there's an M98 or an M99. If so, the lines from there on haven't been judged.
 fn read_calls(source: [u8]) -> (List<Block>, Bool) {
   spec lines = lines_of(source)
-  claim if succeeds { not lines.is_empty() and meaning.has_end(source) }
   claim if succeeds {
-    every line in lines { meaning.is_understood(line) }
+    not lines.is_empty() and (result.1 or meaning.has_end(source))
+  }
+
+  claim if succeeds {
+    every line in lines { meaning.is_understood(line) and flow.only_calls(line) }
   }
 
   claim if succeeds {
@@ -184,8 +201,8 @@ fn read_calls(source: [u8]) -> (List<Block>, Bool) {
     }
   }
 
-  claim if succeeds {
-    every line in 0..lines.size { modes.is_safe(lines, line) }
+  claim if succeeds and not result.1 {
+    every line in 0..lines.size { is_ordinary_and_safe(lines, line) }
   }
 
   var calls = List<Block>(), in_force = Modes {}, reader = blocks.Reader(source), count = 0
@@ -195,18 +212,25 @@ fn read_calls(source: [u8]) -> (List<Block>, Bool) {
       and reader.lines_read(source) == count
       and reader.is_right_about_end(source, count)
       and 0 <= count <= lines.size
-    invariant every line in 0..count { meaning.is_understood(lines[line]) }
+    invariant every line in 0..count {
+      meaning.is_understood(lines[line]) and flow.only_calls(lines[line])
+    }
+
     invariant every line in 0..count { has_every_call(calls, source, line) }
 
     // Each line is judged by the modes that the earlier ones left on.
-    invariant in_force.follows(lines[..count])
-    invariant every line in 0..count { modes.is_safe(lines, line) }
+    invariant reader.has_jumps or in_force.follows(lines[..count])
+    invariant reader.has_jumps or every line in 0..count { is_ordinary_and_safe(lines, line) }
 
     // The lines that are dropped make no difference to which cutter is loaded or waiting.
     invariant loaded_after(calls) == meaning.loaded(lines[..count])
       and last_called(calls) == meaning.called(lines[..count])
 
-    if not reader.has_jumps { in_force.run(block) }
+    if not reader.has_jumps {
+      proof modes.follows_line(in_force, block, lines, count)
+      in_force.run(block)
+    }
+
     proof reads_one_block(source, count, calls, block)
     if block.has_calls() { calls.push(block) }
     count += 1

@@ -2,6 +2,7 @@
 // and `after` is the lines of the one that's written.
 part proofs/rules
 
+import ./flow
 import ./matching { Match }
 import ./meaning { is_call, loaded, value_of }
 import ./modes
@@ -24,6 +25,13 @@ pub spec fn keeps_words(was: [Word], now: [Word]) -> Bool {
         now[at].number == word.number
       }
   }
+}
+
+// The new program makes the same calls, each to a subprogram that's in the new file. So its lines
+// run in the same order, and none is left out.
+pub spec fn keeps_subprograms(before: [[Word]], after: [[Word]]) -> Bool {
+  roles = flow.roles_of(after)
+  roles == flow.roles_of(before) and flow.is_complete(roles) and flow.runs_whole(roles)
 }
 
 // While a drilling cycle may be on, a D may be a clearance. Only a 0 means the same either way.

@@ -187,3 +187,41 @@ proof fn writes_planned_numbers(
     edits.differs_only_by(changes, source, lines_of(source), after)
   claim rules.is_replaced(lines_of(source), after, matches)
 }
+
+spec fn is_ordinary_and_safe(lines: [[Word]], at: Int) -> Bool {
+  flow.roles_of(lines).get(at) == :ordinary and modes.is_safe(lines, at)
+}
+
+// The program makes sense on the machine that it was written for.
+spec fn is_checked(source: [u8], from: ToolList) -> Bool {
+  opaque
+  lines = lines_of(source)
+  run = flow.unrolled(lines)
+  not lines.is_empty()
+    and flow.has_end(source)
+    and (every line in lines { meaning.is_understood(line) and flow.only_calls(line) })
+    and flow.is_complete(flow.roles_of(lines))
+    and flow.runs_whole(flow.roles_of(lines))
+    and rules.names_own_offsets(run, from)
+    and every at in 0..run.size { modes.is_safe(run, at) }
+}
+
+proof fn stays_checked(
+  source: [u8],
+  program: [u8],
+  matches: Map<Int, Match>,
+  from: ToolList,
+  to: ToolList,
+) {
+  require is_checked(source, from), renumbering.are_good_matches(matches, from, to)
+  require rules.is_replaced(lines_of(source), lines_of(program), matches)
+  claim keeps_rules(source, program, from, to)
+
+  before = flow.unrolled(lines_of(source))
+  after = flow.unrolled(lines_of(program))
+  rules.runs_alike(lines_of(source), lines_of(program), matches)
+  rules.renumbers_by_loaded_cutter(before, after, matches, from, to)
+  rules.follow_from_renumbering(before, after, matches, from, to)
+  rules.stays_safe(before, after, matches, from, to)
+  prove runs_safely(before, after, from, to)
+}

@@ -19,6 +19,25 @@ pub spec fn is_word_replaced(was: Word, now: Word, matches: Map<Int, Match>) -> 
     }
 }
 
+proof fn keeps_role(was: [Word], now: [Word], is_first: Bool) {
+  require keeps_words(was, now)
+  claim flow.role_of(now, is_first) == flow.role_of(was, is_first)
+}
+
+pub proof fn runs_alike(before: [[Word]], after: [[Word]], matches: Map<Int, Match>) {
+  require is_replaced(before, after, matches)
+  claim keeps_tuning(before, after)
+  claim flow.roles_of(after) == flow.roles_of(before)
+  claim is_replaced(flow.unrolled(before), flow.unrolled(after), matches)
+
+  prove keeps_tuning(before, after)
+  prove every at in 0..before.size { flow.roles_of(after)[at] == flow.roles_of(before)[at] } by {
+    keeps_role(before[at], after[at], at == 0)
+  }
+
+  prove flow.roles_of(after) == flow.roles_of(before)
+}
+
 pub proof fn renumbers_by_loaded_cutter(
   before: [[Word]],
   after: [[Word]],
