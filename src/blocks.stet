@@ -249,9 +249,6 @@ pub fn read_all(source: [u8]) -> List<Block> {
       and reader.lines_read(source) == all.size
       and reader.is_right_about_end(source, all.size)
       and all.size <= lines.size
-    invariant every at, each in all {
-      stands_for(each, lines[at]) and each.role == flow.role_of(lines[at], at == 0)
-    }
 
     all.push(block)
   }

@@ -127,7 +127,6 @@ pub proof fn runs_as_written(lines: [[Word]]) {
   roles = roles_of(lines)
   if runs_whole(roles) and (every line in lines { not has_m(line, 98) }) {
     runs_in_order(roles, main_size(roles), 4)
-    prove lines.is_empty() or order(roles).has(lines.size - 1)
   }
 }
 

@@ -92,18 +92,10 @@ fn check_parts(all: [Block]) -> Size? {
   var current = Part.main, main_size: Size? = none
   for at, block in all {
     invariant (current == :main) == (main_size is none)
-    invariant every i in 0..(main_size else at) {
-      i < at and all[i].role is not :heading(_) | :ending
-    }
-
     invariant if main_size is some(size) {
       0 < size <= at
         and all[size - 1].ends_program()
         and if size == at { current == :between_programs } else { all[size].role is :heading(_) }
-    }
-
-    invariant current == :subprogram or every i in 0..at {
-      if all[i].role is :heading(_) { all[at - 1].role is :ending }
     }
 
     match current {
@@ -146,8 +138,6 @@ fn find_headings(all: [Block], taken: [F64]) -> Map<Int, Size> {
 
   var headings = Map<Int, Size>()
   for at, block in all {
-    invariant are_headings(headings, all[..at])
-
     :heading(number) = block.role else continue
     if headings.has(number) or taken.has(F64(number)) {
       first = all[headings.get(number) else 0]

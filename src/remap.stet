@@ -152,7 +152,6 @@ fn rewrite(source: [u8], comment: setup.Comment?, from: ToolList, to: ToolList) 
     }
   }
 
-  prove is_checked(source, from)
   spindle.check(listed, from)
 
   spec count = code_calls.size

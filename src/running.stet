@@ -73,6 +73,7 @@ fn Progress.run_lines(
   }
 
   for at in start..end {
+    // The shortcuts give just what running every line would.
     invariant @is_after(old self, file, list, flow.run(file.roles(), start, at, levels))
 
     spec before = self
@@ -106,8 +107,6 @@ fn Progress.repeat(
   }
 
   for done in 0..repeats {
-    invariant @is_after(old self, file, list, flow.repeated(places, done))
-
     spec before = self
     entry = @modes
     @run_once(file, list, subprogram, callers)

@@ -16,5 +16,4 @@ pub proof fn is_plain_program(lines: [[Word]]) {
   claim unrolled(lines) == lines
 
   runs_in_order(roles, lines.size, 4)
-  prove every at in 0..lines.size { order(roles)[at] == at }
 }

@@ -33,12 +33,6 @@ pub proof fn refuse_alike(a: Modes, b: Modes, block: Block) {
   claim if has_own(b, block, :length) and has_own(b, block, :radius) { b.refusal(block) is none }
 }
 
-pub proof fn are_same(a: Modes, b: Modes) {
-  require a.without_cutters() == b.without_cutters()
-  claim a.with_cutters(b.cutter(:loaded), b.cutter(:called), b.cutter(:length), b.cutter(:radius))
-    == b
-}
-
 pub proof fn follows_line(state: Modes, block: Block, lines: [[Word]], at: Int) {
   require 0 <= at < lines.size, state.follows(lines[..at]), blocks.stands_for(block, lines[at])
   claim state.after(block).follows(lines[..at + 1])

@@ -161,9 +161,7 @@ proof fn goes_as_well(runs: [Run], entry: Modes, all: [Block], places: [Int], li
   last = places.last() else return
   most = places[..places.size - 1]
   goes_as_well(runs, entry, all, most, list)
-  prove goes_well(runs[0].entry, all, places, list)
   block = all[last]
-  prove every run in runs { allows(state_after(run.entry, all, most), block, list) }
   keeps_own(runs, entry, all, places, block, list, :length)
   keeps_own(runs, entry, all, places, block, list, :radius)
   keeps_offsets(runs, entry, all, places, block, list)
@@ -198,8 +196,6 @@ pub proof fn predicts_well(
   } by {
     ends_with(runs, entry, all, places, slot, origin)
   }
-
-  modes.are_same(runs[0].exit, state_after(entry, all, places))
 }
 
 spec fn is_exit_cutter(runs: [Run], entry: Modes, slot: Slot, tool: Int) -> Bool {

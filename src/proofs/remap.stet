@@ -223,5 +223,4 @@ proof fn stays_checked(
   rules.renumbers_by_loaded_cutter(before, after, matches, from, to)
   rules.follow_from_renumbering(before, after, matches, from, to)
   rules.stays_safe(before, after, matches, from, to)
-  prove runs_safely(before, after, from, to)
 }

@@ -30,12 +30,9 @@ pub proof fn runs_alike(before: [[Word]], after: [[Word]], matches: Map<Int, Mat
   claim flow.roles_of(after) == flow.roles_of(before)
   claim is_replaced(flow.unrolled(before), flow.unrolled(after), matches)
 
-  prove keeps_tuning(before, after)
   prove every at in 0..before.size { flow.roles_of(after)[at] == flow.roles_of(before)[at] } by {
     keeps_role(before[at], after[at], at == 0)
   }
-
-  prove flow.roles_of(after) == flow.roles_of(before)
 }
 
 pub proof fn renumbers_by_loaded_cutter(

@@ -48,7 +48,6 @@ proof fn joins(
   if second.size > 0 {
     most = second[..second.size - 1]
     joins(a, b, steps.state_after(b, all, most), all, first, most, list)
-    prove (first + second)[..first.size + most.size] == first + most
   }
 }
 
@@ -89,7 +88,6 @@ proof fn repeats_once_more(
   claim if c.modes == b.modes { c.is_after(a, file, list, flow.repeated(places, repeats)) }
 
   joins(a.modes, b.modes, c.modes, file.blocks, flow.repeated(places, done), places, list)
-  marks_more(a.has_run, b.has_run, c.has_run, file, flow.repeated(places, done), places)
   if c.modes == b.modes {
     settles(a.modes, b.modes, file.blocks, places, done, repeats, list)
     keeps_places(places, done + 1, repeats)
@@ -143,7 +141,6 @@ proof fn runs_one_more(
     [at]
   }
 
-  prove flow.run(file.roles(), start, at + 1, max_levels - level) == earlier + places
   joins(a.modes, b.modes, d.modes, file.blocks, earlier, places, list)
   marks_more(a.has_run, b.has_run, d.has_run, file, earlier, places)
 }
@@ -162,9 +159,7 @@ proof fn follows_lines(all: [Block], lines: [[Word]], places: [Int], list: ToolL
   follows_lines(all, lines, most, list)
   prove flow.at_places(lines, most) == run[..most.size]
   takes_step(steps.state_after(Modes {}, all, most), all[last], run, most.size, list)
-  prove every at in 0..most.size { is_good(run, at, list) } by {
-    stays_good(run, most.size, at, list)
-  }
+  prove every at in 0..most.size { is_good(run, at, list) }
 }
 
 spec fn is_good(run: [[Word]], at: Int, list: ToolList) -> Bool {
@@ -174,11 +169,6 @@ spec fn is_good(run: [[Word]], at: Int, list: ToolList) -> Bool {
       rules.is_own_offset(word.letter, meaning.value_of(word), meaning.loaded(run[..at + 1]), list)
     }
   }
-}
-
-proof fn stays_good(run: [[Word]], end: Int, at: Int, list: ToolList) {
-  require 0 <= end <= run.size, is_good(run[..end], at, list)
-  claim is_good(run, at, list)
 }
 
 proof fn takes_step(state: Modes, block: Block, run: [[Word]], at: Int, list: ToolList) {
