@@ -80,6 +80,16 @@ test "a bad last line stops the whole edit" with scenarios {
   })
 }
 
+test "a subprogram's line is named, with the calls that led there" with scenarios {
+  with_program("{old_body}M98 P1\nM30\nO1\nM98 P2\nM99\nO2\nD21\nM99\n", () => {
+    expect run_command(command) == CommandResult {
+      exit_code: 1,
+      stderr: "toolremap: die.nc:13: D21 doesn't belong to the loaded cutter, T2, which has D22"
+        + " (called from line 10, from line 7)\n",
+    }
+  })
+}
+
 test "input that can't be used exits with 2" with scenarios {
   with_program(old_program, () => {
     expect run_command("x --from old.csv --to new.csv")
@@ -124,6 +134,7 @@ test "a refused program changes no file" with scenarios {
   program = each(
     "{old_body}{each("T5", "H1", "M98", "G83 Z-5. D22", "G49 G1 Z-5. T1 M6")}\nM30",
     old_body,
+    "{old_body}M98 P1\nM30\n{each("O1\nH1\nM99", "O1\nM9", "O2\nM99", "O1\nM99\nO2\nM99")}",
     old_program.replace("SETUP MACHINE=OLD", "OP1 SETUP MACHINE=NEW"),
   )
   with_program(program, () => {

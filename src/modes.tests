@@ -97,6 +97,7 @@ test "refuses a cut beside an M6" {
   (lines, line) = each(
     ("G1 X5. T1 M6", 1),
     ("M6 T0 X5.", 1),
+    ("T1 M6|G1 G4 X1. T2 M6", 2),
     ("T1 M6|T2|G81 M6", 3),
     ("T1 M6|G81 R1. Z-5.|G91 G28 Z0 T2 M6", 3),
   )

@@ -77,6 +77,7 @@ test "a program for the target is left alone, whatever else is in it" {
   source = each(
     "(SETUP MACHINE=new TOOLS=ALL)\nT99 M6\nM98 P1",
     "#1=2\nT1 (SETUP MACHINE=NEW)",
+    "M98 P1\nM30\nO2 (SETUP MACHINE=NEW)\nH1",
     "(SETUP MACHINE=NEW)\nG1 Z-5. F100. T14 M6\nG83 Z-5. R1. Q1. D2\n",
     "(SETUP MACHINE=NEW EVO)\n(MACHINE: OLD)",
   )
