@@ -38,15 +38,16 @@ nothing is written.
 |-|-|
 | Tools | `T` fetches a cutter, and `M6` loads the one that's waiting or is called on its line |
 | Offsets | `H` for G43 and G49, and `D` for G40 to G42. On any line, they have to be the loaded cutter's |
+| Subprograms | `M98` with `P` and `L`, and `O` to `M99`, in the same file |
 | Other G codes | 0–4, 9, 17–21, 28, 30, 52–59, 61, 64, 73, 74, 76, 80–91, 94, 95, 98, 99 |
 | Other M codes | 0–5, 7–9, 19, 29, 30 |
 | Other words | A B C F I J K L N O P Q R S X Y Z, each with a plain number |
 | Marks | `(comments)`, `%` on its own line, `;` at a line's end, and `/` at its start |
 
-Anything else is refused with its line number, including macros, subprograms and G10. So is a cut
+Anything else is refused with its line number, including macros, M97 and G10. So is a cut
 before the first tool change or on a line with an M6, a cut or a move in Z with an offset that's
 still in force from an earlier cutter, a D other than 0 while a drilling cycle may be on, and a file
-with no code or with two programs.
+with no code or with two main programs.
 
 A program has to have an end, or it may have been cut short. That's an M2 or M30 on a line that
 doesn't begin with `/`, or a `%` line after the code. A copy that stops inside `M29`, just after the
@@ -66,8 +67,39 @@ A program with no label is refused if a comment names the target machine, or has
 taken to be for the `--from` machine,** so one that's already for the target, and doesn't say so, is
 remapped to the wrong cutters.
 
+## Subprograms
+The main program comes first and ends with M2 or M30. Its subprograms follow in any order, before
+any closing `%`:
+
+    T1 M6
+    G0 G43 H1 Z1. D21
+    M98 P1001 L3 (ROUGH, THREE PASSES)
+    T2 M6
+    G0 G43 H2 Z-4. D22
+    M98 P1001 (FINISH)
+    M30
+    O1001
+    G91 G1 Z-2. F180.
+    G90 G41 X19.8
+    G40 X0.
+    M99
+
+The P, the L and a subprogram's O are digits alone, from 1 to 9999. An M98, M99 or subprogram's O
+line may also have an N, comments and a closing `;`, but nothing else. Calls nest four deep at most.
+
+The file is judged as if each call were replaced by its subprogram's lines, once for each repeat,
+but it's written in its own order. So these two cutters can share the contour, since each gives its
+own D. If the contour said D21, the finisher would be refused:
+
+    die.nc:10: D21 doesn't belong to the loaded cutter, T2, which has D22 (called from line 6)
+
+A call to a subprogram that isn't in the file is refused, since the control's copy would still have
+the old numbers. So is a subprogram that never runs, calls itself, has no M99 or shares its number.
+
 ## How it's checked
-**Proved,** of the bytes of any program that's remapped and of the bytes that are written for it:
+**Proved,** of the bytes of any program that's remapped and of the bytes that are written for it.
+Where a rule is about the cutter, the offsets or the modes at a line, it's proved for every time
+that the line runs, on every call and every repeat.
 - Coordinates, feeds and speeds never change. The same words are on the same lines, and only a T, an
   H or a D can have another number. Only a 0 becomes 0. Every H and D is taken for an offset.
 - Wherever a drilling cycle may be on, there's no D but D0, so a cycle's clearance never changes.
@@ -82,7 +114,10 @@ remapped to the wrong cutters.
 - So does an offset that's in force without being named: the radius at every line, and the length at
   every cut or move in Z. NOTES.md says what those are. A cut with no offset on is allowed.
 - No cut comes before the first tool change or shares a line with one, though a rapid move may.
-- The program that was given has an end, after the last of its code or on that line.
+- The main program that was given has an end, after the last of its code or on that line. If
+  subprograms follow, that's an M2 or M30. It has no M99.
+- Every call is to just one subprogram, which is in the new file and has an M99. Calls nest four
+  deep at most, and a call's line does nothing else. Every other line in the file runs.
 
 It's also proved that a program is left alone if it's labeled for the target, and only then, and
 that it isn't remapped if it's labeled for a third machine or has no code. If a comment names the
@@ -96,8 +131,9 @@ nothing. It's also checked that the edits don't overlap.
 
 **Where the proofs stop.** The claims are on `remap` in src/remap.stet, and src/rules.stet has their
 terms. They read a program by a description of their own, in src/reading.stet, meaning.stet,
-moves.stet and labels.stet, so they hold for a control that reads it that way. They take the two
-tool lists as they were read. They don't rule out a panic, or say that any program is accepted.
+moves.stet, flow.stet and labels.stet, so they hold for a control that reads it that way. They take
+the two tool lists as they were read. They don't rule out a panic, or say that any program is
+accepted.
 
 **Only tested:**
 - That good programs are accepted, that a match is found whenever there is one, and that it's the
@@ -106,14 +142,17 @@ tool lists as they were read. They don't rule out a panic, or say that any progr
   and the exit codes.
 - Inside the setup comment, that its list of tools gets the right numbers and its other words stay,
   and where a new one goes.
-- Which line a refusal names.
-- The other refusals in NOTES.md, such as a bare M6, code after M30 and a second program.
+- Which line a refusal names, and the calls that it lists.
+- The other refusals in NOTES.md, such as a bare M6, code after M30, a second program, an M30 in a
+  subprogram, other code on its O or M99 line, and one that has the main program's number.
+- That four levels of L9999, or of a hundred calls each, take under a second.
 - The writing itself: that a crash, a failing disk or a second run at the same time never leaves a
   file half edited.
 
-Generated programs are compared with two plain models. One draws moves, drilling cycles, ways home
-and lines with /. The other draws both tool lists, the label's place and its list of tools. A
-program of two million lines goes through the built command.
+Generated programs are compared with three plain models. One draws moves, drilling cycles, ways home
+and lines with /. Another draws both tool lists, the label's place and its list of tools. The third
+draws subprograms, and writes each call out in full. Two million lines go through the built command,
+both as a main program and as a subprogram.
 
 It only knows what the lists say, and hasn't been tried on a real control. Work offsets, holder
 clearance, travel and the values in the offset registers are still for the machinist to check.

@@ -2,7 +2,8 @@
 //
 // It isn't enough to remember each state that it began in. A state holds four cutters, so four
 // levels of a hundred calls can have a hundred million of them. But a line only ever copies a
-// cutter, or needs two to be the same. So any two that differed as a good run began are free to.
+// cutter, or needs two to be the same. So if two differed when a good run began, the
+// subprogram doesn't need them to be the same.
 part proofs/precedents
 
 import ./blocks { Block }
