@@ -1,7 +1,7 @@
 # Notes
 
 ## Open questions
-- **Which line is named when subprograms follow a main program that has no M2 or M30?** The ticket doesn't say. It's the first subprogram's O line, as it is for a second program in a file with no calls.
+- **Should `--use` be able to force a cutter that doesn't suit,** such as a reground one? The ticket says that T2 becomes T9, but doesn't lift rules 2 and 4. So a choice with another shape or diameter, or less reach, is refused, and so is one cutter for two that the program needs.
 
 ## Rules that must always hold
 1. My coordinates, feeds and speeds never change. Nor does anything else but tool numbers, offset numbers and the setup comment.
@@ -15,12 +15,18 @@
 9. Every time a subprogram's line runs, on every call and every repeat, its offsets belong to the cutter that's then in the spindle.
 10. A remapped program never calls code that wasn't remapped with it.
 11. A file with no M98 or M99 gets the same exit code and output as it did before subprograms were accepted.
+12. In a remapped program, a cutter that I chose for gets the one that I chose, and never another.
+13. Without `--use`, every program gets the same exit code, output and report as it did before there was a `--use`.
 
 ## Other rules
 - A replacement has exactly the same diameter, so a reground cutter isn't suitable: a path that's cut without G41 or G42 can't make up for any difference.
 - One cutter never stands in for two, even if they're alike. They're usually a rougher and a finisher, with their own wear offsets.
+- The cutters that I chose for are matched first, and the others share what's left. If that leaves one with no replacement, the program is refused.
 - Cutters are matched from the shortest reach up. Ties go to the lower tool number, on both machines.
-- A cutter that only waits, or is only in the setup comment's list, still needs a replacement.
+- A cutter that only waits, or is only in the setup comment's list, still needs a replacement, so a choice for it counts.
+- A choice for a cutter that the program doesn't need keeps nothing back from the others. It needn't suit, and may name the same replacement as another choice.
+- Warnings of ignored choices come last, by tool number. They and the refusals write a choice plainly, so `t04=t5` is `T4=T5`.
+- Every choice that makes a bad command line is quoted, and not just the first.
 - T0, H0 and D0 mean no tool and no offset, and stay as they are.
 - A number with a leading zero keeps its width: T01 becomes T07, and T1 becomes T7.
 - Within a line, T acts first, then M6, and then H and D. A line can have only one of each, and can't turn an offset both on and off.
@@ -39,7 +45,7 @@
 - A program is taken to begin with no offset or cycle on, but perhaps in G1 and G90. Only G0 ends a feed, and a G0, G80 or G91 on a line that begins with / only counts for that line.
 - A line that begins with / can't have T, M6, H, D, G40 to G43 or G49.
 - A file holds one main program and its subprograms, and one with no code is refused. The main program's O can only be on the first line of code. Only subprograms may follow its M2 or M30, and no code may follow a closing %.
-- An end is an M2 or M30 on a line that doesn't begin with /, or a % line after the code. A program with none is refused at its last line of code. If subprograms follow, only M2 or M30 will do.
+- An end is an M2 or M30 on a line that doesn't begin with /, or a % line after the code. A program with none is refused at its last line of code. If subprograms follow, only M2 or M30 will do, and without one the first subprogram's O line is named.
 - Every rule applies to the lines in the order that they run, with each call replaced by its subprogram, once for each repeat. A subprogram's O line, an M98 line and an M99 line are never cuts.
 - The words of those three lines may be in any order, and none may be given twice, even N.
 - An M2 or M30 in a subprogram is refused even on a line that begins with /.
@@ -55,7 +61,7 @@
 - A comment names a tool by T or TOOL and its number, with no letter just before. An alloy's temper, as in 6061-T6, isn't a tool.
 - One setup comment labels the whole file, even from inside a subprogram. A new one goes after the main program's O line, or else after the opening %, or else at the top.
 - A program that's labeled for the target is printed or saved to `--out` as it is, and `--in-place` doesn't touch it.
-- Nothing else is checked in such a program. It exits with 0 even if it calls a tool that the target lacks, or an unlabeled program follows it in the file.
+- Nothing else is checked in such a program. It exits with 0 even if it calls a tool that the target lacks, or an unlabeled program follows it in the file. Choices that make a good command line are neither followed nor warned of.
 - In a list, every cutter has one H and one D, and no two share a T, an H or a D. Sizes have at most 6 decimal places, and a tap's pitch is a length even in inches.
 - A machine's name has only letters, digits, -, _ and dots, and the two lists can't have the same one.
 - `--out` can't name an input.
