@@ -1,11 +1,15 @@
 // Chooses a cutter on the target machine for each one that a program needs.
 import ./cutters { Cutter }
 
-// A cutter on the source machine, and the one that takes its place.
-pub data Match { from: Cutter, to: Cutter }
+// The replacements that the machinist chose, by tool number on the source machine.
+pub type Choices = Map<Int, Cutter>
 
-// A cutter that nothing can replace. Its rivals are the matches that took every suitable one.
-pub data Shortage { cutter: Cutter, rivals: List<Match> }
+// A cutter on the source machine, and the one that takes its place.
+pub data Match { from: Cutter, to: Cutter, is_chosen: Bool = false }
+
+// A cutter that nothing can replace, or that its choice can't. Its rivals are the matches that took
+// every one that would have done.
+pub data Shortage { cutter: Cutter, choice: Cutter? = none, rivals: List<Match> }
 pub data MissingCutters { shortages: List<Shortage> }
 
 // The rule in the machinist's words, kept apart from `Cutter.can_replace`, which it checks.
@@ -26,9 +30,14 @@ pub spec fn is_one_to_one(matches: Map<Int, Match>) -> Bool {
 
 // Returns the matches by their tool numbers on the source machine.
 //
-// Each cutter takes the shortest free one that can replace it. That leaves the longer ones for the
-// cutters that need them, so this only fails if there's no way to match them all.
-pub fn match_cutters(needed: [Cutter], available: [Cutter]) -> Map<Int, Match> {
+// The cutters with a choice go first, and can only take that one. Each of the others takes the
+// shortest free one that can replace it. That leaves the longer ones for the cutters that need
+// them, so this only fails if there's no way to match them all as chosen.
+pub fn match_cutters(
+  needed: [Cutter],
+  available: [Cutter],
+  choices: Choices = Map(),
+) -> Map<Int, Match> {
   claim if succeeds {
     every cutter in needed { result.has(cutter.tool) }
   }
@@ -45,18 +54,24 @@ pub fn match_cutters(needed: [Cutter], available: [Cutter]) -> Map<Int, Match> {
   claim if succeeds { is_one_to_one(result) }
 
   var matches = Map<Int, Match>(), shortages = List<Shortage>()
-  for cutter in needed.sorted_by(each => (each.reach, each.tool)) {
-    free = available.filter(each => each.can_replace(cutter) and not is_taken(each, matches))
+  for cutter in needed.sorted_by(each => (not choices.has(each.tool), each.reach, each.tool)) {
+    choice = choices.get(cutter.tool)
+    free = available.filter(each => will_do(each, cutter, choice) and not is_taken(each, matches))
     if free.min_by(each => (each.reach, each.tool)) is some(shortest) {
-      matches[cutter.tool] = Match { from: cutter, to: shortest }
+      matches[cutter.tool] = Match { from: cutter, to: shortest, is_chosen: choice is not none }
     } else {
-      rivals = matches.values().filter(pair => pair.to.can_replace(cutter))
-      shortages.push(Shortage { cutter, rivals })
+      rivals = matches.values().filter(pair => will_do(pair.to, cutter, choice))
+      shortages.push(Shortage { cutter, choice, rivals })
     }
   }
 
   if not shortages.is_empty() { fail MissingCutters { shortages } }
   matches
+}
+
+// A choice picks among the suitable cutters. It never makes one suitable.
+fn will_do(new: Cutter, original: Cutter, choice: Cutter?) -> Bool {
+  (choice is none or choice?.tool == new.tool) and new.can_replace(original)
 }
 
 fn is_taken(cutter: Cutter, matches: Map<Int, Match>) -> Bool {
