@@ -5,7 +5,7 @@ import ./blocks { Block, Call }
 import ./edits { Edit }
 import ./flow
 import ./labels { is_labeled_for, setup_comments }
-import ./matching { Match }
+import ./matching { Choices, Match }
 import ./meaning
 import ./mentions { StaleMention }
 import ./modes { Modes }
@@ -75,7 +75,7 @@ pub spec fn is_allowed(change: Edit, source: [u8], machine: [u8]) -> Bool {
     or setup.is_new_label(change, source, machine)
 }
 
-pub fn remap(source: [u8], from: ToolList, to: ToolList) -> Outcome {
+pub fn remap(source: [u8], from: ToolList, to: ToolList, choices: Choices = Map()) -> Outcome {
   claim if succeeds and result is :remapped(done) {
     keeps_rules(source, done.program, from, to)
       and keeps_other_bytes(source, done.program, to.machine)
@@ -109,7 +109,7 @@ pub fn remap(source: [u8], from: ToolList, to: ToolList) -> Outcome {
     setup.check_unlabeled(source, from.machine, to.machine)
   }
 
-  remapped = rewrite(source, comment, from, to)
+  remapped = rewrite(source, comment, from, to, choices)
 
   // This isn't proved of the edits, and without it the program could be remapped twice.
   if not has_label(remapped.program, to) { panic("the new program isn't labeled for its machine") }
@@ -130,7 +130,13 @@ fn has_label(program: [u8], list: ToolList) -> Bool {
   comment is some(label) and list.is_named(label.machine.of(program))
 }
 
-fn rewrite(source: [u8], comment: setup.Comment?, from: ToolList, to: ToolList) -> Remapped {
+fn rewrite(
+  source: [u8],
+  comment: setup.Comment?,
+  from: ToolList,
+  to: ToolList,
+  choices: Choices,
+) -> Remapped {
   proved require if comment is some(label) {
     label.is_in(source)
   } else {
@@ -156,7 +162,7 @@ fn rewrite(source: [u8], comment: setup.Comment?, from: ToolList, to: ToolList) 
 
   spec count = code_calls.size
   calls = code_calls + listed
-  plan = renumbering.plan(calls, from, to)
+  plan = renumbering.plan(calls, from, to, choices)
 
   var changes = edits.for_blocks(source, plan.blocks)
   proof edits_follow_plan(source, comment, calls, count, plan, changes, to.machine)

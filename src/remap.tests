@@ -206,3 +206,16 @@ test "a comment needn't be UTF-8" {
   expect remapped(concat(["(SETUP MACHINE=OLD ", diameter_sign, ")T1\nM30"]))
     == concat(["(SETUP MACHINE=NEW ", diameter_sign, ")T2\nM30"])
 }
+
+test "a choice counts wherever its cutter is named" {
+  (before, after) = each(
+    (")\nT01 M6 H01 D21\nM30", ")\nT14 M6 H104 D14\nM30"),
+    (")\nT2 M6\nT1\nM30", ")\nT1 M6\nT14\nM30"),
+    (" TOOLS=T1)\nM30", " TOOLS=T14)\nM30"),
+    (")\nM98 P1 L2\nM30\nO1\nT1 M6 H1\nM99", ")\nM98 P1 L2\nM30\nO1\nT14 M6 H104\nM99"),
+  )
+  source = "(SETUP MACHINE=OLD{before}"
+  choices = Map.of_pairs([(1, new_mill().cutters.get(14) else panic("it's listed"))])
+  expect remap(source, old_mill(), new_mill(), choices).program(source).utf8()
+    == "(SETUP MACHINE=NEW{after}"
+}

@@ -2,7 +2,7 @@
 // one cutter, so its number says whose it is, in whatever order the lines run.
 import ./blocks { Block, Call }
 import ./cutters { Cutter, Number }
-import ./matching { Match, cuts_like, is_one_to_one }
+import ./matching { Choices, Match, cuts_like, is_one_to_one }
 import ./tool_list { ToolList }
 
 // The blocks have their new numbers, and the positions of the old digits.
@@ -69,14 +69,14 @@ pub spec fn has_new_numbers(was: Block, now: Block, matches: Map<Int, Match>) ->
 }
 
 // The blocks have been checked against `from`, so every offset belongs to a cutter that they call.
-pub fn plan(blocks: [Block], from: ToolList, to: ToolList) -> Plan {
+pub fn plan(blocks: [Block], from: ToolList, to: ToolList, choices: Choices = Map()) -> Plan {
   claim if succeeds { are_good_matches(result.matches, from, to) }
   claim if succeeds {
     result.blocks.size == blocks.size
       and every at, block in blocks { has_new_numbers(block, result.blocks[at], result.matches) }
   }
 
-  matches = match_called_tools(blocks, from, to)
+  matches = match_called_tools(blocks, from, to, choices)
   numbers = new_numbers(matches)
   renumbered = blocks.map(block => Block {
     ..block,
@@ -88,12 +88,17 @@ pub fn plan(blocks: [Block], from: ToolList, to: ToolList) -> Plan {
   Plan { matches, blocks: renumbered }
 }
 
-fn match_called_tools(blocks: [Block], from: ToolList, to: ToolList) -> Map<Int, Match> {
+fn match_called_tools(
+  blocks: [Block],
+  from: ToolList,
+  to: ToolList,
+  choices: Choices,
+) -> Map<Int, Match> {
   claim if succeeds { are_good_matches(result, from, to) }
 
   called = Set.of(blocks.filter_map(block => block.tool?.number))
   needed = from.cutters.values().filter(cutter => called.has(cutter.tool))
-  matching.match_cutters(needed, to.cutters.values())
+  matching.match_cutters(needed, to.cutters.values(), choices)
 }
 
 // Each new number, by its letter and the old one.

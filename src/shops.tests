@@ -1,6 +1,7 @@
 // Compares whole jobs with a plain model, where both tool lists are drawn, and so are the label's
-// place and its list of tools. The programs are safe ones: model.tests has the unsafe ones.
-import ./matching { MissingCutters }
+// place, its list of tools and the choices. The programs are safe ones: model.tests has the unsafe
+// ones.
+import ./matching { Choices, MissingCutters }
 import ./problem { Problem }
 import ./remap
 import ./tool_list
@@ -80,44 +81,65 @@ fn Job.program(self, name: Str, numbers: [Numbers], is_remapped: Bool) -> Text {
   lines.join("\n") + if @has_last_newline { "\n" } else { "" }
 }
 
-// The target's numbers for each of the source's cutters, by the rules in README.md and NOTES.md.
-fn new_numbers(job: Job, from: Machine, to: Machine) -> List<Numbers>? {
-  var numbers = List.filled(from.rack.size, Numbers { t: 0, h: 0, d: 0 }), free = to.by_reach()
-  for at in from.by_reach() {
-    if not job.picks().any(pick => Int(pick) % from.rack.size == at) { continue }
-    was = from.rack[at]
-    found = try free.find_where(other => {
-      now = to.rack[other]
-      now.is_ball == was.is_ball and now.is_wide == was.is_wide and now.reach >= was.reach
-    })
+fn Sketch.suits(self, was: Sketch) -> Bool {
+  @is_ball == was.is_ball and @is_wide == was.is_wide and @reach >= was.reach
+}
 
+// The chosen place in the target's rack, by the place in the source's.
+type Chosen = Map<Int, Int>
+
+// The target's numbers for each of the source's cutters, by the rules in README.md and NOTES.md.
+fn new_numbers(job: Job, from: Machine, to: Machine, chosen: Chosen = Map()) -> List<Numbers>? {
+  var numbers = List.filled(from.rack.size, Numbers { t: 0, h: 0, d: 0 }), free = to.by_reach()
+  needed = from.by_reach().filter(at => job.picks().any(pick => Int(pick) % from.rack.size == at))
+  for at, place in chosen {
+    if not needed.has(at) { continue }
+    if not to.rack[place].suits(from.rack[at]) { return none }
+    numbers[at] = to.numbers(free.remove(try free.find(place)))
+  }
+
+  for at in needed {
+    if chosen.has(at) { continue }
+    found = try free.find_where(other => to.rack[other].suits(from.rack[at]))
     numbers[at] = to.numbers(free.remove(found))
   }
 
   numbers
 }
 
-fn check_job(job: Job, from: Machine, to: Machine, name: Str, newline: Str) {
+fn check_job(
+  job: Job,
+  from: Machine,
+  to: Machine,
+  name: Str,
+  newline: Str,
+  chosen: Chosen = Map(),
+) {
   from_list = tool_list.read(from.csv("Old"))
   to_list = tool_list.read(to.csv(name))
+  var choices: Choices = Map()
+  for at, place in chosen {
+    choices[from.numbers(at).t] = to_list.cutters.get(to.numbers(place).t) else panic("it's listed")
+  }
+
   old_numbers = List.filled_by(from.rack.size, at => from.numbers(at))
   source = job.program("OLD", old_numbers, is_remapped: false).replace("\n", newline)
 
   // Without a label, the note (T1 H1) names a machine that's called T1.
   lines = source.replace(newline, "\n").lines()
   if job.place == :missing and name == "T1" and lines.find("M06 (T1 H1)") is some(at) {
-    expect remap.remap(source, from_list, to_list) fails Problem { line: at + 1, .. }
+    expect remap.remap(source, from_list, to_list, choices) fails Problem { line: at + 1, .. }
     return
   }
 
-  numbers = new_numbers(job, from, to) else {
-    expect remap.remap(source, from_list, to_list) fails MissingCutters { .. }
+  numbers = new_numbers(job, from, to, chosen) else {
+    expect remap.remap(source, from_list, to_list, choices) fails MissingCutters { .. }
     return
   }
 
   expected = job.program(name, numbers, is_remapped: true).replace("\n", newline)
-  expect remap.remap(source, from_list, to_list).program(source).utf8() == expected
-  expect remap.remap(expected, from_list, to_list) == :already_labeled
+  expect remap.remap(source, from_list, to_list, choices).program(source).utf8() == expected
+  expect remap.remap(expected, from_list, to_list, choices) == :already_labeled
 }
 
 table Style       | name: Str | newline: Str {
@@ -149,4 +171,29 @@ test "agrees with the model, on a machine that has every cutter" (
   to = Machine { rack: from.rack.reversed(), first_pocket, is_metric }
   expect new_numbers(job, from, to) is not none
   check_job(job, from, to, style.name, style.newline)
+}
+
+// Two drawn cutters seldom suit each other, so only a careless choice is drawn from them all.
+data Wish { cutter: u8, replacement: u8, is_careless: Bool }
+
+test "agrees with the model, when some replacements are chosen" (
+  job: Job,
+  from: Machine,
+  spares: Rack,
+  first_pocket: u8,
+  wishes: [Wish; 3],
+) {
+  to = Machine {
+    rack: (from.rack + spares).first_items(6).reversed(),
+    first_pocket,
+    is_metric: true,
+  }
+
+  var chosen: Chosen = Map()
+  for wish in wishes {
+    at = Int(wish.cutter) % from.rack.size
+    places = to.by_reach().filter(place => wish.is_careless or to.rack[place].suits(from.rack[at]))
+    chosen[at] = places[Int(wish.replacement) % places.size]
+    check_job(job, from, to, "NEW", "\n", chosen)
+  }
 }
