@@ -26,7 +26,7 @@
 - A cutter that only waits, or is only in the setup comment's list, still needs a replacement, so a choice for it counts.
 - A choice for a cutter that the program doesn't need keeps nothing back from the others. It needn't suit, and may name the same replacement as another choice.
 - Warnings of ignored choices come last, by tool number. They and the refusals write a choice plainly, so `t04=t5` is `T4=T5`.
-- Every choice that makes a bad command line is quoted, and not just the first.
+- Every choice that makes a bad command line is quoted, and not just the first. A bad choice doesn't count as the first of two for its cutter.
 - T0, H0 and D0 mean no tool and no offset, and stay as they are.
 - A number with a leading zero keeps its width: T01 becomes T07, and T1 becomes T7.
 - Within a line, T acts first, then M6, and then H and D. A line can have only one of each, and can't turn an offset both on and off.
