@@ -1,10 +1,11 @@
-// toolremap PROGRAM --from LIST --to LIST [--out FILE | --in-place]
+// toolremap PROGRAM --from LIST --to LIST [--use T2=T9]... [--out FILE | --in-place]
 //
 // Reads the files, and says how the run ended. Only this module uses ports.
 import cli
 import io
 import system
-import ./matching { MissingCutters }
+import ./choosing
+import ./matching { Choices, MissingCutters }
 import ./problem { Problem }
 import ./remap { Outcome }
 import ./report
@@ -13,14 +14,19 @@ import ./tool_list { ToolList }
 // Changes a milling program's tool and offset numbers to suit another machine.
 data Options {
   program: cli.File,
-  from: cli.File,  // the tool list of the machine that the program was written for
-  to: cli.File,    // the tool list of the machine that will run it
-  out: cli.File?,  // save the new program here, and don't print it
-  in_place: Bool,  // replace the program
+  from: cli.File,          // the tool list of the machine that the program was written for
+  to: cli.File,            // the tool list of the machine that will run it
+  use: List<cli.AnyText>,  // replace T2 of --from with T9 of --to; give it once for each cutter
+  out: cli.File?,          // save the new program here, and don't print it
+  in_place: Bool,          // replace the program
 } where out is none or not in_place, "give either --out or --in-place, and not both"
 
 Options is cli.Cli {
-  program as "PROGRAM", from as "--from LIST", to as "--to LIST", out as "-o --out FILE"
+  program as "PROGRAM",
+  from as "--from LIST",
+  to as "--to LIST",
+  use as "--use T2=T9",
+  out as "-o --out FILE"
 }
 
 table Cause   | exit_code: u8 {
@@ -43,8 +49,20 @@ fn read_tool_list(file: cli.File) -> ToolList {
   tool_list.read(text) catch e { fail failure(:bad_input, locate(file, e)) }
 }
 
-fn remap_program(file: cli.File, source: [u8], from: ToolList, to: ToolList) -> Outcome {
-  remap.remap(source, from, to) catch e {
+fn read_choices(options: Options, from: ToolList, to: ToolList) -> Choices {
+  choosing.read(options.use.map(each => each.text()), from, to) catch e {
+    fail Failure { cause: :bad_input, messages: e.mistakes.map(report.bad_choice) }
+  }
+}
+
+fn remap_program(
+  file: cli.File,
+  source: [u8],
+  from: ToolList,
+  to: ToolList,
+  choices: Choices,
+) -> Outcome {
+  remap.remap(source, from, to, choices) catch e {
     messages = match e {
       Problem(found) => [locate(file, found)]
       MissingCutters(missing) => missing.shortages.map(each => report.shortage(to.machine, each))
@@ -63,10 +81,11 @@ fn run(options: Options) {
     fail failure(:bad_input, "both tool lists are for {to.machine}")
   }
 
+  choices = read_choices(options, from, to)
   outcome = if options.in_place {
-    remap_in_place(options.program, from, to)
+    remap_in_place(options.program, from, to, choices)
   } else {
-    remap_to_output(options, from, to)
+    remap_to_output(options, from, to, choices)
   }
 
   match outcome {
@@ -77,21 +96,24 @@ fn run(options: Options) {
       for mention in remapped.stale_mentions {
         tell(locate(options.program, report.stale_mention(mention)))
       }
+
+      for warning in report.ignored_choices(choices, remapped.matches) { tell(warning) }
     }
   }
 }
 
-fn remap_to_output(options: Options, from: ToolList, to: ToolList) -> Outcome {
+fn remap_to_output(options: Options, from: ToolList, to: ToolList, choices: Choices) -> Outcome {
   // A program that's refused writes nothing.
   claim before write_output(_, _) { remap.remap returned _ }
 
-  // What's written is the whole answer, for the program that was read and these two lists.
+  // What's written is the whole answer, for the program that was read, and these lists and choices.
   claim before write_output(_, program) {
     any read_program(_) returned source {
-      any remap.remap(given, given_from, given_to) returned outcome {
+      any remap.remap(given, given_from, given_to, given_choices) returned outcome {
         given == source
           and identical(given_from, from)
           and identical(given_to, to)
+          and identical(given_choices, choices)
           and program == outcome.program(source)
       }
     }
@@ -100,7 +122,7 @@ fn remap_to_output(options: Options, from: ToolList, to: ToolList) -> Outcome {
   claim if succeeds { write_output returned _ }
 
   source = read_program(options) catch io.Error(e) { fail failure(:bad_input, "{e.unquoted()}") }
-  outcome = remap_program(options.program, source, from, to)
+  outcome = remap_program(options.program, source, from, to, choices)
   write_output(options.out?.path(), outcome.program(source)) catch e {
     fail failure(:not_written, "{e.unquoted()}")
   }
@@ -132,23 +154,25 @@ fn write_output(out: Path?, program: [u8]) {
 }
 
 // Runs on the same file take turns, so the second sees the first one's label.
-fn remap_in_place(file: cli.File, from: ToolList, to: ToolList) -> Outcome {
+fn remap_in_place(file: cli.File, from: ToolList, to: ToolList, choices: Choices) -> Outcome {
   // A failure of io.update doesn't say whether it was reading or writing.
   check_readable(file.path()) catch e { fail failure(:bad_input, "{e.unquoted()}") }
 
   var outcome = Outcome.already_labeled
   io.update(file.path(), contents => {
     claim if succeeds {
-      contents is some(had) and any remap.remap(given, given_from, given_to) returned answer {
-        given == had
-          and identical(given_from, from)
-          and identical(given_to, to)
-          and result == answer.program(had)
-      }
+      contents is some(had)
+        and any remap.remap(given, given_from, given_to, given_choices) returned answer {
+          given == had
+            and identical(given_from, from)
+            and identical(given_to, to)
+            and identical(given_choices, choices)
+            and result == answer.program(had)
+        }
     }
 
     source = contents else fail failure(:bad_input, "{file.text()}: no such file or folder")
-    outcome = remap_program(file, source, from, to)
+    outcome = remap_program(file, source, from, to, choices)
     copy outcome.program(source)
   }) catch io.Error(e) {
     fail failure(:not_written, "{e.unquoted()}")

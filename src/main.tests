@@ -208,6 +208,111 @@ test "a good program that can't be replaced exits with 3" with scenarios {
   })
 }
 
+const chosen_program = "(SETUP MACHINE=NEW)\nT14 M6\nT1\nG43 H104 Z5.\nM6\nG43 H31 Z5. F200\nM30\n"
+
+const chosen_table = """
+  OLD        NEW           cutter on NEW
+  T1 H1 D21  T14 H104 D14  flat, diameter 10 mm, reach 45 mm (chosen)
+  T2 H2 D22  T1 H31 D1     ball, diameter 6 mm, reach 25 mm
+
+  """
+
+test "a choice is followed and marked, wherever the output goes" with scenarios {
+  chosen = each("{command} --use T1=T14", "--use=t01=t014 {command}")
+  with_program(old_program, () => {
+    expect run_command(chosen) == CommandResult { stdout: chosen_program, stderr: chosen_table }
+    expect run_command("{chosen} --out new.nc") == CommandResult { stderr: chosen_table }
+    expect run_command("{chosen} --in-place") == CommandResult { stderr: chosen_table }
+    expect read_file("new.nc") == chosen_program and read_file("die.nc") == chosen_program
+  })
+}
+
+test "a choice that isn't needed only gets a warning, whatever it names" with scenarios {
+  with_program(old_program, () => {
+    expect run_command("{command} --use t05=t2 --use T4=T2") == CommandResult {
+      stdout: new_program,
+      stderr: matches_table
+        + "toolremap: warning: the program doesn't need T4, so --use T4=T2 was ignored\n"
+        + "toolremap: warning: the program doesn't need T5, so --use T5=T2 was ignored\n",
+    }
+
+    expect run_command("{command} --use T4=T14 --use T1=T14").stdout == chosen_program
+  })
+}
+
+test "a program for the target is left alone, with no warning of a choice" with scenarios {
+  with_program(new_program, () => {
+    expect run_command("{command} --use T1=T14 --use T2=T3 --use T4=T2") == CommandResult {
+      stdout: new_program,
+      stderr: "toolremap: die.nc is already labeled for NEW, so it's unchanged\n",
+    }
+  })
+}
+
+test "a comment's warning names the chosen cutter" with scenarios {
+  with_program("{old_body}M30 (T1)\n", () => {
+    expect run_command("{command} --use T1=T14").stderr
+      == "{chosen_table}toolremap: die.nc:7: warning: a comment still says T1, which is now T14\n"
+  })
+}
+
+fn check_writes_nothing(program: Str, arguments: Str, exit_code: u8, message: Str) {
+  for option in ["", "--in-place", "--out new.nc"] {
+    expect run_command("{command} {arguments} {option}")
+      == CommandResult { exit_code, stderr: "toolremap: {message}\n" }
+  }
+
+  expect read_file("die.nc") == program and read_file("new.nc") is none
+}
+
+test "a bad choice exits with 2 and is quoted, whatever the program holds" with scenarios {
+  program = each(old_program, new_program, "")
+  (arguments, message) = each(
+    ("--use 'T1 =  t2'", `--use "T1 =  t2": expected a choice such as T2=T9`),
+    ("--use -T1=T2", `--use "-T1=T2": expected a choice such as T2=T9`),
+    ("--use ''", `--use "": expected a choice such as T2=T9`),
+    ("--use t0=T2", `--use "t0=T2": T0 isn't in the tool list of OLD`),
+    ("--use T4=T9", `--use "T4=T9": T9 isn't in the tool list of NEW`),
+    ("--use T4=T2 --use t04=T2", `--use "t04=T2": there's already a choice for T4`),
+  )
+  with_program(program, () => check_writes_nothing(program, arguments, 2, message))
+}
+
+test "choices that can't be followed exit with 1, and say why" with scenarios {
+  program = "T1 M6\nT3 M6\nT6 M6\nM30\n"
+  flat = "T1 (flat, diameter 10 mm, reach 30 mm)"
+  (arguments, message) = each(
+    (
+      "--use T1=T1",
+      "--use T1=T1 can't be followed: NEW's T1 (ball, diameter 6 mm, reach 25 mm) "
+        + "is the wrong shape for {flat}",
+    ),
+    (
+      "--use T1=T20",
+      "--use T1=T20 can't be followed: NEW's T20 (flat, diameter 9.98 mm, reach 30 mm) "
+        + "has the wrong diameter for {flat}",
+    ),
+    (
+      "--use T3=T3",
+      "--use T3=T3 can't be followed: NEW's T3 (drill 118, diameter 5 mm, reach 39 mm) "
+        + "has too little reach for T3 (drill 118, diameter 5 mm, reach 40 mm)",
+    ),
+    (
+      "--use T6=T14 --use T1=T14",
+      "--use T6=T14 can't be followed: NEW's T14 already replaces T1 (chosen)",
+    ),
+    (
+      "--use T1=T14 --use T4=T2",
+      "NEW has no cutter for T6 (flat, diameter 10 mm, reach 35 mm); "
+        + "its T14 already replaces T1 (chosen)",
+    ),
+  )
+  with_program(program, () => {
+    write_file("new.csv", "{new_csv}\n20,20,20,flat,9.98,30")
+    check_writes_nothing(program, arguments, 1, message)
+  })
+}
+
 test "whatever fails, a file holds the old program or the new one" (in_place: Bool) with scenarios {
   option = if in_place { "--in-place" } else { "--out new.nc" }
   with_program(old_program, () => check_all_or_nothing("{command} {option}"))
@@ -215,6 +320,7 @@ test "whatever fails, a file holds the old program or the new one" (in_place: Bo
 
 table Run  | arguments: Str {
   to_new   | "die.nc --from old.csv --to new.csv --in-place"
+  chosen   | "die.nc --from old.csv --to new.csv --in-place --use T1=T14"
   to_third | "die.nc --from old.csv --to third.csv --in-place"
   print    | "die.nc --from old.csv --to new.csv"
 }

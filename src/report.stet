@@ -1,7 +1,8 @@
 // What the machinist is told.
 import unicode
+import ./choosing { BadChoice }
 import ./cutters { Cutter }
-import ./matching { Match, Shortage }
+import ./matching { Choices, Match, Shortage }
 import ./mentions { StaleMention }
 import ./problem { Problem }
 
@@ -9,7 +10,7 @@ import ./problem { Problem }
 pub fn matches(from: Str, to: Str, pairs: [Match]) -> Text {
   var rows: List<List<Text>> = [[from, to, "cutter on {to}"]]
   for pair in pairs {
-    rows.push([numbers(pair.from), numbers(pair.to), pair.to.description])
+    rows.push([numbers(pair.from), numbers(pair.to), pair.to.description + mark(pair)])
   }
 
   unicode.format_table(rows, []).trim_end()
@@ -19,13 +20,49 @@ fn numbers(cutter: Cutter) -> Text {
   "T{cutter.tool} H{cutter.length_offset} D{cutter.radius_offset}"
 }
 
+fn mark(pair: Match) -> Str {
+  if pair.is_chosen { " (chosen)" } else { "" }
+}
+
 pub fn shortage(machine: Str, missing: Shortage) -> Text {
+  if missing.choice is some(choice) {
+    return "{option(missing.cutter.tool, choice)} can't be followed: "
+      + "{machine}'s T{choice.tool} {objection(missing, choice)}"
+  }
+
   var text = "{machine} has no cutter for T{missing.cutter.tool} ({missing.cutter.description})"
   for pair in missing.rivals {
-    text += "; its T{pair.to.tool} already replaces T{pair.from.tool}"
+    text += "; its T{pair.to.tool} already replaces T{pair.from.tool}{mark(pair)}"
   }
 
   text
+}
+
+fn objection(missing: Shortage, choice: Cutter) -> Text {
+  if missing.rivals is [pair] { return "already replaces T{pair.from.tool}{mark(pair)}" }
+
+  original = missing.cutter
+  fault = if choice.shape != original.shape {
+    "is the wrong shape"
+  } else if choice.diameter != original.diameter {
+    "has the wrong diameter"
+  } else {
+    "has too little reach"
+  }
+
+  "({choice.description}) {fault} for T{original.tool} ({original.description})"
+}
+
+fn option(tool: Int, choice: Cutter) -> Text { "--use T{tool}=T{choice.tool}" }
+
+pub fn bad_choice(mistake: BadChoice) -> Text { "--use \"{mistake.typed}\": {mistake.reason}" }
+
+pub fn ignored_choices(choices: Choices, pairs: [Match]) -> List<Text> {
+  var ignored = choices.entry_list()
+  ignored.retain(entry => not pairs.any(pair => pair.from.tool == entry.key))
+  ignored.sorted_by(entry => entry.key).map(entry => {
+    "warning: the program doesn't need T{entry.key}, so {option(entry.key, entry.value)} was ignored"
+  })
 }
 
 pub fn stale_mention(mention: StaleMention) -> Problem {
