@@ -16,7 +16,7 @@ data Options {
   program: cli.File,
   from: cli.File,          // the tool list of the machine that the program was written for
   to: cli.File,            // the tool list of the machine that will run it
-  use: List<cli.AnyText>,  // replace T2 of --from with T9 of --to; give it once for each cutter
+  use: List<cli.AnyText>,  // choose T9 of --to as the replacement for T2 of --from
   out: cli.File?,          // save the new program here, and don't print it
   in_place: Bool,          // replace the program
 } where out is none or not in_place, "give either --out or --in-place, and not both"

@@ -28,3 +28,9 @@ write_list NEW 7 > new.csv
 write_program OLD 0 > die.nc
 "$PROGRAM" die.nc --from old.csv --to new.csv --in-place 2> report
 write_program NEW 7 | cmp - die.nc
+
+# And back again, with a choice for every cutter.
+choices=$(awk 'BEGIN { for (t = 1000; t >= 1; t--) print "--use T" t + 7 "=T" t }')
+"$PROGRAM" $choices die.nc --from new.csv --to old.csv --in-place 2> report
+write_program OLD 0 | cmp - die.nc
+test "$(grep -c ' (chosen)$' report)" = 1000
