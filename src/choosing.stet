@@ -8,9 +8,25 @@ import ./tool_list { ToolList }
 pub data BadChoice { typed: Text, reason: Text }
 pub data BadChoices { mistakes: List<BadChoice> }
 
+spec fn is_among(typed: Str, choices: Choices) -> Bool {
+  sides(typed) is some((left, right))
+    and left.parse_digits(10) is some(tool)
+    and choices.get(tool) is some(choice)
+    and right.parse_digits(10) == choice.tool
+}
+
 pub fn read(arguments: [Text], from: ToolList, to: ToolList) -> Choices {
+  // No choice is dropped, or overwritten by another.
+  claim if succeeds {
+    every typed in arguments { is_among(typed, result) }
+  }
+
   var choices: Choices = Map(), mistakes = List<BadChoice>()
-  for typed in arguments {
+  for at, typed in arguments {
+    invariant if mistakes.is_empty() {
+      every earlier in arguments[..at] { is_among(earlier, choices) }
+    }
+
     (original, new) = read_choice(typed, from, to) catch e {
       mistakes.push(e)
       continue

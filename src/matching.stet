@@ -28,6 +28,13 @@ pub spec fn is_one_to_one(matches: Map<Int, Match>) -> Bool {
   }
 }
 
+pub spec fn follows_choices(matches: Map<Int, Match>, choices: Choices) -> Bool {
+  every tool, pair in matches {
+    pair.is_chosen == choices.has(tool)
+      and if choices.get(tool) is some(choice) { pair.to.tool == choice.tool }
+  }
+}
+
 // Returns the matches by their tool numbers on the source machine.
 //
 // The cutters with a choice go first, and can only take that one. Each of the others takes the
@@ -51,7 +58,7 @@ pub fn match_cutters(
     }
   }
 
-  claim if succeeds { is_one_to_one(result) }
+  claim if succeeds { is_one_to_one(result) and follows_choices(result, choices) }
 
   var matches = Map<Int, Match>(), shortages = List<Shortage>()
   for cutter in needed.sorted_by(each => (not choices.has(each.tool), each.reach, each.tool)) {

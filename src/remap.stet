@@ -60,6 +60,14 @@ pub spec fn runs_safely(before: [[Word]], after: [[Word]], from: ToolList, to: T
     and rules.cuts_after_tool_change(after)
 }
 
+pub spec fn keeps_choices(source: [u8], program: [u8], choices: Choices) -> Bool {
+  opaque
+  before = lines_of(source)
+  after = lines_of(program)
+  rules.calls_choices(before, after, choices)
+    and rules.loads_choices(flow.unrolled(before), flow.unrolled(after), choices)
+}
+
 // Spacing, spelling, line endings and the other comments are all as they were.
 pub spec fn keeps_other_bytes(source: [u8], program: [u8], machine: [u8]) -> Bool {
   any changes: List<Edit> {
@@ -79,6 +87,7 @@ pub fn remap(source: [u8], from: ToolList, to: ToolList, choices: Choices = Map(
   claim if succeeds and result is :remapped(done) {
     keeps_rules(source, done.program, from, to)
       and keeps_other_bytes(source, done.program, to.machine)
+      and keeps_choices(source, done.program, choices)
   }
 
   // A program is left alone if it's labeled for the target, and only then.
@@ -116,10 +125,18 @@ pub fn remap(source: [u8], from: ToolList, to: ToolList, choices: Choices = Map(
   :remapped(remapped)
 }
 
-// Running again changes nothing, whichever machine the program is then said to be from.
-pub proof fn second_run_leaves_alone(source: [u8], from: ToolList, other: ToolList, to: ToolList) {
-  claim if remap(source, from, to) returns first {
-    remap(first.program(source), other, to) is :already_labeled
+// Running again changes nothing, whichever machine the program is then said to be from, and
+// whatever is chosen.
+pub proof fn second_run_leaves_alone(
+  source: [u8],
+  from: ToolList,
+  other: ToolList,
+  to: ToolList,
+  choices: Choices,
+  other_choices: Choices,
+) {
+  claim if remap(source, from, to, choices) returns first {
+    remap(first.program(source), other, to, other_choices) is :already_labeled
   }
 }
 
@@ -145,6 +162,7 @@ fn rewrite(
 
   claim if succeeds { keeps_rules(source, result.program, from, to) }
   claim if succeeds { keeps_other_bytes(source, result.program, to.machine) }
+  claim if succeeds { keeps_choices(source, result.program, choices) }
 
   (code_calls, has_jumps) = read_calls(source)
   listed = if comment is some(label) { label.tools(source) } else { List<Block>() }
@@ -175,6 +193,7 @@ fn rewrite(
   proof {
     writes_planned_numbers(source, changes, plan.matches, lines_of(program))
     stays_checked(source, program, plan.matches, from, to)
+    stays_chosen(source, program, plan.matches, from, to, choices)
   }
 
   Remapped {

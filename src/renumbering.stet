@@ -2,7 +2,7 @@
 // one cutter, so its number says whose it is, in whatever order the lines run.
 import ./blocks { Block, Call }
 import ./cutters { Cutter, Number }
-import ./matching { Choices, Match, cuts_like, is_one_to_one }
+import ./matching { Choices, Match, cuts_like, follows_choices, is_one_to_one }
 import ./tool_list { ToolList }
 
 // The blocks have their new numbers, and the positions of the old digits.
@@ -70,7 +70,10 @@ pub spec fn has_new_numbers(was: Block, now: Block, matches: Map<Int, Match>) ->
 
 // The blocks have been checked against `from`, so every offset belongs to a cutter that they call.
 pub fn plan(blocks: [Block], from: ToolList, to: ToolList, choices: Choices = Map()) -> Plan {
-  claim if succeeds { are_good_matches(result.matches, from, to) }
+  claim if succeeds {
+    are_good_matches(result.matches, from, to) and follows_choices(result.matches, choices)
+  }
+
   claim if succeeds {
     result.blocks.size == blocks.size
       and every at, block in blocks { has_new_numbers(block, result.blocks[at], result.matches) }
@@ -94,7 +97,9 @@ fn match_called_tools(
   to: ToolList,
   choices: Choices,
 ) -> Map<Int, Match> {
-  claim if succeeds { are_good_matches(result, from, to) }
+  claim if succeeds {
+    are_good_matches(result, from, to) and follows_choices(result, choices)
+  }
 
   called = Set.of(blocks.filter_map(block => block.tool?.number))
   needed = from.cutters.values().filter(cutter => called.has(cutter.tool))

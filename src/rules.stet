@@ -3,7 +3,7 @@
 part proofs/rules
 
 import ./flow
-import ./matching { Match }
+import ./matching { Choices, Match }
 import ./meaning { is_call, loaded, value_of }
 import ./modes
 import ./moves
@@ -55,6 +55,31 @@ pub spec fn keeps_cutters_apart(before: [[Word]], after: [[Word]]) -> Bool {
       (loaded(after[..a]) == loaded(after[..b])) == (loaded(before[..a]) == loaded(before[..b]))
     }
   }
+}
+
+// A T that has a choice becomes the chosen one, wherever it is in the file.
+pub spec fn calls_choices(before: [[Word]], after: [[Word]], choices: Choices) -> Bool {
+  every at, line in before {
+    every index, word in line {
+      if word.letter == 'T' and value_of(word) is some(tool) {
+        after.get(at)?.get(index) is some(now)
+          and value_of(now) is some(new)
+          and is_as_chosen(tool, new, choices)
+      }
+    }
+  }
+}
+
+// Whenever a cutter that has a choice would have been in the spindle, the chosen one is.
+pub spec fn loads_choices(before: [[Word]], after: [[Word]], choices: Choices) -> Bool {
+  after.size == before.size and every end in 0..=before.size {
+    is_as_chosen(loaded(before[..end]), loaded(after[..end]), choices)
+  }
+}
+
+// T0 isn't a cutter.
+pub spec fn is_as_chosen(was: Int, now: Int, choices: Choices) -> Bool {
+  if was != 0 and choices.get(was) is some(choice) { now == choice.tool }
 }
 
 // Every H and D is 0, or belongs to the cutter that's loaded at its line.

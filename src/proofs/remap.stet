@@ -224,3 +224,23 @@ proof fn stays_checked(
   rules.follow_from_renumbering(before, after, matches, from, to)
   rules.stays_safe(before, after, matches, from, to)
 }
+
+proof fn stays_chosen(
+  source: [u8],
+  program: [u8],
+  matches: Map<Int, Match>,
+  from: ToolList,
+  to: ToolList,
+  choices: Choices,
+) {
+  require is_checked(source, from), renumbering.are_good_matches(matches, from, to)
+  require rules.is_replaced(lines_of(source), lines_of(program), matches)
+  require matching.follows_choices(matches, choices)
+  claim keeps_choices(source, program, choices)
+
+  before = flow.unrolled(lines_of(source))
+  after = flow.unrolled(lines_of(program))
+  rules.runs_alike(lines_of(source), lines_of(program), matches)
+  rules.renumbers_by_loaded_cutter(before, after, matches, from, to)
+  rules.loads_as_matched(before, after, matches, choices)
+}

@@ -117,6 +117,22 @@ pub proof fn follow_from_renumbering(
   }
 }
 
+pub proof fn loads_as_matched(
+  before: [[Word]],
+  after: [[Word]],
+  matches: Map<Int, Match>,
+  choices: Choices,
+) {
+  require is_renumbered(before, after, matches), matching.follows_choices(matches, choices)
+  claim loads_choices(before, after, choices)
+
+  prove every end in 0..=before.size {
+    becomes(loaded(before[..end]), loaded(after[..end]), matches)
+  } by {
+    follows_tools(before, after, matches, end)
+  }
+}
+
 proof fn follows_offsets(
   before: [[Word]],
   after: [[Word]],
