@@ -33,6 +33,23 @@ Each cutter that the program calls gets its own replacement: the shortest free o
 shape, the same diameter and at least the same reach. If any are missing, they're all named, and
 nothing is written.
 
+## Choosing a replacement
+The lists don't say which cutter is worn, so you can choose:
+
+    tmp/toolremap example/die.nc --from example/vf2.csv --to example/dmu50.csv --use T2=T9
+
+T2 of the `--from` list then becomes T9 of the `--to` list, with T9's H and D, and its row in the
+report ends with `(chosen)`. Give `--use` once for each cutter, in any order. The T may be in either
+case, and leading zeros don't count. The other cutters are matched as usual, from what's left.
+
+- **A choice still has to suit.** The program is refused if a chosen cutter has another shape or
+  diameter or less reach, if it's chosen for two cutters that the program needs, or if that leaves
+  another with no replacement.
+- **One command line can serve a folder of programs.** A choice for a cutter that a program doesn't
+  need has no effect, apart from a warning when it's remapped.
+- **Some choices are a bad command line,** whatever the program holds: any other form, T0, a tool
+  that isn't in its list, and a second choice for the same cutter.
+
 ## Programs
 | | The supported subset |
 |-|-|
@@ -110,6 +127,8 @@ that the line runs, on every call and every repeat.
   with the same shape and diameter as before and at least the same reach. So if one has no
   replacement, there's no new program.
 - Two cutters that are loaded never become one, and one never becomes two.
+- Every T in the code for a cutter that you chose for becomes the one that you chose, and that's the
+  one in the spindle wherever the old one would have been.
 - Every H and D is 0 or belongs to the cutter that's loaded at its line, in both programs.
 - So does an offset that's in force without being named: the radius at every line, and the length at
   every cut or move in Z. NOTES.md says what those are. A cut with no offset on is allowed.
@@ -127,17 +146,18 @@ program that's refused. Nothing but its label is checked in a program that's lef
 
 **Checked on every run:** the new program is searched for its label before it's written, and the
 command panics unless that names the target. Given that, it's proved that a second run changes
-nothing. It's also checked that the edits don't overlap.
+nothing, whatever is chosen. It's also checked that the edits don't overlap.
 
 **Where the proofs stop.** The claims are on `remap` in src/remap.stet, and src/rules.stet has their
 terms. They read a program by a description of their own, in src/reading.stet, meaning.stet,
 moves.stet, flow.stet and labels.stet, so they hold for a control that reads it that way. They take
-the two tool lists as they were read. They don't rule out a panic, or say that any program is
-accepted.
+the two tool lists and the choices as they were read, though it's proved that reading the choices
+drops none. They don't rule out a panic, or say that any program is accepted.
 
 **Only tested:**
 - That good programs are accepted, that a match is found whenever there is one, and that it's the
-  shortest.
+  shortest where there's no choice.
+- That a choice which a program doesn't need has no effect.
 - Reading the tool lists and the command line, the report of matches, the warnings, the messages
   and the exit codes.
 - Inside the setup comment, that its list of tools gets the right numbers and its other words stay,
@@ -150,9 +170,9 @@ accepted.
   file half edited.
 
 Generated programs are compared with three plain models. One draws moves, drilling cycles, ways home
-and lines with /. Another draws both tool lists, the label's place and its list of tools. The third
-draws subprograms, and writes each call out in full. Two million lines go through the built command,
-both as a main program and as a subprogram.
+and lines with /. Another draws both tool lists, the label's place, its list of tools and the
+choices. The third draws subprograms, and writes each call out in full. Two million lines go through
+the built command, both as a main program and as a subprogram, and with 1,000 choices.
 
 It only knows what the lists say, and hasn't been tried on a real control. Work offsets, holder
 clearance, travel and the values in the offset registers are still for the machinist to check.
