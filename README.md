@@ -114,57 +114,66 @@ A call to a subprogram that isn't in the file is refused, since the control's co
 the old numbers. So is a subprogram that never runs, calls itself, has no M99 or shares its number.
 
 ## How it's checked
-**Proved,** of the bytes of any program that's remapped and of the bytes that are written for it.
-Where a rule is about the cutter, the offsets or the modes at a line, it's proved for every time
-that the line runs, on every call and every repeat.
+**Proved,** for every program that's remapped. A rule about a line holds each time that the line
+runs, on every call and every repeat.
 - Coordinates, feeds and speeds never change. The same words are on the same lines, and only a T, an
   H or a D can have another number. Only a 0 becomes 0. Every H and D is taken for an offset.
 - Wherever a drilling cycle may be on, there's no D but D0, so a cycle's clearance never changes.
 - Every other byte is copied too, apart from what's inside the setup comment, or the line that's
   added to hold one.
 - Every word outside a comment is in the subset, so no T, M6, H or D is passed over.
-- At every line, the cutter that's loaded and the one that's waiting are from the target's list,
-  with the same shape and diameter as before and at least the same reach. So if one has no
-  replacement, there's no new program.
+- Every cutter that the new program fetches or loads is from the target's list, with the same shape
+  and diameter as before and at least the same reach. So if one has no replacement, there's no new
+  program.
 - Two cutters that are loaded never become one, and one never becomes two.
 - Every T in the code for a cutter that you chose for becomes the one that you chose, and that's the
   one in the spindle wherever the old one would have been.
 - Every H and D is 0 or belongs to the cutter that's loaded at its line, in both programs.
-- So does an offset that's in force without being named: the radius at every line, and the length at
-  every cut or move in Z. NOTES.md says what those are. A cut with no offset on is allowed.
-- No cut comes before the first tool change or shares a line with one, though a rapid move may.
-- The main program that was given has an end, after the last of its code or on that line. If
-  subprograms follow, that's an M2 or M30. It has no M99.
-- Every call is to just one subprogram, which is in the new file and has an M99. Calls nest four
-  deep at most, and a call's line does nothing else. Every other line in the file runs.
+- So does an offset that's left on from an earlier line: the radius at every line, and the length at
+  every cut or move in Z. A cut with no offset on is allowed.
+- No cut comes before the first tool change or shares a line with one. A rapid move may, and so may
+  a G53 move with G1 left on. NOTES.md says just what counts as a cut or a move in Z.
+- The main program has no M99, and has an end on or after its last line of code. If subprograms
+  follow, that's an M2 or M30.
+- Every call is to just one subprogram, which is in the new file. Calls nest four deep at most, and
+  a call's line does nothing else.
+- Every line of code is reached, unless an M2 or M30 comes early. Refusing that is only tested.
 
-It's also proved that a program is left alone if it's labeled for the target, and only then, and
-that it isn't remapped if it's labeled for a third machine or has no code. If a comment names the
-target or has a MACHINE field, it's only remapped when it's labeled for the `--from` machine. What's
-handed over to be printed or saved is the whole of that answer, and nothing is handed over for a
-program that's refused. Nothing but its label is checked in a program that's left alone.
+**Also proved:**
+- A program is left alone if it's labeled for the target, and only then. None of the rules above is
+  checked in it.
+- A program isn't remapped if it's labeled for a third machine, or has no code.
+- If a comment names the target or has a MACHINE field, the program is only remapped when it's
+  labeled for the `--from` machine.
+- The whole program is sent to be printed or saved, and nothing is sent if it's refused.
 
-**Checked on every run:** the new program is searched for its label before it's written, and the
-command panics unless that names the target. Given that, it's proved that a second run changes
-nothing, whatever is chosen. It's also checked that the edits don't overlap.
+**Checked on every run:** before it writes, the command checks that the new program is labeled for
+the target and that no two edits overlap, and panics if not. Given that label, it's proved that a
+second run changes nothing, whatever is chosen.
 
-**Where the proofs stop.** The claims are on `remap` in src/remap.stet, and src/rules.stet has their
-terms. They read a program by a description of their own, in src/reading.stet, meaning.stet,
-moves.stet, flow.stet and labels.stet, so they hold for a control that reads it that way. They take
-the two tool lists and the choices as they were read, though it's proved that reading the choices
-drops none. They don't rule out a panic, or say that any program is accepted.
+**Where the proofs stop.**
+- They take the two tool lists and your choices as given. Reading those and passing them on is only
+  tested, so it isn't proved that the choice you typed is the one that's followed.
+- They assume that the control starts with no offset or drilling cycle on, that `M6 T2` loads T2,
+  and that an H or a D takes effect on its own line.
+- They don't rule out a panic, or say that any program is accepted.
+
+The claims are on `remap` in src/remap.stet, and src/rules.stet has their terms. How they take a
+control to read a program is in src/reading.stet, meaning.stet, moves.stet, flow.stet and
+labels.stet.
 
 **Only tested:**
 - That good programs are accepted, that a match is found whenever there is one, and that it's the
   shortest where there's no choice.
 - That a choice which a program doesn't need has no effect.
-- Reading the tool lists and the command line, the report of matches, the warnings, the messages
-  and the exit codes.
+- Reading the command line and the tool lists, which includes turning inches into millimeters.
+- The report of matches, the warnings, the messages and the exit codes.
 - Inside the setup comment, that its list of tools gets the right numbers and its other words stay,
   and where a new one goes.
 - Which line a refusal names, and the calls that it lists.
-- The other refusals in NOTES.md, such as a bare M6, code after M30, a second program, an M30 in a
-  subprogram, other code on its O or M99 line, and one that has the main program's number.
+- That a subprogram is refused if it has no M99 of its own, an M2 or M30, a `/` or other code on its
+  O or M99 line, or the main program's number.
+- The other refusals in NOTES.md, such as a bare M6, code after M30 and a second program.
 - That four levels of L9999, or of a hundred calls each, take under a second.
 - The writing itself: that a crash, a failing disk or a second run at the same time never leaves a
   file half edited.
