@@ -56,3 +56,60 @@ An earlier ticket accepted these, and they're still as described:
   comes before or after the labeled one.
 - `MACHINE=DMU50 EVO` counts as DMU50.
 - A cut with no length offset on is accepted.
+
+## 2027-01-07, at 01bbae1
+A second look at the same code, where the first didn't. Two small bugs, both with letters outside
+ASCII. Neither changes a program that's written. The examples are given as above.
+
+### What was tried, on the built command
+- NOTES.md's rules 11 and 13: 18,000 drawn files with no subprograms, against builds of 42402b6 and
+  d7c048b. All got the same answers.
+- 60,000 files with up to four subprograms, each called many times with different cutters, against
+  42402b6's answer for the calls written out. The outputs and reports agreed, and every refusal
+  named a real fault, at the right line and with the right calls.
+- About 35 lists as a spreadsheet or a hand would write them: a byte order mark, other separators
+  and encodings, stray quotes, empty pockets, and taps and special shapes in mixed units.
+- About 80 odd programs and setup comments, machines with names such as `TOOLS` and `T2`, and a
+  remap there and back.
+- Closed and slow streams, a limit on file size, hard and dangling links, extended attributes, and
+  long or non-UTF-8 file names. Nothing was lost. File permissions weren't tried, as this ran as root.
+- Ten million lines took 3 s and 1.2 GB, or 5 s and 1.5 GB as a subprogram. A subprogram of a million
+  lines, called from four levels in many different modes, took 3 s.
+
+### Bugs, worst first
+1. **A special shape's name isn't matched in either case if it has a letter such as Ä.**
+   - Input: `T2 M6|M30`, with `2,2,22,special FRÄSER,8,20` in the `--from` list and
+     `3,3,23,special Fräser,8,20` in the `--to` list, both in mm.
+   - Right answer: T2 becomes T3, as it does with `FRASER` and `Fraser`. The lists are UTF-8, and
+     NOTES.md says that shapes may be in either case.
+   - What it did: it exited with 1, and said that the target has no cutter for T2. With
+     `--use T2=T3`, it said that T3 is the wrong shape.
+2. **The end of a word is warned of as a tool, after such a letter.**
+   - Input: `(QUALITÄT 2)|T2 M6|M30`, in UTF-8 or Latin-1.
+   - Right answer: no warning, as for `(QUALITAET 2)`. NOTES.md says that a tool's T has no letter
+     just before it. It only limits letters to ASCII in the rule about the target's name.
+   - What it did: `warning: a comment still says T2, which is now T3`.
+
+### For the owner to decide
+Each follows the written rules, and could still hurt. The worst are first.
+1. **Two ditto marks in a list's notes can put the wrong cutter in the spindle.** CSV takes all that
+   lies between them for one cell, so two rows become one. Give the `--to` list the columns
+   `tool,length_offset,radius_offset,note,shape,diameter,reach`, and the rows
+   `2,2,52,",flat,12,40|3,3,53,",flat,8,28`. The 8 mm finisher then becomes T2, the 12 mm cutter. It
+   exits with 0, and the report calls T2 an 8 mm flat. If the notes are the last column, the second
+   cutter is dropped without a word.
+2. **A rapid plunge may share a line with M6.** `T1 M6|G0 G43 H1 Z5.|T2 M6 G43 H2 Z-4.|M30` is
+   accepted. A control that moves first would go to Z-4 with T1 still in the spindle. A ticket allows
+   rapid moves on that line, but doesn't mention one that goes down with the next cutter's H.
+3. **A cutter's replacement can differ from one program of a folder to the next.** Let both lists
+   have alike 8 mm flats as T1, the rougher, and T2, the finisher. `T1 M6|T2 M6|M30` keeps both, but
+   `T2 M6|M30` is moved to the rougher. And a choice of the finisher's replacement doesn't keep it
+   from the rougher, in a program that only roughs.
+4. **A remap often can't be undone,** and `--in-place` keeps no copy. die.nc goes to the DMU50, but
+   is refused on the way back, since the VF2's own T1 and T2 have less reach than their replacements.
+5. **A comment's tool gets no warning if the program doesn't call it.** In
+   `(IF IT CHATTERS USE T3)|T1 M6|T2 M6|M30`, T3 has become another cutter, the program's finisher.
+6. **A note can be taken for the list of tools.** `(SETUP MACHINE=VF2 ORIGINAL_TOOLS=T1,T2)` becomes
+   `ORIGINAL_TOOLS=T7,T3`, with no warning. `(SETUP MACHINE=VF2 CHECK TOOLS: SEE SHEET)` is refused.
+7. **Most metric cutters can't be matched from a list in inches.** 8 mm has no exact size in inches,
+   so 0.31496, 0.314961 and 0.315 are all the wrong diameter for it, even with `--use`.
