@@ -114,6 +114,13 @@ test "refuses a program whose label is in another form" {
   }
 }
 
+test "a note that begins with SETUP isn't the label" {
+  note = each("(SETUP FOR NEW, OLD MACHINE: OLD)", "(SETUP BACKUP_MACHINE=NEW)")
+  expect outcome("O1\n{note}\nT3 M6\nM30") fails Problem { line: 2, .. }
+  expect remapped("{note}\n(SETUP 2: MACHINE=OLD)\nT3 M6\nM30")
+    == "{note}\n(SETUP 2: MACHINE=NEW)\nT12 M6\nM30".bytes
+}
+
 test "refuses a file that has no code" {
   source = each("", "\u{feff} \r\n", "%\n;\n%\n", "%\n(SETUP MACHINE=OLD TOOLS=T1)\n")
   expect outcome(source) fails Problem { line: 1, message: "the program has no code" }
