@@ -13,10 +13,15 @@ pub spec fn label_of(text: [u8]) -> [u8]? {
 
 pub spec fn setup_comments(text: [u8]) -> [[u8]] { comments_of(text).filter(is_setup_comment) }
 
+// A word before MACHINE, such as OLD or BACKUP, may make it some other machine.
 pub spec fn is_setup_comment(comment: [u8]) -> Bool {
   start = comment.find_where(byte => not byte.is_space()) else comment.size
-  begins_with(comment[start..], "SETUP") and after_key(comment, "MACHINE") is not none
+  begins_with(comment[start..], "SETUP")
+    and key_position(comment, "MACHINE") is some(field)
+    and every at in start + 5..field { not may_be_letter(comment[at]) }
 }
+
+pub spec fn may_be_letter(byte: u8) -> Bool { byte is 'A'..='Z' | 'a'..='z' | 128..=255 }
 
 pub spec fn machine_in(comment: [u8]) -> [u8]? {
   value = try after_key(comment, "MACHINE")
@@ -54,6 +59,18 @@ pub spec fn after_key(text: [u8], key: [u8]) -> [u8]? {
   }
 
   after_key(text[1..], key)
+}
+
+// Where that first `KEY=` or `KEY:` begins.
+pub spec fn key_position(text: [u8], key: [u8]) -> Int? {
+  claim if result is some(at) { 0 <= at < text.size }
+
+  if text.is_empty() { return none }
+  if begins_with(text, key) and after_blanks(text[key.size..]).first() is some('=' | ':') {
+    return 0
+  }
+
+  1 + try key_position(text[1..], key)
 }
 
 pub spec fn begins_with(text: [u8], key: [u8]) -> Bool {

@@ -32,6 +32,27 @@ test "a note with a MACHINE field is refused, whatever is around it" {
   check_note("{key}{each("=", ":")}{each("", "OLD", " THIRD")}", is_refused: true)
 }
 
+test "a comment is the label unless a letter, or what may be one, comes between SETUP and MACHINE" {
+  byte = u8(each(0..256))
+  if byte is ')' | '\r' | '\n' { return }
+  for (left, right) in [("SETUP", "MACHINE="), (" setup 2", ": machine : ")] {
+    opening = concat([left, [byte], right])
+    if byte.is_letter() or byte > 127 {
+      check_note(concat([opening, "OLD"]), is_refused: true)
+    } else {
+      source = concat(["(", opening, "OLD)\nT1 M6\nM30"])
+      expect remap.remap(source, old_mill(), new_mill()).program(source)
+        == concat(["(", opening, "NEW)\nT2 M6\nM30"])
+    }
+  }
+}
+
+test "a comment with a word between SETUP and MACHINE is a note, whatever else it holds" {
+  word = each("S ", " OP1 ", " FROM-", " MACHINE ", " THE MACHINE, ", " SETUP ", " TOOLS=T1 ")
+  rest = each("", "OLD", "NEW", "THIRD", "OLD MACHINE=NEW", "OLD TOOLS=T1", "X SETUP MACHINE=OLD")
+  check_note("SETUP{word}MACHINE={rest}", is_refused: true)
+}
+
 test "other notes about machines are passed over" {
   note = each("", "MACHINE THE POCKET", "MACHINED: 2", "MACHINE", "NE W", "FROM OLD", "NEW2 2NEW")
   check_note(note, is_refused: false)
