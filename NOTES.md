@@ -54,7 +54,7 @@
 - A subprogram is refused at its O line if it never runs or its number was used before, and at its last line of code if it has no M99.
 - If a subprogram's line is refused as it runs, the message ends with the calls that led there, nearest first.
 - Letters, shapes, headings and machine names may be in either case. Lines may end with LF, CR LF or CR, and comments may be in any encoding that extends ASCII.
-- A setup comment is any that begins with SETUP and has MACHINE followed by = or a colon. A program with two of them, or with two MACHINE fields in one, is refused.
+- A MACHINE field is MACHINE followed by = or a colon. A setup comment is any that begins with SETUP, and has no letter and nothing outside ASCII from there to its first MACHINE field. A program with two setup comments, or with two MACHINE fields in one, is refused.
 - The name in a label runs to a blank, a comma, a colon or a semicolon, so VF2#2 and VF2/VF3 aren't VF2. The end of a name, as in BIG-MACHINE, is never taken for a field.
 - What follows that name is a note, so `MACHINE=DMU50 EVO` is a label for DMU50, and `MACHINE=VF2,VF3` is one for VF2.
 - A program with no setup comment is refused at the first comment that has the target's name, with no letter or digit just before or after it, or has MACHINE and then = or a colon, with or without blanks between. Only ASCII letters and digits count, since a comment's encoding isn't known. Where there's a setup comment, it alone decides.

@@ -79,6 +79,9 @@ the target machine is left alone, and one that's labeled for a third machine is 
 comments never change, but there's a warning for each that names one of the program's tools by its
 old number, as `T1` or `TOOL 1`.
 
+There can be no letter, and nothing outside ASCII, between SETUP and the first MACHINE field. So
+`(SETUP 2: MACHINE=VF2)` is a label, but `(SETUP OP1 MACHINE=VF2)` is an ordinary comment.
+
 A program with no label is refused if a comment names the target machine, or has `MACHINE=` or
 `MACHINE:`. Add a setup comment to say which machine it's for. **Any other unlabeled program is
 taken to be for the `--from` machine,** so one that's already for the target, and doesn't say so, is

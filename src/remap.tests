@@ -26,7 +26,7 @@ test "rewrites the machine and the tools, and keeps the rest of the setup commen
     ("(SETUP MACHINE=OLD D2 H13 TOOLS=T1,T02)", "(SETUP MACHINE=NEW D2 H13 TOOLS=T2,T01)"),
     ("( setup: machine = old, tools: t3, t1 )", "( setup: machine = NEW, tools: t12, t2 )"),
     ("(SETUP MACHINE=OLD;VISE)", "(SETUP MACHINE=NEW;VISE)"),
-    ("O7 (DIE) (SETUP THE MACHINE, MACHINE:OLD)", "O7 (DIE) (SETUP THE MACHINE, MACHINE:NEW)"),
+    ("O7 (DIE) (SETUP #2, MACHINE:OLD)", "O7 (DIE) (SETUP #2, MACHINE:NEW)"),
   )
   expect remapped("{before}\nT1 M6 H1\nM30") == "{after}\nT2 M6 H32\nM30".bytes
 }
@@ -88,14 +88,14 @@ test "refuses a setup comment that it can't trust" {
   bad_list = "expected the setup comment to end with a list such as TOOLS=T1,T2"
   (source, line, message) = each(
     ("(SETUP MACHINE=NEW2)", 1, "the program is labeled for NEW2, and not for OLD"),
-    ("(SETUP FROM-MACHINE=OLD MACHINE=NEW)", 1, "the setup comment names more than one machine"),
+    ("(SETUP MACHINE=NEW FROM-MACHINE=OLD)", 1, "the setup comment names more than one machine"),
     ("(SETUP MACHINE=)", 1, "the setup comment doesn't name its machine"),
     ("(SETUP MACHINE=NEW)\n(SETUP MACHINE=OLD)", 2, "there's already a setup comment on line 1"),
     ("(SETUP MACHINE=OLD TOOLS=T9)", 1, "T9 isn't in the tool list of OLD"),
     ("(SETUP MACHINE=OLD TOOLS=1,2)", 1, bad_list),
     ("(SETUP MACHINE=OLD TOOLS=T1 H1,T2)", 1, bad_list),
     ("(SETUP MACHINE=OLD TOOLS=T)", 1, bad_list),
-    ("(SETUP TOOLS=T1 MACHINE=OLD)", 1, bad_list),
+    ("(SETUP MACHINE=OLD TOOLS=T1 VISE)", 1, bad_list),
   )
   expect outcome("{source}\nM30") fails Problem { line, message }
 }

@@ -6,7 +6,7 @@
 import ./blocks { Block, Call }
 import ./edits { Edit, adds_wordless_line }
 import ./labels {
-  after_key, is_setup_comment, label_of, machine_in, may_be_label_for, setup_comments,
+  after_key, is_setup_comment, key_position, label_of, machine_in, may_be_label_for, setup_comments,
 }
 import ./problem { Problem }
 import ./reading { comments_of, fits_in_comment, is_line_end, read, top_of }
@@ -82,11 +82,16 @@ fn read_comment(source: [u8], line: Int, contents: Span) -> Comment? {
     }
   }
 
-  if not contents.of(source).trim_start().first_items(5).equals_no_case_ascii("SETUP") {
-    return none
+  trimmed = contents.of(source).trim_start()
+  if not trimmed.first_items(5).equals_no_case_ascii("SETUP") { return none }
+
+  // A comment's encoding isn't known, so any byte outside ASCII may be part of a word.
+  field = try find_field(source, contents, "MACHINE")
+  for at in contents.end - trimmed.size + 5..field.start {
+    if source[at].is_letter() or source[at] >= 128 { return none }
   }
 
-  start = try find_field(source, contents, "MACHINE")
+  start = field.end
   end = start + (source[start..contents.end].find_in(name_endings) else contents.end - start)
   comment = Comment { line, contents, machine: Span { start, end } }
   if start == end {
@@ -140,22 +145,29 @@ fn continues_word(neighbor: u8?) -> Bool {
   neighbor is some(byte) and (byte.is_letter() or byte.is_digit())
 }
 
-// Returns where the value begins, after the key and an = or a colon.
-fn find_field(source: [u8], contents: Span, key: Str) -> Size? {
+// Finds the key, with its = or colon and any blanks. The value begins at the span's end.
+fn find_field(source: [u8], contents: Span, key: Str) -> Span? {
   spec value = after_key(source[contents.start..contents.end], key)
-  claim if result is some(start) {
-    contents.start <= start <= contents.end and value == source[start..contents.end]
+  spec position = key_position(source[contents.start..contents.end], key)
+  claim if result is some(field) {
+    contents.start <= field.start <= field.end <= contents.end
+      and position == field.start - contents.start
+      and value == source[field.end..contents.end]
   } else {
-    value is none
+    position is none and value is none
   }
 
   text = source[..contents.end]
   for at in contents.start..contents.end {
     invariant after_key(source[at..contents.end], key) == value
+    invariant position
+      == key_position(source[at..contents.end], key).map(offset => at - contents.start + offset)
 
     if text[at..].first_items(key.size).equals_no_case_ascii(key) {
       sign = text.skip(at + key.size, blanks)
-      if text.get(sign) is some('=' | ':') { return text.skip(sign + 1, blanks) }
+      if text.get(sign) is some('=' | ':') {
+        return Span { start: at, end: text.skip(sign + 1, blanks) }
+      }
     }
   }
 
@@ -168,6 +180,7 @@ pub spec fn Comment.encloses(self, span: Span) -> Bool {
 
 // Returns a block with a T for each tool in the list, which runs to the comment's end.
 pub fn Comment.tools(self, source: [u8]) -> List<Block> {
+  proved require @is_in(source)
   claim if succeeds {
     every block in result {
       block.tool is some(call)
@@ -181,9 +194,9 @@ pub fn Comment.tools(self, source: [u8]) -> List<Block> {
   text = source[..@contents.end]
 
   // The machine's name may itself end with TOOLS.
-  start = find_field(source, Span { start: @contents.start, end: @machine.start }, "TOOLS")
-    else find_field(source, Span { start: @machine.end, end: @contents.end }, "TOOLS")
-  var tools = List<Block>(), at = start else return []
+  field =
+    find_field(source, Span { start: @machine.end, end: @contents.end }, "TOOLS") else return []
+  var tools = List<Block>(), at = field.end
   while at < text.size {
     span = Span { start: at + 1, end: text.skip(at + 1, digits) }
     if text[at] is 'T' | 't' and span.whole_number(source) is some(number) {
