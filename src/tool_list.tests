@@ -94,3 +94,14 @@ test "refuses a bad heading" {
 
   expect false
 }
+
+test "two ditto marks don't join two rows" {
+  rows = each(
+    "note,shape,diameter,reach\n2,2,52,\",flat,12,40\n3,3,53,\",flat,8,28\n",
+    "shape,diameter,reach,note\r\n2,2,52,flat,12,40,\"\r\n3,3,53,flat,8,28,\"\r\n",
+  )
+  expect read("machine,VF2\nunits,mm\ntool,length_offset,radius_offset,{rows}") fails Problem {
+    line: 4,
+    message: "a quote isn't closed on this line, and a cell can't have a line break",
+  }
+}
