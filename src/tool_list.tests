@@ -95,6 +95,8 @@ test "refuses a bad heading" {
   expect false
 }
 
+const open_quote = "a quote isn't closed on this line, and a cell can't have a line break"
+
 test "two ditto marks don't join two rows" {
   rows = each(
     "note,shape,diameter,reach\n2,2,52,\",flat,12,40\n3,3,53,\",flat,8,28\n",
@@ -102,6 +104,65 @@ test "two ditto marks don't join two rows" {
   )
   expect read("machine,VF2\nunits,mm\ntool,length_offset,radius_offset,{rows}") fails Problem {
     line: 4,
-    message: "a quote isn't closed on this line, and a cell can't have a line break",
+    message: open_quote,
   }
 }
+
+table Note     | cell: Str                | is_on_one_line: Bool {
+  empty        | ""                       | true
+  plain        | "worn"                   | true
+  quoted       | "\"new, 3/8\"\" shank\"" | true
+  quoted_ditto | "\"\"\"\""               | true
+  ditto        | "\""                     | false
+  left_open    | "\"worn"                 | false
+  with_lf      | "\"worn\na bit\""        | false
+  with_cr      | "\"worn\ra bit\""        | false
+  only_a_break | "\"\r\n\""               | false
+}
+
+test "every line gives its own cutter, or the list is refused at the first row that runs on" (
+  notes: [Note; 3],
+  uses_crlf: Bool,
+) {
+  for column in 0..=6 {
+    var lines: List<Text> = ["machine,VF2", "units,mm", with_cell(headings, column, "note")]
+    var listed = List<Cutter>()
+    for at, note in notes {
+      row = "1{at},2{at},3{at},bull 0.{at}5,4{at},5{at}"
+      lines.push(with_cell(row, column, note.cell))
+      listed.push(only_cutter(row))
+
+      text = lines.join(if uses_crlf { "\r\n" } else { "\n" })
+      if notes[..at + 1].find_where(each => not each.is_on_one_line) is some(first) {
+        expect read(text) fails Problem { line: 4 + first, message: open_quote }
+      } else {
+        expect read(text).cutters.values() == listed
+      }
+    }
+  }
+}
+
+fn with_cell(row: Str, column: Int, cell: Str) -> Text {
+  var cells = row.split(',').list()
+  cells.insert(column, cell)
+  cells.join(",")
+}
+
+test "any cell may be quoted, but none may have a line break, even at its edge" {
+  plain = "machine,VF2,\nunits,mm\n\n,\n{headings},note\n1,1,21,bull 0.5,10,30,worn"
+  rows = plain.lines().map(line => line.split(',').map(cell => "\"{cell}\""))
+  expect read(written(rows)).cutters == read(plain).cutters
+
+  line_break = each("\n", "\r\n", "\r")
+  for row, cells in rows {
+    for column, cell in cells {
+      for at in 1..cell.size {
+        var broken = copy rows
+        broken[row][column].insert(at, line_break)
+        expect read(written(broken)) fails Problem { line: row + 1, message: open_quote }
+      }
+    }
+  }
+}
+
+fn written(rows: [List<Text>]) -> Text { rows.map(cells => cells.join(",")).join("\n") }
