@@ -17,6 +17,8 @@
 11. A file with no M98 or M99 gets the same exit code and output as it did before subprograms were accepted.
 12. In a remapped program, a cutter that I chose for gets the one that I chose, and never another.
 13. Without `--use`, every program gets the same exit code, output and report as it did before there was a `--use`.
+14. A comment with a word between SETUP and MACHINE never labels my program, and is never changed.
+15. A cutter's numbers and sizes all come from one line of its list, and no listed cutter is dropped.
 
 ## Other rules
 - A replacement has exactly the same diameter, so a reground cutter isn't suitable: a path that's cut without G41 or G42 can't make up for any difference.
@@ -63,6 +65,7 @@
 - A program that's labeled for the target is printed or saved to `--out` as it is, and `--in-place` doesn't touch it.
 - Nothing else is checked in such a program. It exits with 0 even if it calls a tool that the target lacks, or an unlabeled program follows it in the file. Choices that make a good command line are neither followed nor warned of.
 - In a list, every cutter has one H and one D, and no two share a T, an H or a D. Sizes have at most 6 decimal places, and a tap's pitch is a length even in inches.
+- A list's lines end with LF or CR LF. A lone CR makes a bad list, and inside quotes it's reported as a line break. No other character counts as one.
 - A machine's name has only letters, digits, -, _ and dots, and the two lists can't have the same one.
 - `--out` can't name an input.
 - A program that's a folder, is missing or can't be opened is a bad input file, with `--in-place` too.

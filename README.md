@@ -25,6 +25,10 @@ A list is a CSV file in UTF-8. Its columns may be in any order, and others are i
     tool,length_offset,radius_offset,shape,diameter,reach
     1,1,21,bull 0.5,12,35
 
+Every row has to be on one line. A line break inside any cell, even an ignored one, makes a bad
+list, so every quote has to be closed on its own line. Write a ditto mark as `""""`, as a
+spreadsheet does.
+
 The units are `mm` or `inch`, and the two lists may differ. A shape is `flat`, `ball`, `face`,
 `reamer`, `bull RADIUS`, `drill ANGLE`, `spot ANGLE`, `chamfer ANGLE`, `tap PITCH`, or `special NAME`
 for anything else, which is matched by its name.

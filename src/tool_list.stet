@@ -83,13 +83,30 @@ fn ToolList.add(edit self, take cutter: Cutter, row: Row) {
 
 // Leaves out the rows that have only empty cells, as a spreadsheet writes its blank lines.
 fn read_rows(text: Str) -> List<Row> {
-  var reader = csv.reader(text, ','), rows = List<Row>()
-  while (reader.next() catch e { fail Problem { line: e.line, message: "{e.kind.message()}" } }) {
-    cells = reader.row.map(cell => Text(cell.trim()))
-    if cells.any(cell => not cell.is_empty()) { rows.push(Row { line: reader.line, cells }) }
+  var rows = List<Row>()
+  for at, line in text.lines() {
+    cells = read_cells(line) catch e { fail Problem { line: at + 1, message: describe(e) } }
+    if cells.any(cell => not cell.is_empty()) { rows.push(Row { line: at + 1, cells }) }
   }
 
   rows
+}
+
+// CSV lets a quoted cell run over line breaks, so two ditto marks would join two rows. That's why
+// its reader is never given one, not even a lone CR.
+fn read_cells(line: Str) -> List<Text> {
+  (before_cr, after_cr) = line.cut('\r')
+  var reader = csv.reader_with_blank_lines(before_cr, ',')
+  _ = reader.next() catch e { fail e.kind }
+  if after_cr is not none { fail csv.ErrorKind.bare_cr }
+  reader.row.map(cell => Text(cell.trim()))
+}
+
+fn describe(mistake: csv.ErrorKind) -> Text {
+  match mistake {
+    :unclosed_quote => "a quote isn't closed on this line, and a cell can't have a line break"
+    else => "{mistake.message()}"
+  }
 }
 
 fn Row.problem(self, message: Str) -> Problem { Problem { line: @line, message } }

@@ -71,6 +71,8 @@ test "refuses a bad cutter, and names its line" {
     ("2,2,2,bull,10,30", "{shape_help}"),
     ("2,2,2,drill 181,10,30", "{shape_help}"),
     ("2,2,2,special,10,30", "{shape_help}"),
+    ("2,2,2,flat,10,1\"", "an unquoted cell contains a quote"),
+    ("2,2,2,flat,10,30\r3,3,3,flat,8,30", "a CR isn't followed by an LF"),
   )
   expect read_cutters("1,1,1,ball,6,20\n\n{row}") fails Problem { line: 6, message }
 }
