@@ -170,6 +170,13 @@ test "refuses a cut on the line of a tool change" {
   }
 }
 
+test "refuses a rapid plunge on the line of a tool change" {
+  expect outcome("T1 M6\nG0 G43 H1 Z5.\nT2 M6 G43 H2 Z-4.\nM30") fails Problem {
+    line: 3,
+    message: "this may move in Z before its M6 is done: give the move a line of its own",
+  }
+}
+
 test "refuses a D beside a drilling cycle, which may be a clearance" {
   (holes, line) = each(("G83 Z-5. R1. Q1. D23", 4), ("G83 Z-5. R1. Q1. F70.\nX9. D23", 5))
   expect outcome("O1\nT3 M6\nG0 G43 H3 Z5.\n{holes}\nG80\nM30\n") fails Problem {
