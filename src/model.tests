@@ -128,8 +128,7 @@ fn Model.take_step(edit self, step: Step) -> Bool {
       @write("T{tool.t} M6 {move.text}", "T{tool.new_t} M6 {move.text}")
       @fetch(tool)
       @loaded = @waiting.take() else return false
-      @is_spindle_known = false  // The control may move first.
-      if not @run(move, is_optional: false) { return false }
+      if not @run(move, is_optional: false, has_m6: true) { return false }
       @is_spindle_known = true
     }
     :length_of(tool) => {
@@ -176,11 +175,12 @@ fn Model.take_step(edit self, step: Step) -> Bool {
 }
 
 // Returns false if the move is unsafe in any state that the control may be in.
-fn Model.run(edit self, move: Move, is_optional: Bool) -> Bool {
+fn Model.run(edit self, move: Move, is_optional: Bool, has_m6: Bool = false) -> Bool {
   before = replace(edit @controls, [])
   for control in before {
     var next = control
     use = next.run(move)
+    if use != :nothing and has_m6 { return false }  // The control may move first.
     if use != :nothing and not @is_own(@length) { return false }
     if use == :cuts and not @is_spindle_known { return false }
     @controls.push_unique(next)

@@ -97,6 +97,7 @@ pub spec fn is_safe(lines: [[Word]], at: Int) -> Bool {
   opaque
   line = lines.get(at) else return false
   (if moves.may_cut(lines[..at], line) { meaning.has_settled_cutter(lines[..at], line) })
+    and (if meaning.changes_tool(line) { not moves.may_move_tip(lines[..at], line) })
     and (if moves.uses_length(lines[..at], line) { is_current(lines[..at + 1], 'H') })
     and (if moves.is_on(lines[..at], line, :radius) { is_current(lines[..at + 1], 'D') })
     and not moves.may_have_clearance(lines[..at], line)

@@ -58,6 +58,7 @@ pub spec fn runs_safely(before: [[Word]], after: [[Word]], from: ToolList, to: T
     and rules.names_own_offsets(after, to)
     and rules.uses_own_offsets(after, to)
     and rules.cuts_after_tool_change(after)
+    and rules.keeps_height_at_tool_changes(after)
 }
 
 pub spec fn keeps_choices(source: [u8], program: [u8], choices: Choices) -> Bool {

@@ -115,6 +115,13 @@ pub spec fn cuts_after_tool_change(lines: [[Word]]) -> Bool {
   }
 }
 
+// No line with an M6 moves in Z, since a control that moves first would still hold the old cutter.
+pub spec fn keeps_height_at_tool_changes(lines: [[Word]]) -> Bool {
+  every at, line in lines {
+    if meaning.changes_tool(line) { not moves.may_move_tip(lines[..at], line) }
+  }
+}
+
 pub spec fn is_own_offset(letter: u8, number: Int?, tool: Int, list: ToolList) -> Bool {
   if number == 0 { return true }
   list.cutters.get(tool) is some(cutter)

@@ -82,6 +82,7 @@ table Palette | lines: Str {
   lengths     | "T1|T2|M6|T1 M6|T2 M6|T3 M6|G43 H1|G43 H2|H3|H0|G43|G49|G0 Z5."
   radii       | "T1|T2|M6|T1 M6|T2 M6|T3 M6|D21|D22|D23|D0|G41|G40|G42 X1."
   moves       | "T1 M6|T2 M6|G43 H1|G49|D21|G0|/G0|G1|G81|G80|/G80|G90|G91|G28 Z0|X1.|T1 M6 X1."
+  heights     | "G0|G90|G91|/G90|/G91|T1 M6|T2 M6 Z5.|T2 M6 G28 Z0|T1 M6 G53 Z0"
 }
 
 // A line that should be refused is tried and then left out, so that files grow long.

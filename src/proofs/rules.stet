@@ -166,6 +166,7 @@ proof fn keeps_mode(before: [[Word]], after: [[Word]], end: Int, mode: moves.Mod
 proof fn keeps_moves(before: [[Word]], after: [[Word]], at: Int) {
   require keeps_tuning(before, after), 0 <= at < before.size
   claim moves.may_cut(after[..at], after[at]) == moves.may_cut(before[..at], before[at])
+  claim moves.may_move_tip(after[..at], after[at]) == moves.may_move_tip(before[..at], before[at])
   claim moves.uses_length(after[..at], after[at]) == moves.uses_length(before[..at], before[at])
   claim moves.is_on(after[..at], after[at], :radius)
     == moves.is_on(before[..at], before[at], :radius)
@@ -213,6 +214,7 @@ pub proof fn stays_safe(
     keeps_tuning(before, after)
   require every at in 0..before.size { modes.is_safe(before, at) }
   claim uses_own_offsets(after, to) and cuts_after_tool_change(after)
+  claim keeps_height_at_tool_changes(after)
   claim has_no_clearances(before)
 
   prove every at, line in after {
@@ -221,6 +223,7 @@ pub proof fn stays_safe(
         is_last_offset_own('D', after[..at + 1], to)
       })
       and (if moves.may_cut(after[..at], line) { meaning.has_settled_cutter(after[..at], line) })
+      and (if meaning.changes_tool(line) { not moves.may_move_tip(after[..at], line) })
   } by {
     keeps_moves(before, after, at)
     line_stays_safe(before, after, matches, from, to, at)
