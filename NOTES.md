@@ -19,6 +19,7 @@
 13. Without `--use`, every program gets the same exit code, output and report as it did before there was a `--use`.
 14. A comment with a word between SETUP and MACHINE never labels my program, and is never changed.
 15. A cutter's numbers and sizes all come from one line of its list, and no listed cutter is dropped.
+16. In a remapped program, no line with an M6 cuts or moves in Z.
 
 ## Other rules
 - A replacement has exactly the same diameter, so a reground cutter isn't suitable: a path that's cut without G41 or G42 can't make up for any difference.
@@ -41,7 +42,7 @@
 - A cut is a line with a drilling cycle's code, or with a coordinate or an L while a cycle or a feed may be on. The X of a G4 isn't one, unless its line also has G1, G2 or G3, as `G1 G4 X1.` does. Nor is a line with G28, G30, G52 or G53, unless it has its own G1, G2 or G3, or a cycle is still on.
 - So a G53 move with G1 left on isn't a cut. Some controls do feed there, but to a point on the machine that no offset changes.
 - Before its first M6, a program may move in rapid, even in Z, and go home. A line that may cut is refused, which includes a move with no G0 before it.
-- A line with an M6 can't be a cut, since a control that moves first would make it with the cutter from before. It may move in rapid, or go home if no drilling cycle is on.
+- A line with an M6 can't be a cut or a move in Z, since a control that moves first would make it with the cutter from before. One that's both is refused as a move in Z.
 - A cutter may cut with no length offset on, after G49 or with no G43. That's only right if the work offset is set for that cutter on the new machine.
 - A feed after `T0 M6` is allowed, since the spindle is then empty on both machines.
 - A program is taken to begin with no offset or cycle on, but perhaps in G1 and G90. Only G0 ends a feed, and a G0, G80 or G91 on a line that begins with / only counts for that line.

@@ -66,9 +66,12 @@ case, and leading zeros don't count. The other cutters are matched as usual, fro
 | Marks | `(comments)`, `%` on its own line, `;` at a line's end, and `/` at its start |
 
 Anything else is refused with its line number, including macros, M97 and G10. So is a cut
-before the first tool change or on a line with an M6, a cut or a move in Z with an offset that's
-still in force from an earlier cutter, a D other than 0 while a drilling cycle may be on, and a file
-with no code or with two main programs.
+before the first tool change, a cut or a move in Z with an offset that's still in force from an
+earlier cutter, a D other than 0 while a drilling cycle may be on, and a file with no code or with
+two main programs.
+
+A line with an M6 can't cut or move in Z, up or down, since some controls move first. G52, G53, and
+G28 or G30 with `G91 Z0`, aren't moves in Z. Those, and rapid moves with no Z, may share the line.
 
 A program has to have an end, or it may have been cut short. That's an M2 or M30 on a line that
 doesn't begin with `/`, or a `%` line after the code. A copy that stops inside `M29`, just after the
@@ -138,8 +141,9 @@ runs, on every call and every repeat.
 - Every H and D is 0 or belongs to the cutter that's loaded at its line, in both programs.
 - So does an offset that's left on from an earlier line: the radius at every line, and the length at
   every cut or move in Z. A cut with no offset on is allowed.
-- No cut comes before the first tool change or shares a line with one. A rapid move may, and so may
-  a G53 move with G1 left on. NOTES.md says just what counts as a cut or a move in Z.
+- No cut comes before the first tool change, though a rapid move may, even in Z.
+- No line with an M6 cuts or moves in Z. A G53 move with G1 left on is neither. NOTES.md says just
+  what counts as a cut or a move in Z.
 - The main program has no M99, and has an end on or after its last line of code. If subprograms
   follow, that's an M2 or M30.
 - Every call is to just one subprogram, which is in the new file. Calls nest four deep at most, and

@@ -13,6 +13,7 @@ import ./spindle { Spindle }
 type Owner = unknown | nobody | tool(Int)
 
 pub table Refusal | message: Str {
+  z_beside_m6     | "this may move in Z before its M6 is done: give the move a line of its own"
   cut_beside_m6   | "this may cut before its M6 has changed the cutter: give the M6 a line of its own"
   no_cutter       | "this may cut before a cutter is loaded: give a T and M6 first, or G0"
   clearance       | "a D in a drilling cycle may be a clearance: take it out, or give G80 first"
@@ -104,7 +105,7 @@ pub spec fn is_safe(lines: [[Word]], at: Int) -> Bool {
 }
 
 // Fails if the block would use an offset that doesn't belong to the loaded cutter, would cut with
-// whatever was in the spindle before, or has a D that may not be an offset.
+// whatever was in the spindle before, moves in Z beside an M6, or has a D that may be a clearance.
 pub fn Modes.run(edit self, block: Block) {
   claim if succeeds {
     (old self).refusal(block) is none and self == (old self).after(block)
@@ -140,6 +141,7 @@ pub fn Modes.after(self, block: Block) -> Modes {
 pub fn Modes.refusal(self, block: Block) -> Refusal? {
   next = @after(block)
   motion = @motion.during(block)
+  if block.changes_tool and motion.moves_tip_in_z(block) { return :z_beside_m6 }
   if block.changes_tool and motion.cuts(block) { return :cut_beside_m6 }
   if not next.has_changed_tool and motion.cuts(block) { return :no_cutter }
   if motion.may_drill and block.radius_offset is some(call) and call.number != 0 {

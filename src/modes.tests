@@ -107,6 +107,21 @@ test "refuses a cut beside an M6" {
   }
 }
 
+test "refuses a move in Z beside an M6, up or down, whatever is loaded" {
+  (lines, line) = each(
+    ("G0 Z100. T1 M6", 1),
+    ("G1 Z-5. F100. T1 M6", 1),
+    ("T1 M6|G0 G43 H1 Z5.|T1 M6 Z50.", 3),
+    ("T0 M6|G91 G0 Z0 T0 M6", 2),
+    ("T1|G28 Z0 M6", 2),
+    ("G91 G30 Z1. T1 M6", 1),
+  )
+  expect run_from_start(lines) fails Problem {
+    line,
+    message: "this may move in Z before its M6 is done: give the move a line of its own",
+  }
+}
+
 test "refuses a D wherever a drilling cycle may be on" {
   (lines, line) =
     each(("G80 G81 D21", 2), ("/G81|D21", 3), ("G81|/G80|D21", 4), ("G81|T2 M6 D22", 3))

@@ -161,7 +161,7 @@ test "refuses an offset that's left over from another cutter" {
 
 test "refuses a cut on the line of a tool change" {
   (source, line) = each(
-    ("G1 Z-5. F100. T1 M6\nM30\n", 1),
+    ("G1 Y-5. F100. T1 M6\nM30\n", 1),
     ("O1\nT1 M6\nG0 G43 H1 Z5.\nG1 Z-5. F100.\nG49\nX9. T2 M6\nM30\n", 6),
   )
   expect outcome(source) fails Problem {
