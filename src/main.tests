@@ -249,6 +249,19 @@ test "a program for the target is left alone, with no warning of a choice" with 
   })
 }
 
+test "a choice that comes after the program was remapped gets a warning" with scenarios {
+  with_program(old_program, () => {
+    expect run_command("{command} --in-place").exit_code == 0
+    expect run_command("{command} --in-place --use T1=T14") == CommandResult {
+      stderr: "toolremap: die.nc is already labeled for NEW, so it's unchanged\n"
+        + "toolremap: warning: the program is already labeled for NEW, "
+        + "so --use T1=T14 was ignored\n",
+    }
+
+    expect read_file("die.nc") == new_program
+  })
+}
+
 test "a comment's warning names the chosen cutter" with scenarios {
   with_program("{old_body}M30 (T1)\n", () => {
     expect run_command("{command} --use T1=T14").stderr
