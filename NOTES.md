@@ -64,7 +64,7 @@
 - A comment names a tool by T or TOOL and its number, with no letter just before. An alloy's temper, as in 6061-T6, isn't a tool.
 - One setup comment labels the whole file, even from inside a subprogram. A new one goes after the main program's O line, or else after the opening %, or else at the top.
 - A program that's labeled for the target is printed or saved to `--out` as it is, and `--in-place` doesn't touch it.
-- Nothing else is checked in such a program. It exits with 0 even if it calls a tool that the target lacks, or an unlabeled program follows it in the file. Choices that make a good command line are neither followed nor warned of.
+- Nothing else is checked in such a program. It exits with 0 even if it calls a tool that the target lacks, or an unlabeled program follows it in the file. Choices that make a good command line aren't followed, and each gets a warning, even if the program already has that cutter.
 - In a list, every cutter has one H and one D, and no two share a T, an H or a D. Sizes have at most 6 decimal places, and a tap's pitch is a length even in inches.
 - A list's lines end with LF or CR LF. A lone CR makes a bad list, and inside quotes it's reported as a line break. No other character counts as one.
 - A machine's name has only letters, digits, -, _ and dots, and the two lists can't have the same one.

@@ -51,6 +51,8 @@ case, and leading zeros don't count. The other cutters are matched as usual, fro
   another with no replacement.
 - **One command line can serve a folder of programs.** A choice for a cutter that a program doesn't
   need has no effect, apart from a warning when it's remapped.
+- **A choice can't change a program that's already labeled for the target.** It's left alone, with a
+  warning for each choice. To choose again, start from the original program.
 - **Some choices are a bad command line,** whatever the program holds: any other form, T0, a tool
   that isn't in its list, and a second choice for the same cutter.
 

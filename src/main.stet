@@ -89,8 +89,10 @@ fn run(options: Options) {
   }
 
   match outcome {
-    :already_labeled =>
+    :already_labeled => {
       tell("{options.program.text()} is already labeled for {to.machine}, so it's unchanged")
+      for warning in report.late_choices(to.machine, choices) { tell(warning) }
+    }
     :remapped(remapped) => {
       io.print_error(report.matches(from.machine, to.machine, remapped.matches))
       for mention in remapped.stale_mentions {

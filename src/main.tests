@@ -240,11 +240,16 @@ test "a choice that isn't needed only gets a warning, whatever it names" with sc
   })
 }
 
-test "a program for the target is left alone, with no warning of a choice" with scenarios {
+test "a program for the target is left alone, with a warning of each choice" with scenarios {
+  warning = "toolremap: warning: the program is already labeled for NEW"
   with_program(new_program, () => {
-    expect run_command("{command} --use T1=T14 --use T2=T3 --use T4=T2") == CommandResult {
+    write_file("old.csv", "{old_csv}\n10,10,30,flat,10,30")
+    expect run_command("{command} --use T10=T2 --use t02=t3 --use T1=T14") == CommandResult {
       stdout: new_program,
-      stderr: "toolremap: die.nc is already labeled for NEW, so it's unchanged\n",
+      stderr: "toolremap: die.nc is already labeled for NEW, so it's unchanged\n"
+        + "{warning}, so --use T1=T14 was ignored\n"
+        + "{warning}, so --use T2=T3 was ignored\n"
+        + "{warning}, so --use T10=T2 was ignored\n",
     }
   })
 }

@@ -65,6 +65,13 @@ pub fn ignored_choices(choices: Choices, pairs: [Match]) -> List<Text> {
   })
 }
 
+pub fn late_choices(machine: Str, choices: Choices) -> List<Text> {
+  choices.entry_list().sorted_by(entry => entry.key).map(entry => {
+    "warning: the program is already labeled for {machine}, "
+      + "so {option(entry.key, entry.value)} was ignored"
+  })
+}
+
 pub fn stale_mention(mention: StaleMention) -> Problem {
   Problem {
     line: mention.line,
