@@ -60,6 +60,15 @@ test "warns of an old number in a call that's commented out, or after a dash" wi
   })
 }
 
+test "with --in-place, a warning names its comment's new line" with scenarios {
+  with_program("O1\n(T1 ROUGHER)\n(T2 FINISHER)\nT1 M6\nT2 M6\nM30\n", () => {
+    expect run_command("{command} --in-place").stderr
+      == matches_table
+        + "toolremap: die.nc:3: warning: a comment still says T1, which is now T2\n"
+        + "toolremap: die.nc:4: warning: a comment still says T2, which is now T1\n"
+  })
+}
+
 test "missing cutters are all named, and nothing is printed" with scenarios {
   with_program("T1 M6\nT4 M6\nT5 M6\nT6 M6\nM30\n", () => {
     expect run_command(command) == CommandResult {
