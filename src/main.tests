@@ -69,6 +69,30 @@ test "with --in-place, a warning names its comment's new line" with scenarios {
   })
 }
 
+test "every warning names a line that has its comment, in the file as it's left" with scenarios {
+  top = each(
+    "",
+    "\u{feff}(T1)|",
+    "(T1)|% (T1)||(T1)|",
+    "%|(T1)|(T1) O1 (T1)|",
+    "(T1)|O1|(T1) (SETUP MACHINE=OLD) (T1)|",
+  )
+  newline = each("\n", "\r\n", "\r")
+  with_program("{top}(T1) T1 M6|M30 (T1)".replace("|", newline), () => {
+    for option in ["", "--out new.nc", "--in-place"] {
+      ran = run_command("{command} {option}")
+      program = read_file("die.nc") else panic("the program is still there")
+      var expected = ""
+      for at, line in program.replace(newline, "\n").lines() {
+        warning = "toolremap: die.nc:{at + 1}: warning: a comment still says T1, which is now T2\n"
+        expected += warning.repeat(line.count("(T1)"))
+      }
+
+      expect ran.stderr == "{matches_table.lines()[..2].join("\n")}\n{expected}"
+    }
+  })
+}
+
 test "missing cutters are all named, and nothing is printed" with scenarios {
   with_program("T1 M6\nT4 M6\nT5 M6\nT6 M6\nM30\n", () => {
     expect run_command(command) == CommandResult {
