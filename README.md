@@ -86,7 +86,8 @@ The setup comment labels a program with its machine, and may end with a list of 
 Those two fields are rewritten, and a program with no label gets one. A program that's labeled for
 the target machine is left alone, and one that's labeled for a third machine is refused. Other
 comments never change, but there's a warning for each that names one of the program's tools by its
-old number, as `T1` or `TOOL 1`.
+old number, as `T1` or `TOOL 1`. It names the comment's line in the input, or with `--in-place`, its
+new line.
 
 There can be no letter, and nothing outside ASCII, between SETUP and the first MACHINE field. So
 `(SETUP 2: MACHINE=VF2)` is a label, but `(SETUP OP1 MACHINE=VF2)` is an ordinary comment.

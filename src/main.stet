@@ -96,7 +96,7 @@ fn run(options: Options) {
     :remapped(remapped) => {
       io.print_error(report.matches(from.machine, to.machine, remapped.matches))
       for mention in remapped.stale_mentions {
-        tell(locate(options.program, report.stale_mention(mention)))
+        tell(locate(options.program, report.stale_mention(mention, options.in_place)))
       }
 
       for warning in report.ignored_choices(choices, remapped.matches) { tell(warning) }

@@ -4,7 +4,7 @@ import ./edits { Edit }
 import ./matching { Match }
 import ./tokens { Span, blanks, digits }
 
-pub data StaleMention { line: Int, old_tool: Int, new_tool: Int }
+pub data StaleMention { old_line: Int, new_line: Int, old_tool: Int, new_tool: Int }
 
 const marks_after_tool = ascii_set(" \t#-:=")
 
@@ -14,14 +14,20 @@ pub fn find_stale(source: [u8], matches: Map<Int, Match>, changes: [Edit]) -> Li
     for at in change.span.start..change.span.end { rewritten.add(at) }
   }
 
+  // Only a new label adds a line.
+  new_label = changes.first_where(change => change.text.find_in(tokens.line_endings) is not none)
+
   var stale = List<StaleMention>(), comments = tokens.Comments {}
   while comments.next(source) is some(contents) {
+    old_line = comments.line
+    has_moved = new_label is some(label) and label.span.start < contents.start
+    new_line = if has_moved { old_line + 1 } else { old_line }
     for at in contents.start..contents.end {
       number = tool_digits(source, at) else continue
       old_tool = number.whole_number(source) else continue
       pair = matches.get(old_tool) else continue
       if pair.to.tool != old_tool and not rewritten.has(number.start) {
-        stale.push(StaleMention { line: comments.line, old_tool, new_tool: pair.to.tool })
+        stale.push(StaleMention { old_line, new_line, old_tool, new_tool: pair.to.tool })
       }
     }
   }

@@ -15,7 +15,7 @@ test "a tool is found however it's spelled, and whatever isn't a letter comes be
   if mark.is_letter() or mark == ')' { return }
   for name in ["T1", "t01", "T 1", "T1M6", "TOOL1", "Tool 1", "TOOL #1", "TOOL - 1", "TOOL: 1"] {
     expect stale_in("{before}{Char(mark)}{name}")
-      == [StaleMention { line: 1, old_tool: 1, new_tool: 2 }]
+      == [StaleMention { old_line: 1, new_line: 2, old_tool: 1, new_tool: 2 }]
   }
 }
 

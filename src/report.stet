@@ -72,9 +72,9 @@ pub fn late_choices(machine: Str, choices: Choices) -> List<Text> {
   })
 }
 
-pub fn stale_mention(mention: StaleMention) -> Problem {
+pub fn stale_mention(mention: StaleMention, is_in_place: Bool) -> Problem {
   Problem {
-    line: mention.line,
+    line: if is_in_place { mention.new_line } else { mention.old_line },
     message: "warning: a comment still says T{mention.old_tool}, which is now T{mention.new_tool}",
   }
 }
