@@ -34,3 +34,8 @@ choices=$(awk 'BEGIN { for (t = 1000; t >= 1; t--) print "--use T" t + 7 "=T" t 
 "$PROGRAM" $choices die.nc --from new.csv --to old.csv --in-place 2> report
 write_program OLD 0 | cmp - die.nc
 test "$(grep -c ' (chosen)$' report)" = 1000
+
+# Now those choices come too late.
+"$PROGRAM" $choices die.nc --from new.csv --to old.csv --in-place 2> report
+write_program OLD 0 | cmp - die.nc
+test "$(grep -c ' was ignored$' report)" = 1000
