@@ -1,7 +1,7 @@
 # Notes
 
 ## Open questions
-- **Should `--use` be able to force a cutter that doesn't suit,** such as a reground one? The ticket says that T2 becomes T9, but doesn't lift rules 2 and 4. So a choice with another shape or diameter, or less reach, is refused, and so is one cutter for two that the program needs.
+None.
 
 ## Rules that must always hold
 1. My coordinates, feeds and speeds never change. Nor does anything else but tool numbers, offset numbers and the setup comment.
@@ -14,16 +14,17 @@
 8. A program with no end is never remapped.
 9. Every time a subprogram's line runs, on every call and every repeat, its offsets belong to the cutter that's then in the spindle.
 10. A remapped program never calls code that wasn't remapped with it.
-11. A file with no M98 or M99 gets the same exit code and output as it did before subprograms were accepted.
+11. A file with no M98 or M99 gets the same exit code and output as it did before subprograms were accepted, except where rules 14 to 16 change them.
 12. In a remapped program, a cutter that I chose for gets the one that I chose, and never another.
-13. Without `--use`, every program gets the same exit code, output and report as it did before there was a `--use`.
+13. Without `--use`, every program gets the same exit code, output and report as it did before there was a `--use`, except where rules 14 to 16 change them, and for the lines that warnings name with `--in-place`.
 14. A comment with a word between SETUP and MACHINE never labels my program, and is never changed.
-15. A cutter's numbers and sizes all come from one line of its list, and no listed cutter is dropped.
+15. A cutter's numbers and sizes all come from one line of its list, and no listed cutter is dropped. No cell may have a line break.
 16. In a remapped program, no line with an M6 cuts or moves in Z.
 
 ## Other rules
 - A replacement has exactly the same diameter, so a reground cutter isn't suitable: a path that's cut without G41 or G42 can't make up for any difference.
 - One cutter never stands in for two, even if they're alike. They're usually a rougher and a finisher, with their own wear offsets.
+- `--use` never forces a cutter that doesn't suit, or makes two cutters one.
 - The cutters that I chose for are matched first, and the others share what's left. If that leaves one with no replacement, the program is refused.
 - Cutters are matched from the shortest reach up. Ties go to the lower tool number, on both machines.
 - A cutter that only waits, or is only in the setup comment's list, still needs a replacement, so a choice for it counts.
@@ -57,11 +58,12 @@
 - A subprogram is refused at its O line if it never runs or its number was used before, and at its last line of code if it has no M99.
 - If a subprogram's line is refused as it runs, the message ends with the calls that led there, nearest first.
 - Letters, shapes, headings and machine names may be in either case. Lines may end with LF, CR LF or CR, and comments may be in any encoding that extends ASCII.
+- Only ASCII letters count as letters, or match in either case. So `special FRÄSER` isn't `special Fräser`, and `(QUALITÄT 2)` names T2.
 - A MACHINE field is MACHINE followed by = or a colon. A setup comment is any that begins with SETUP, and has no letter and nothing outside ASCII from there to its first MACHINE field. A program with two setup comments, or with two MACHINE fields in one, is refused.
 - The name in a label runs to a blank, a comma, a colon or a semicolon, so VF2#2 and VF2/VF3 aren't VF2. The end of a name, as in BIG-MACHINE, is never taken for a field.
 - What follows that name is a note, so `MACHINE=DMU50 EVO` is a label for DMU50, and `MACHINE=VF2,VF3` is one for VF2.
 - A program with no setup comment is refused at the first comment that has the target's name, with no letter or digit just before or after it, or has MACHINE and then = or a colon, with or without blanks between. Only ASCII letters and digits count, since a comment's encoding isn't known. Where there's a setup comment, it alone decides.
-- A comment names a tool by T or TOOL and its number, with no letter just before. An alloy's temper, as in 6061-T6, isn't a tool.
+- A comment names a tool by T or TOOL and its number, with no letter just before. An alloy's temper isn't a tool, but it's only recognized after four digits and a hyphen, as in 6061-T6. So A356-T6 and 6061 T6 name a tool, and so does a T after a line's or a program's number, as in N1000-T6.
 - One setup comment labels the whole file, even from inside a subprogram. A new one goes after the main program's O line, or else after the opening %, or else at the top.
 - A program that's labeled for the target is printed or saved to `--out` as it is, and `--in-place` doesn't touch it.
 - Nothing else is checked in such a program. It exits with 0 even if it calls a tool that the target lacks, or an unlabeled program follows it in the file. Choices that make a good command line aren't followed, and each gets a warning, even if the program already has that cutter.

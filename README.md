@@ -156,6 +156,8 @@ runs, on every call and every repeat.
 **Also proved:**
 - A program is left alone if it's labeled for the target, and only then. None of the rules above is
   checked in it.
+- A comment with a word between SETUP and its first MACHINE field is never taken for the label, and
+  is never changed.
 - A program isn't remapped if it's labeled for a third machine, or has no code.
 - If a comment names the target or has a MACHINE field, the program is only remapped when it's
   labeled for the `--from` machine.
@@ -180,7 +182,8 @@ labels.stet.
 - That good programs are accepted, that a match is found whenever there is one, and that it's the
   shortest where there's no choice.
 - That a choice which a program doesn't need has no effect.
-- Reading the command line and the tool lists, which includes turning inches into millimeters.
+- Reading the command line and the tool lists. That includes turning inches into millimeters, taking
+  each cutter from just one line, and dropping none.
 - The report of matches, the warnings, the messages and the exit codes.
 - Inside the setup comment, that its list of tools gets the right numbers and its other words stay,
   and where a new one goes.

@@ -1,4 +1,8 @@
 # Reviews
+Each review describes the program as it was then. None of the four bugs below is still open: the
+warnings' lines are fixed, and the owner has kept the other three as rules, which are in NOTES.md.
+Four of the gaps are closed too: a note taken for the label, a late choice, ditto marks, and a
+plunge beside M6.
 
 ## 2027-01-07, at b5dcaa0
 Two small bugs, both in the warnings about comments. None was found in a program that's written.
