@@ -1,16 +1,9 @@
 #!/bin/sh
 # Remaps a program of two million lines, the size of a die's finishing passes, between two machines
 # with 1,000 alike cutters each.
-set -eu
+. "$(dirname "$0")/helpers.sh"
 
 # The second argument is added to each tool's number.
-write_list() {
-  awk -v name="$1" -v shift="$2" 'BEGIN {
-    print "machine," name "\nunits,mm\ntool,length_offset,radius_offset,shape,diameter,reach"
-    for (t = 1; t <= 1000; t++) print t + shift "," t + shift "," t + shift + 2000 ",ball,6," t
-  }'
-}
-
 write_program() {
   awk -v name="$1" -v shift="$2" 'BEGIN {
     print "%\nO1\n(SETUP MACHINE=" name ")\nT" 1 + shift
@@ -23,8 +16,8 @@ write_program() {
   }'
 }
 
-write_list OLD 0 > old.csv
-write_list NEW 7 > new.csv
+write_alike_list OLD 1000 0
+write_alike_list NEW 1000 7
 write_program OLD 0 > die.nc
 "$PROGRAM" die.nc --from old.csv --to new.csv --in-place 2> report
 write_program NEW 7 | cmp - die.nc

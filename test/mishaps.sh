@@ -1,25 +1,8 @@
 #!/bin/sh
 # Tries a false label, ditto marks, a plunge beside M6 and two warnings, from the VF2 to the DMU50.
-# A | is a line break.
-set -eu
-cp "$(dirname "$0")"/../example/vf2.csv .
+. "$(dirname "$0")/helpers.sh"
 
-write_list() {
-  printf "machine,DMU50|units,mm|tool,length_offset,radius_offset,$1|" | tr '|' '\n' > dmu50.csv
-}
-
-# Takes the program, the exit code, the output, some of the message, and the options.
-check() {
-  printf %s "$1" | tr '|' '\n' > die.nc
-  expected_code=$2 output=$3 message=$4 code=0
-  shift 4
-  "$PROGRAM" die.nc --from vf2.csv --to dmu50.csv "$@" > out.nc 2> err || code=$?
-  test "$code" = "$expected_code"
-  printf %s "$output" | tr '|' '\n' | diff - out.nc
-  grep -qF -- "$message" err
-}
-
-write_list 'shape,diameter,reach|3,3,53,flat,8,28|7,7,57,bull 0.5,12,40|9,9,59,flat,8,50
+write_list DMU50 mm 'shape,diameter,reach|3,3,53,flat,8,28|7,7,57,bull 0.5,12,40|9,9,59,flat,8,50
 14,14,64,drill 118,6.8,45'
 check 'O2041|(SETUP FOR DMU50, OLD MACHINE: VF2)|T3 M6|M30|' 1 '' 'die.nc:2: this comment may say'
 check '(SETUP BACKUP_MACHINE=DMU50)|T3 M6|M30|' 1 '' 'die.nc:1: this comment may say'
@@ -31,14 +14,14 @@ check "$labeled" 0 "$labeled" \
 check 'O1|(T1 ROUGHER)|(T2 FINISHER)|T1 M6|T2 M6|M30|' 0 '' \
   'die.nc:4: warning: a comment still says T2, which is now T3' --in-place
 
-write_list 'note,shape,diameter,reach|2,2,52,",flat,12,40|3,3,53,",flat,8,28'
+write_list DMU50 mm 'note,shape,diameter,reach|2,2,52,",flat,12,40|3,3,53,",flat,8,28'
 check 'T2 M6|M30|' 2 '' 'dmu50.csv:4: a quote'
-write_list 'shape,diameter,reach,note\r|9,9,59,flat,8,50,carbide\r
+write_list DMU50 mm 'shape,diameter,reach,note\r|9,9,59,flat,8,50,carbide\r
 2,2,52,flat,12,40,"\r|3,3,53,flat,8,28,"\r'
 check 'T2 M6|M30|' 2 '' 'dmu50.csv:5: a quote'
 
 # This only comes close to each refusal.
-write_list 'shape,diameter,reach,note|3,3,53,flat,8,28,"new, 3/8"" shank"
+write_list DMU50 mm 'shape,diameter,reach,note|3,3,53,flat,8,28,"new, 3/8"" shank"
 7,7,57,"bull 0.5",12,40,""""|14,14,64,drill 118,6.8,45,""""'
 before='(SETUP ON VF2, NEXT MACHINE: DMU50)|(SETUP 2: MACHINE=VF2)
 T1 M6 G0 X0. Y0.|G43 H1 Z5.|T2 M6 G91 G28 Z0|G90 G43 H2 Z5.|T3 M6 G53 Z0.|M30|'

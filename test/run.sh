@@ -1,7 +1,6 @@
 #!/bin/sh
-# Runs the built program, $PROGRAM, on the example. It starts in an empty folder.
-set -eu
-cp "$(dirname "$0")"/../example/* .
+# Runs the built command on the example.
+. "$(dirname "$0")/helpers.sh"
 
 "$PROGRAM" die.nc --from vf2.csv --to dmu50.csv > out.nc
 sed -e 's/T03/T14/; s/H03/H14/' -e 's/T02/T03/; s/H02/H03/; s/D22/D53/' \

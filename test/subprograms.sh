@@ -1,14 +1,11 @@
 #!/bin/sh
 # Remaps the files with subprograms that are the most work, between two machines with 100 cutters.
-set -eu
+. "$(dirname "$0")/helpers.sh"
 
-# In each of these, the second argument is added to every tool's number.
-write_list() {
-  awk -v name="$1" -v shift="$2" 'BEGIN {
-    print "machine," name "\nunits,mm\ntool,length_offset,radius_offset,shape,diameter,reach"
-    for (t = 1; t <= 100; t++) print t + shift "," t + shift "," t + shift + 200 ",ball,6," t
-  }'
-}
+write_alike_list OLD 100 0
+write_alike_list NEW 100 7
+
+# Each of these takes the machine, and what's added to every tool's number.
 
 # Four levels of a hundred calls, each with L9999. Each level chooses another of the four cutters
 # that a control holds, so the last subprogram begins in a hundred million different states.
@@ -18,7 +15,7 @@ write_nested() {
     for (level = 0; level < 4; level++) {
       if (level > 0) print "O" level
       for (t = 1 + shift; t <= 100 + shift; t++) {
-        print "T" t (level == 0 ? " M6 H" t : level == 1 ? " M6 D" t + 200 : level == 2 ? " M6" : "")
+        print "T" t (level == 0 ? " M6 H" t : level == 1 ? " M6 D" t + 2000 : level == 2 ? " M6" : "")
         print "M98 P" level + 1 " L9999"
       }
       print (level == 0 ? "M30" : "M99")
@@ -31,15 +28,12 @@ write_nested() {
 write_long() {
   awk -v name="$1" -v shift="$2" 'BEGIN {
     print "%\nO1\n(SETUP MACHINE=" name ")"
-    for (t = 1 + shift; t <= 100 + shift; t++) print "T" t " M6\nG0 G43 H" t " D" t + 200 "\nM98 P2 L5"
+    for (t = 1 + shift; t <= 100 + shift; t++) print "T" t " M6\nG0 G43 H" t " D" t + 2000 "\nM98 P2 L5"
     print "M30\nO2\nG41"
     for (i = 0; i < 2000000; i++) print "G1 X" i ".125 Y-7.5 Z-0.032 F1200."
     print "G40\nM99\n%"
   }'
 }
-
-write_list OLD 0 > old.csv
-write_list NEW 7 > new.csv
 
 write_nested OLD 0 > nested.nc
 timeout 1 "$PROGRAM" nested.nc --from old.csv --to new.csv > out.nc 2> report
