@@ -1,12 +1,13 @@
 import ./problem { Problem }
 import ./samples { blocks_of }
 
-// Runs the lines, which are separated by |, after T1 has cut with both of its offsets.
-fn run_after_first_tool(lines: Str) {
+fn run_from_start(lines: Str) {
   var modes = Modes {}
-  source = "T1 M6\nG43 H1 Z5.\nG41 D21 G1 X1.\n{lines.replace("|", "\n")}"
-  for block in blocks_of(source) { modes.run(block) }
+  for block in blocks_of(lines) { modes.run(block) }
 }
+
+// T1 first cuts with both of its offsets.
+fn run_after_first_tool(lines: Str) { run_from_start("T1 M6|G43 H1 Z5.|G41 D21 G1 X1.|{lines}") }
 
 test "accepts the usual ways to change tools" {
   run_after_first_tool(
@@ -69,13 +70,7 @@ test "refuses another cutter's radius" {
 }
 
 test "refuses an offset that's left from an earlier program" {
-  var modes = Modes {}
-  expect modes.run(blocks_of(each("T1 M6 G43", "T1 M6 G41"))[0]) fails Problem { line: 1, .. }
-}
-
-fn run_from_start(lines: Str) {
-  var modes = Modes {}
-  for block in blocks_of(lines.replace("|", "\n")) { modes.run(block) }
+  expect run_from_start(each("T1 M6 G43", "T1 M6 G41")) fails Problem { line: 1, .. }
 }
 
 test "refuses a cut with whatever was left in the spindle" {

@@ -1,23 +1,19 @@
 import ./matching { MissingCutters }
 import ./problem { Problem }
-import ./samples { new_mill, old_mill }
+import ./samples { new_mill, old_mill, remapped }
 
-fn outcome(source: [u8]) -> Outcome { remap(source, old_mill(), new_mill()) }
-
-fn remapped(source: [u8]) -> List<u8> {
-  :remapped(done) = outcome(source) else panic("the program was left alone")
-  done.program
-}
+// A | stands for a line break.
+fn outcome(lines: [u8]) -> Outcome { remap(lines.replace("|", "\n"), old_mill(), new_mill()) }
 
 // The ways that a program can begin.
 table Heading       | text: Str {
   bare              | ""
-  mark              | "%\n"
-  number            | "O7\n"
-  both              | "%\nO7 (DIE)\n"
-  after_notes       | "(DIE)\n%\n(OP 1)\n\no7\n"
-  after_empty_block | "%\n;\nO7;\n"
-  on_numbered_line  | "%\nN1 O7\n"
+  mark              | "%|"
+  number            | "O7|"
+  both              | "%|O7 (DIE)|"
+  after_notes       | "(DIE)|%|(OP 1)||o7|"
+  after_empty_block | "%|;|O7;|"
+  on_numbered_line  | "%|N1 O7|"
 }
 
 test "rewrites the machine and the tools, and keeps the rest of the setup comment" {
@@ -28,39 +24,39 @@ test "rewrites the machine and the tools, and keeps the rest of the setup commen
     ("(SETUP MACHINE=OLD;VISE)", "(SETUP MACHINE=NEW;VISE)"),
     ("O7 (DIE) (SETUP #2, MACHINE:OLD)", "O7 (DIE) (SETUP #2, MACHINE:NEW)"),
   )
-  expect remapped("{before}\nT1 M6 H1\nM30") == "{after}\nT2 M6 H32\nM30".bytes
+  expect remapped("{before}|T1 M6 H1|M30") == "{after}|T2 M6 H32|M30"
 }
 
 test "a tool in the setup comment isn't waiting" {
-  expect outcome("(SETUP MACHINE=OLD TOOLS=T1)\nM6\nM30") fails Problem { line: 2, .. }
-  expect remapped("T1\n(SETUP MACHINE=OLD TOOLS=T2)\nM6 H1\nM30")
-    == "T2\n(SETUP MACHINE=NEW TOOLS=T1)\nM6 H32\nM30".bytes
+  expect outcome("(SETUP MACHINE=OLD TOOLS=T1)|M6|M30") fails Problem { line: 2, .. }
+  expect remapped("T1|(SETUP MACHINE=OLD TOOLS=T2)|M6 H1|M30")
+    == "T2|(SETUP MACHINE=NEW TOOLS=T1)|M6 H32|M30"
 }
 
 test "a tool in the setup comment needs a replacement" {
-  expect outcome("(SETUP MACHINE=OLD TOOLS=T5)\nM30") fails MissingCutters { .. }
+  expect outcome("(SETUP MACHINE=OLD TOOLS=T5)|M30") fails MissingCutters { .. }
 }
 
 test "adds a label after the heading" {
   label = "(SETUP MACHINE=NEW)"
   (before, after) = each(
-    ("M30 T1", "{label}\nM30 T2"),
+    ("M30 T1", "{label}|M30 T2"),
     ("\u{feff}T1\rM30\r", "\u{feff}{label}\rT2\rM30\r"),
-    ("(SETUP ON PARALLELS)\nT1\nM30", "{label}\n(SETUP ON PARALLELS)\nT2\nM30"),
-    ("%\r\nT1\r\n%\r\n", "%\r\n{label}\r\nT2\r\n%\r\n"),
-    ("%\n(DIE)\n\nO7 (OP 1)\nT1\n%", "%\n(DIE)\n\nO7 (OP 1)\n{label}\nT2\n%"),
-    ("O7 M30 T1", "O7 M30 T2\n{label}"),
-    ("%\nN1 O7\nN2 T1\n%", "%\nN1 O7\n{label}\nN2 T2\n%"),
+    ("(SETUP ON PARALLELS)|T1|M30", "{label}|(SETUP ON PARALLELS)|T2|M30"),
+    ("%\r|T1\r|%\r|", "%\r|{label}\r|T2\r|%\r|"),
+    ("%|(DIE)||O7 (OP 1)|T1|%", "%|(DIE)||O7 (OP 1)|{label}|T2|%"),
+    ("O7 M30 T1", "O7 M30 T2|{label}"),
+    ("%|N1 O7|N2 T1|%", "%|N1 O7|{label}|N2 T2|%"),
   )
-  expect remapped(before) == after.bytes
+  expect remapped(before) == after
   expect outcome(after) == :already_labeled
 }
 
 test "a new label follows the whole heading, whatever lines without code come before it" {
   heading = each(Heading.all)
   if heading == :bare { return }
-  top = "{each("", "\n", " \t\n", "(O9)\n", ";\n", "/\n", "(DIE);\n")}{heading.text}"
-  expect remapped("{top}T1 M6\n%") == "{top}(SETUP MACHINE=NEW)\nT2 M6\n%".bytes
+  top = "{each("", "|", " \t|", "(O9)|", ";|", "/|", "(DIE);|")}{heading.text}"
+  expect remapped("{top}T1 M6|%") == "{top}(SETUP MACHINE=NEW)|T2 M6|%"
 }
 
 test "a machine's name isn't taken for a field" {
@@ -75,11 +71,11 @@ test "a machine's name isn't taken for a field" {
 
 test "a program for the target is left alone, whatever else is in it" {
   source = each(
-    "(SETUP MACHINE=new TOOLS=ALL)\nT99 M6\nM98 P1",
-    "#1=2\nT1 (SETUP MACHINE=NEW)",
-    "M98 P1\nM30\nO2 (SETUP MACHINE=NEW)\nH1",
-    "(SETUP MACHINE=NEW)\nG1 Z-5. F100. T14 M6\nG83 Z-5. R1. Q1. D2\n",
-    "(SETUP MACHINE=NEW EVO)\n(MACHINE: OLD)",
+    "(SETUP MACHINE=new TOOLS=ALL)|T99 M6|M98 P1",
+    "#1=2|T1 (SETUP MACHINE=NEW)",
+    "M98 P1|M30|O2 (SETUP MACHINE=NEW)|H1",
+    "(SETUP MACHINE=NEW)|G1 Z-5. F100. T14 M6|G83 Z-5. R1. Q1. D2|",
+    "(SETUP MACHINE=NEW EVO)|(MACHINE: OLD)",
   )
   expect outcome(source) == :already_labeled
 }
@@ -90,24 +86,24 @@ test "refuses a setup comment that it can't trust" {
     ("(SETUP MACHINE=NEW2)", 1, "the program is labeled for NEW2, and not for OLD"),
     ("(SETUP MACHINE=NEW FROM-MACHINE=OLD)", 1, "the setup comment names more than one machine"),
     ("(SETUP MACHINE=)", 1, "the setup comment doesn't name its machine"),
-    ("(SETUP MACHINE=NEW)\n(SETUP MACHINE=OLD)", 2, "there's already a setup comment on line 1"),
+    ("(SETUP MACHINE=NEW)|(SETUP MACHINE=OLD)", 2, "there's already a setup comment on line 1"),
     ("(SETUP MACHINE=OLD TOOLS=T9)", 1, "T9 isn't in the tool list of OLD"),
     ("(SETUP MACHINE=OLD TOOLS=1,2)", 1, bad_list),
     ("(SETUP MACHINE=OLD TOOLS=T1 H1,T2)", 1, bad_list),
     ("(SETUP MACHINE=OLD TOOLS=T)", 1, bad_list),
     ("(SETUP MACHINE=OLD TOOLS=T1 VISE)", 1, bad_list),
   )
-  expect outcome("{source}\nM30") fails Problem { line, message }
+  expect outcome("{source}|M30") fails Problem { line, message }
 }
 
 test "refuses a program whose label is in another form" {
   (heading, line) = each(
-    ("(OP1 SETUP MACHINE=NEW)\nT2 M6", 2),
-    ("(MACHINE: NEW)\nT2 M6", 2),
-    ("(SETUP MACHINE NEW)\nT2 M6", 2),
-    ("(DIE PLATE)\nT2 M6 (proved on new, op 1)", 3),
+    ("(OP1 SETUP MACHINE=NEW)|T2 M6", 2),
+    ("(MACHINE: NEW)|T2 M6", 2),
+    ("(SETUP MACHINE NEW)|T2 M6", 2),
+    ("(DIE PLATE)|T2 M6 (proved on new, op 1)", 3),
   )
-  expect outcome("O1\n{heading}\nG0 G43 H2 Z5.\nG1 Z-5. F300.\nM30\n") fails Problem {
+  expect outcome("O1|{heading}|G0 G43 H2 Z5.|G1 Z-5. F300.|M30|") fails Problem {
     line,
     message: "this comment may say which machine the program is for: "
       + "add (SETUP MACHINE=OLD) if it's for OLD, or (SETUP MACHINE=NEW) if it's for NEW",
@@ -116,20 +112,20 @@ test "refuses a program whose label is in another form" {
 
 test "a note that begins with SETUP isn't the label" {
   note = each("(SETUP FOR NEW, OLD MACHINE: OLD)", "(SETUP BACKUP_MACHINE=NEW)")
-  expect outcome("O1\n{note}\nT3 M6\nM30") fails Problem { line: 2, .. }
-  expect remapped("{note}\n(SETUP 2: MACHINE=OLD)\nT3 M6\nM30")
-    == "{note}\n(SETUP 2: MACHINE=NEW)\nT12 M6\nM30".bytes
+  expect outcome("O1|{note}|T3 M6|M30") fails Problem { line: 2, .. }
+  expect remapped("{note}|(SETUP 2: MACHINE=OLD)|T3 M6|M30")
+    == "{note}|(SETUP 2: MACHINE=NEW)|T12 M6|M30"
 }
 
 test "refuses a file that has no code" {
-  source = each("", "\u{feff} \r\n", "%\n;\n%\n", "%\n(SETUP MACHINE=OLD TOOLS=T1)\n")
+  source = each("", "\u{feff} \r|", "%|;|%|", "%|(SETUP MACHINE=OLD TOOLS=T1)|")
   expect outcome(source) fails Problem { line: 1, message: "the program has no code" }
 }
 
 test "refuses a file that was cut short" {
   (source, line) = each(
-    ("%\nO1\nT1 M6\nG0 G43 H1 Z5.\nG1 Z-6. F180.\nG41 D21 X19.8 F420.", 6),
-    ("%\nO1\nT1 M6\nG0 G43 H1 Z5.\n/M30\nG1 Z-6. F1\n\n(ROUGH)\n", 6),
+    ("%|O1|T1 M6|G0 G43 H1 Z5.|G1 Z-6. F180.|G41 D21 X19.8 F420.", 6),
+    ("%|O1|T1 M6|G0 G43 H1 Z5.|/M30|G1 Z-6. F1||(ROUGH)|", 6),
   )
   expect outcome(source) fails Problem {
     line,
@@ -138,9 +134,9 @@ test "refuses a file that was cut short" {
 }
 
 test "a copy that stops anywhere before the program's end is refused" {
-  body = "%\r\nO1 (M30)\n(SETUP MACHINE=OLD)\nT1 M6 (%)\n/M2\n/M30;\nG1 Z-6. F180.\rM3 S30\n"
-  end = each("M2", "m02", "M30", "G0 Z5. M030", "%", "(DONE)\n;\n %")
-  tail = each("", ";", " (END)\n\n/\n(NOTE)", "\n%\n")
+  body = "%\r|O1 (M30)|(SETUP MACHINE=OLD)|T1 M6 (%)|/M2|/M30;|G1 Z-6. F180.\rM3 S30|"
+  end = each("M2", "m02", "M30", "G0 Z5. M030", "%", "(DONE)|;| %")
+  tail = each("", ";", " (END)||/|(NOTE)", "|%|")
   if end.ends_with("%") and tail == ";" { return }  // A % has to be on its own line.
   whole = body + end + tail
   expect outcome(whole) is :remapped(_)
@@ -149,20 +145,20 @@ test "a copy that stops anywhere before the program's end is refused" {
 
 test "a label that only begins with a machine's name isn't for that machine" {
   name = each("NEW#2", "NEW/2", "NEW\u{2013}2", "OLD+", "OLD/THIRD")
-  expect outcome("(SETUP MACHINE={name})\nT1 M6\nM30") fails Problem {
+  expect outcome("(SETUP MACHINE={name})|T1 M6|M30") fails Problem {
     line: 1,
     message: "the program is labeled for {name}, and not for OLD",
   }
 }
 
 test "refuses an offset that's left over from another cutter" {
-  expect outcome("T1 M6\nG43 H1\nT2 M6\nG0 Z5.\nM30") fails Problem { line: 4, .. }
+  expect outcome("T1 M6|G43 H1|T2 M6|G0 Z5.|M30") fails Problem { line: 4, .. }
 }
 
 test "refuses a cut on the line of a tool change" {
   (source, line) = each(
-    ("G1 Y-5. F100. T1 M6\nM30\n", 1),
-    ("O1\nT1 M6\nG0 G43 H1 Z5.\nG1 Z-5. F100.\nG49\nX9. T2 M6\nM30\n", 6),
+    ("G1 Y-5. F100. T1 M6|M30|", 1),
+    ("O1|T1 M6|G0 G43 H1 Z5.|G1 Z-5. F100.|G49|X9. T2 M6|M30|", 6),
   )
   expect outcome(source) fails Problem {
     line,
@@ -171,29 +167,29 @@ test "refuses a cut on the line of a tool change" {
 }
 
 test "refuses a rapid plunge on the line of a tool change" {
-  expect outcome("T1 M6\nG0 G43 H1 Z5.\nT2 M6 G43 H2 Z-4.\nM30") fails Problem {
+  expect outcome("T1 M6|G0 G43 H1 Z5.|T2 M6 G43 H2 Z-4.|M30") fails Problem {
     line: 3,
     message: "this may move in Z before its M6 is done: give the move a line of its own",
   }
 }
 
 test "refuses a D beside a drilling cycle, which may be a clearance" {
-  (holes, line) = each(("G83 Z-5. R1. Q1. D23", 4), ("G83 Z-5. R1. Q1. F70.\nX9. D23", 5))
-  expect outcome("O1\nT3 M6\nG0 G43 H3 Z5.\n{holes}\nG80\nM30\n") fails Problem {
+  (holes, line) = each(("G83 Z-5. R1. Q1. D23", 4), ("G83 Z-5. R1. Q1. F70.|X9. D23", 5))
+  expect outcome("O1|T3 M6|G0 G43 H3 Z5.|{holes}|G80|M30|") fails Problem {
     line,
     message: "a D in a drilling cycle may be a clearance: take it out, or give G80 first",
   }
 }
 
 test "a second program can't cut with the first one's cutter" {
-  expect outcome("%\nO1\nT1 M6\nG43 H1\n%\n%\nO2\nG1 Z-5.\n%\n") fails Problem { line: 7, .. }
+  expect outcome("%|O1|T1 M6|G43 H1|%|%|O2|G1 Z-5.|%|") fails Problem { line: 7, .. }
 }
 
 test "programs that are accepted alone are refused together, whatever marks the join" {
-  (ending, heading) = (each("", "M2\n", "M30\n", "%\n", "/M30\n%\n"), each(Heading.all).text)
-  first = "{each(Heading.all).text}T1 M6\n{ending}"
-  second = "{heading}T2 M6\nM30\n"
-  expect outcome(if ending.is_empty() { "{first}M30\n" } else { first }) is :remapped(_)
+  (ending, heading) = (each("", "M2|", "M30|", "%|", "/M30|%|"), each(Heading.all).text)
+  first = "{each(Heading.all).text}T1 M6|{ending}"
+  second = "{heading}T2 M6|M30|"
+  expect outcome(if ending.is_empty() { "{first}M30|" } else { first }) is :remapped(_)
   expect outcome(second) is :remapped(_)
   if ending.is_empty() and heading.is_empty() {
     expect outcome(first + second) is :remapped(_)
@@ -203,21 +199,22 @@ test "programs that are accepted alone are refused together, whatever marks the 
 }
 
 test "accepts a program that only comes close to each refusal" {
-  heading = "%\nO1 (MACHINE THE POCKET, NOT ON THE NEW0)\n"
-  holes = "G83 Z-5. R1. Q1. F70.\nX9. D0\n"
-  expect remapped("{heading}T3 M6 G0 X0. Y0.\nG43 H3 Z5.\n{holes}G80 D23\n%\n")
-    == "{heading}(SETUP MACHINE=NEW)\nT12 M6 G0 X0. Y0.\nG43 H42 Z5.\n{holes}G80 D12\n%\n".bytes
+  heading = "%|O1 (MACHINE THE POCKET, NOT ON THE NEW0)|"
+  holes = "G83 Z-5. R1. Q1. F70.|X9. D0|"
+  expect remapped("{heading}T3 M6 G0 X0. Y0.|G43 H3 Z5.|{holes}G80 D23|%|")
+    == "{heading}(SETUP MACHINE=NEW)|T12 M6 G0 X0. Y0.|G43 H42 Z5.|{holes}G80 D12|%|"
 }
 
 test "a setup comment decides, whatever another comment says" {
-  (note, ending) = ("(SPARE MACHINE: NEW)", "Z5.\nG1 Z-5. F300.\nM02")
-  expect remapped("(SETUP MACHINE=OLD)\n{note}\nT2 M6\nG0 G43 H2 {ending}")
-    == "(SETUP MACHINE=NEW)\n{note}\nT1 M6\nG0 G43 H31 {ending}".bytes
+  (note, ending) = ("(SPARE MACHINE: NEW)", "Z5.|G1 Z-5. F300.|M02")
+  expect remapped("(SETUP MACHINE=OLD)|{note}|T2 M6|G0 G43 H2 {ending}")
+    == "(SETUP MACHINE=NEW)|{note}|T1 M6|G0 G43 H31 {ending}"
 }
 
 test "a comment needn't be UTF-8" {
   diameter_sign: List<u8> = [0xd8]
-  expect remapped(concat(["(SETUP MACHINE=OLD ", diameter_sign, ")T1\nM30"]))
+  source = concat(["(SETUP MACHINE=OLD ", diameter_sign, ")T1\nM30"])
+  expect outcome(source).program(source)
     == concat(["(SETUP MACHINE=NEW ", diameter_sign, ")T2\nM30"])
 }
 

@@ -1,13 +1,6 @@
-// The ticket's cases and others like them, through the whole of `remap`.
+// Files with subprograms, through the whole of `remap`.
 import ./matching { MissingCutters }
-import ./remap
-import ./samples { new_mill, old_mill }
-
-// The lines are separated by |.
-fn remapped(lines: Str) -> Text {
-  source = lines.replace("|", "\n")
-  remap.remap(source, old_mill(), new_mill()).program(source).utf8_lossy().replace("\n", "|")
-}
+import ./samples { remapped }
 
 test "a rougher and a finisher share a contour that has a bare G41" {
   contour = "M30||O1001 (CONTOUR)|G91 G01 Z-2. F180.|G90 G41 X19.8|G03 I-19.8|G01 G40 X0.|M99|%|"

@@ -1,6 +1,7 @@
 // Two machines for the tests. The same numbers mean different cutters on each, so a number that's
 // left alone or is changed twice shows.
 import ./blocks { Block }
+import ./remap
 import ./tool_list { ToolList }
 
 pub const old_csv = """
@@ -29,4 +30,12 @@ pub const new_csv = """
 pub fn old_mill() -> ToolList { tool_list.read(old_csv) }
 pub fn new_mill() -> ToolList { tool_list.read(new_csv) }
 
-pub fn blocks_of(source: [u8]) -> List<Block> { blocks.read_all(source) }
+// Here and below, a | stands for a line break.
+pub fn blocks_of(lines: Str) -> List<Block> { blocks.read_all(lines.replace("|", "\n")) }
+
+// The program, remapped from the old machine to the new one.
+pub fn remapped(lines: Str) -> Text {
+  :remapped(done) = remap.remap(lines.replace("|", "\n"), old_mill(), new_mill())
+    else panic("the program was left alone")
+  done.program.utf8_lossy().replace("\n", "|")
+}

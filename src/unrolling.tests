@@ -1,5 +1,5 @@
-// Compares files that have subprograms with a plain model of the ticket: each call is written out
-// in full, and the result is remapped as a program with no calls, which model.tests covers.
+// Compares files that have subprograms with a plain model: each call is written out in full, and
+// the result is remapped as a program with no calls, which model.tests covers.
 import random
 import ./problem { Problem }
 import ./remap
