@@ -9,8 +9,8 @@ import ./problem { Problem }
 import ./reading { is_line_start, is_number_of, line_index, lines_of, read, word_index }
 import ./tokens { Line, Span, Token, Word }
 
-// The number after a T, an H or a D, and where its digits are.
-pub data Call { number: Int, digits: Span } where number >= 0
+// A tool word is a T, an H or a D. This is its number, and where its digits are.
+pub data ToolWord { number: Int, digits: Span } where number >= 0
 
 pub type Switch = on | off
 
@@ -23,10 +23,10 @@ pub type Role =
 
 pub data Block {
   line: Int,
-  tool: Call? = none,               // T
+  tool: ToolWord? = none,           // T
   changes_tool: Bool = false,       // M6
-  length_offset: Call? = none,      // H
-  radius_offset: Call? = none,      // D
+  length_offset: ToolWord? = none,  // H
+  radius_offset: ToolWord? = none,  // D
   length_switch: Switch? = none,    // G43 or G49
   radius_switch: Switch? = none,    // G41, G42 or G40
   feed_switch: Switch? = none,      // G1 to G3 or a drilling cycle, or G0
@@ -49,8 +49,8 @@ pub data Block {
 // After a line that may be skipped, the program may go on.
 pub fn Block.ends_program(self) -> Bool { @has_end_code and not @is_optional }
 
-// Whether the block has anything to do with which cutter or offset is used.
-pub fn Block.has_calls(self) -> Bool {
+// A program's tooling is its tool words and M6s, which say which cutter or offset is used.
+pub fn Block.has_tooling(self) -> Bool {
   @tool is not none or @changes_tool or @length_offset is not none or @radius_offset is not none
 }
 
@@ -58,9 +58,9 @@ pub fn Block.problem(self, message: Str) -> Problem { Problem { line: @line, mes
 
 // The block has all that the words say, and they're `lines_of(source)[line]`.
 pub spec fn describes(block: Block, words: [reading.Word], source: [u8], line: Int) -> Bool {
-  is_call_in(block.tool, 'T', words, source, line)
-    and is_call_in(block.length_offset, 'H', words, source, line)
-    and is_call_in(block.radius_offset, 'D', words, source, line)
+  is_tool_word_in(block.tool, 'T', words, source, line)
+    and is_tool_word_in(block.length_offset, 'H', words, source, line)
+    and is_tool_word_in(block.radius_offset, 'D', words, source, line)
     and block.changes_tool == meaning.changes_tool(words)
     and describes_moves(block, words)
 }
@@ -109,15 +109,15 @@ spec fn describes_jumps(block: Block, words: [reading.Word]) -> Bool {
     and block.role == :ordinary
 }
 
-// The call is the only word with this letter, if there is one, and knows just where its digits are.
-pub spec fn is_call_in(
-  call: Call?,
+// The tool word is the only one with this letter, if there is one, and knows where its digits are.
+pub spec fn is_tool_word_in(
+  tool_word: ToolWord?,
   letter: u8,
   words: [reading.Word],
   source: [u8],
   line: Int,
 ) -> Bool {
-  found = call else return not meaning.has_letter(words, letter)
+  found = tool_word else return not meaning.has_letter(words, letter)
   index = word_index(source, found.digits.start)
   is_number_of(letter, source, found.digits.start, found.digits.end)
     and line_index(source, found.digits.start) == line
@@ -384,7 +384,7 @@ fn unexpected(byte: u8) -> Text {
 // A switch on the machine decides whether a line that begins with / is run, so what's known about
 // the spindle can't depend on one.
 fn Block.make_optional(edit self) {
-  if @has_calls() or @length_switch is not none or @radius_switch is not none {
+  if @has_tooling() or @length_switch is not none or @radius_switch is not none {
     fail @problem("a line that / may skip can't change a tool or an offset")
   }
 
@@ -397,9 +397,9 @@ fn Block.add(edit self, word: Word, source: [u8]) {
   }
 
   match word.letter {
-    'T' => @tool = @only_call(@tool, word, source)
-    'H' => @length_offset = @only_call(@length_offset, word, source)
-    'D' => @radius_offset = @only_call(@radius_offset, word, source)
+    'T' => @tool = @only_tool_word(@tool, word, source)
+    'H' => @length_offset = @only_tool_word(@length_offset, word, source)
+    'D' => @radius_offset = @only_tool_word(@radius_offset, word, source)
     'G' => @add_g(@whole_number(word, source))
     'M' => @add_m(@whole_number(word, source))
     'X' => @has_x = true
@@ -463,12 +463,12 @@ fn Block.add_m(edit self, code: Int) {
   }
 }
 
-fn Block.only_call(self, earlier: Call?, word: Word, source: [u8]) -> Call {
+fn Block.only_tool_word(self, earlier: ToolWord?, word: Word, source: [u8]) -> ToolWord {
   if earlier is not none {
     fail @problem("a line can only have one {Char(word.letter)}")
   }
 
-  Call { number: @whole_number(word, source), digits: word.number }
+  ToolWord { number: @whole_number(word, source), digits: word.number }
 }
 
 fn Block.whole_number(self, word: Word, source: [u8]) -> Int {

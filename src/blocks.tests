@@ -1,23 +1,23 @@
 import ./samples { blocks_of }
 
-test "finds each call and its digits" {
+test "finds each tool word and its digits" {
   expect blocks_of("%\n(T9)\nm06 t02;\nH12 D 3") == [
     Block {
       line: 3,
-      tool: Call { number: 2, digits: Span { start: 12, end: 14 } },
+      tool: ToolWord { number: 2, digits: Span { start: 12, end: 14 } },
       changes_tool: true,
     },
     Block {
       line: 4,
-      length_offset: Call { number: 12, digits: Span { start: 17, end: 19 } },
-      radius_offset: Call { number: 3, digits: Span { start: 22, end: 23 } },
+      length_offset: ToolWord { number: 12, digits: Span { start: 17, end: 19 } },
+      radius_offset: ToolWord { number: 3, digits: Span { start: 22, end: 23 } },
     },
   ]
 }
 
-test "ordinary code has no calls" {
+test "ordinary code has no tooling" {
   source = "O100\nN10 G17 G21 G54 G90\n/M8\nG83 Z-5. R1. Q.5 F80 S900 M3\n/M30\nM30\n(DONE)\n%\n"
-  expect blocks_of(source).map(block => block.has_calls()) == List.filled(6, false)
+  expect blocks_of(source).map(block => block.has_tooling()) == List.filled(6, false)
 }
 
 test "refuses what's outside the subset" {
@@ -49,7 +49,7 @@ test "refuses what's outside the subset" {
   expect blocks_of("G0 X0\n{line}") fails Problem { line: 2, message }
 }
 
-test "refuses a call that may be skipped" {
+test "refuses a change of tool or offset that may be skipped" {
   expect blocks_of(each("/T1", "/M6", " /H1", "(A)/D1", "/G40", "/G49")) fails Problem {
     line: 1,
     message: "a line that / may skip can't change a tool or an offset",

@@ -2,7 +2,7 @@
 // its spacing, spelling and line endings stay as the machinist left them.
 part proofs/edits
 
-import ./blocks { Block, Call }
+import ./blocks { Block, ToolWord }
 import ./reading {
   Reading, Word, ends_line, is_in_number, is_number_of, line_index, lines_of, read, word_index,
 }
@@ -10,30 +10,30 @@ import ./tokens { Span, digits }
 
 pub data Edit { span: Span, text: Text }
 
-// The edit writes the call's number, and nothing but digits, just where its old digits were.
-pub spec fn writes(change: Edit, call: Call?) -> Bool {
+// The edit writes the word's number, and nothing but digits, just where its old digits were.
+pub spec fn writes(change: Edit, word: ToolWord?) -> Bool {
   opaque
-  call is some(found)
+  word is some(found)
     and change.span == found.digits
     and change.text.size > 0
     and (every byte in change.text.bytes { byte is '0'..='9' })
     and change.text.bytes.parse_digits(10) == found.number
 }
 
-pub spec fn writes_call_of(change: Edit, block: Block) -> Bool {
+pub spec fn writes_tool_word_of(change: Edit, block: Block) -> Bool {
   writes(change, block.tool)
     or writes(change, block.length_offset)
     or writes(change, block.radius_offset)
 }
 
-pub spec fn is_written(call: Call?, edits: [Edit]) -> Bool {
-  call is none or any change in edits { writes(change, call) }
+pub spec fn is_written(word: ToolWord?, edits: [Edit]) -> Bool {
+  word is none or any change in edits { writes(change, word) }
 }
 
 // The edits that write these blocks' numbers over the old ones.
 pub fn for_blocks(source: [u8], blocks: [Block]) -> List<Edit> {
   claim every change in result {
-    any block in blocks { writes_call_of(change, block) }
+    any block in blocks { writes_tool_word_of(change, block) }
   }
 
   claim every block in blocks {
@@ -44,24 +44,24 @@ pub fn for_blocks(source: [u8], blocks: [Block]) -> List<Edit> {
 
   var edits = List<Edit>()
   for block in blocks {
-    if block.tool is some(call) { edits.push(for_call(source, 'T', call)) }
-    if block.length_offset is some(call) { edits.push(for_call(source, 'H', call)) }
-    if block.radius_offset is some(call) { edits.push(for_call(source, 'D', call)) }
+    if block.tool is some(word) { edits.push(for_tool_word(source, 'T', word)) }
+    if block.length_offset is some(word) { edits.push(for_tool_word(source, 'H', word)) }
+    if block.radius_offset is some(word) { edits.push(for_tool_word(source, 'D', word)) }
   }
 
   edits
 }
 
 // A number with a leading zero keeps its width, so T01 becomes T07 and not T7.
-pub fn for_call(source: [u8], letter: u8, call: Call) -> Edit {
+pub fn for_tool_word(source: [u8], letter: u8, word: ToolWord) -> Edit {
   // Even a slip in the reader can't make this overwrite a coordinate, a feed or a speed.
-  require call.digits.of(source).all(byte => digits.has(byte))
-  require source[..call.digits.start].trim_end().last()?.upper_ascii() == letter
-  claim writes(result, call)
+  require word.digits.of(source).all(byte => digits.has(byte))
+  require source[..word.digits.start].trim_end().last()?.upper_ascii() == letter
+  claim writes(result, word)
 
-  written = call.digits.of(source)
+  written = word.digits.of(source)
   width = if written.starts_with("0") { written.size } else { 1 }
-  Edit { span: call.digits, text: call.number.zero_pad(width) }
+  Edit { span: word.digits, text: word.number.zero_pad(width) }
 }
 
 // The source, with each edit's span replaced by its text, and every other byte as it was.

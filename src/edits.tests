@@ -3,7 +3,7 @@ import ./samples { blocks_of }
 fn with_tool_number(source: Str, number: Int) -> Text {
   var blocks = blocks_of(source)
   for edit block in blocks {
-    if edit block.tool is some(call) { call.number = number }
+    if edit block.tool is some(word) { word.number = number }
   }
 
   apply(source, for_blocks(source, blocks)).utf8_lossy()

@@ -50,7 +50,7 @@ test "warns of a comment that names a tool by its old number" with scenarios {
   })
 }
 
-test "warns of an old number in a call that's commented out, or after a dash" with scenarios {
+test "warns of an old number in code that's commented out, or after a dash" with scenarios {
   notes = "(N10T1M6)\n(FINISH-T2)\nM30\n"
   with_program(old_body + notes, () => {
     expect run_command(command).stderr

@@ -4,7 +4,7 @@ import ./reading { Word, is_line_end, lines_of, read }
 
 pub spec fn value_of(word: Word) -> Int? { word.number.parse_digits(10) }
 
-pub spec fn is_call(letter: u8) -> Bool { letter is 'T' | 'H' | 'D' }
+pub spec fn is_tool_letter(letter: u8) -> Bool { letter is 'T' | 'H' | 'D' }
 
 pub spec fn is_code(word: Word, letter: u8, low: Int, high: Int) -> Bool {
   word.letter == letter and value_of(word) is some(code) and low <= code <= high
@@ -16,8 +16,8 @@ pub spec fn has_letter(line: [Word], letter: u8) -> Bool { line.any(word => word
 pub spec fn changes_tool(line: [Word]) -> Bool { line.any(word => is_code(word, 'M', 6, 6)) }
 pub spec fn is_optional(line: [Word]) -> Bool { has_letter(line, '/') }
 
-pub spec fn has_calls(line: [Word]) -> Bool {
-  changes_tool(line) or line.any(word => is_call(word.letter))
+pub spec fn has_tooling(line: [Word]) -> Bool {
+  changes_tool(line) or line.any(word => is_tool_letter(word.letter))
 }
 
 // The number of the line's T, H or D.
@@ -82,9 +82,9 @@ pub spec fn has_end(text: [u8]) -> Bool { ends_after(text, lines_of(text).size) 
 pub spec fn is_understood(line: [Word]) -> Bool {
   (every word in line { is_supported(word) })
     and (every word in line {
-      if is_call(word.letter) { value_of(word) == number_in(line, word.letter) }
+      if is_tool_letter(word.letter) { value_of(word) == number_in(line, word.letter) }
     })
-    and not (is_optional(line) and has_calls(line))
+    and not (is_optional(line) and has_tooling(line))
 }
 
 pub spec fn is_supported(word: Word) -> Bool {

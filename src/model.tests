@@ -263,10 +263,10 @@ type Damage = overwrite(u8, u8) | insert(u8, u8) | remove(u8)
 
 // The program's bytes, without the digits of each T, H and D.
 fn tuning(program: [u8]) -> List<u8> {
-  var kept = List<u8>(), is_in_call = false
+  var kept = List<u8>(), is_in_tool_word = false
   for byte in program {
-    if not byte.is_digit() and byte is not ' ' | '\t' { is_in_call = "THDthd".bytes.has(byte) }
-    if not (is_in_call and byte.is_digit()) { kept.push(byte) }
+    if not byte.is_digit() and byte is not ' ' | '\t' { is_in_tool_word = "THDthd".bytes.has(byte) }
+    if not (is_in_tool_word and byte.is_digit()) { kept.push(byte) }
   }
 
   kept

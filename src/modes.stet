@@ -3,7 +3,7 @@
 // that may be safe on one machine and crash the next.
 part proofs/modes
 
-import ./blocks { Block, Call, Switch }
+import ./blocks { Block, ToolWord, Switch }
 import ./meaning { last_number, loaded_at_last }
 import ./moves { is_on_after }
 import ./reading { Word }
@@ -144,7 +144,7 @@ pub fn Modes.refusal(self, block: Block) -> Refusal? {
   if block.changes_tool and motion.moves_tip_in_z(block) { return :z_beside_m6 }
   if block.changes_tool and motion.cuts(block) { return :cut_beside_m6 }
   if not next.has_changed_tool and motion.cuts(block) { return :no_cutter }
-  if motion.may_drill and block.radius_offset is some(call) and call.number != 0 {
+  if motion.may_drill and block.radius_offset is some(word) and word.number != 0 {
     return :clearance
   }
 
@@ -199,8 +199,8 @@ fn Motion.moves_tip_in_z(self, block: Block) -> Bool {
   if block.goes_home { @may_be_absolute or block.has_nonzero_z } else { not block.ignores_offsets }
 }
 
-fn Offset.update(edit self, call: Call?, switch: Switch?, loaded: Int) {
-  if call is some(named) {
+fn Offset.update(edit self, word: ToolWord?, switch: Switch?, loaded: Int) {
+  if word is some(named) {
     @owner = if named.number == 0 { :nobody } else { :tool(loaded) }
   }
 

@@ -1,7 +1,7 @@
 // The whole job, from one program's bytes to another's. It uses no files.
 part proofs/remap
 
-import ./blocks { Block, Call }
+import ./blocks { Block, ToolWord }
 import ./edits { Edit }
 import ./flow
 import ./labels { is_labeled_for, setup_comments }
@@ -165,26 +165,26 @@ fn rewrite(
   claim if succeeds { keeps_other_bytes(source, result.program, to.machine) }
   claim if succeeds { keeps_choices(source, result.program, choices) }
 
-  (code_calls, has_jumps) = read_calls(source)
+  (in_code, has_jumps) = read_tooling(source)
   listed = if comment is some(label) { label.tools(source) } else { List<Block>() }
   if has_jumps {
     running.check(source, from)
   } else {
-    spindle.check(code_calls, from)
+    spindle.check(in_code, from)
     proof {
-      checks_every_offset(source, code_calls, code_calls.size, from)
+      checks_every_offset(source, in_code, in_code.size, from)
       flow.is_plain_program(lines_of(source))
     }
   }
 
   spindle.check(listed, from)
 
-  spec count = code_calls.size
-  calls = code_calls + listed
-  plan = renumbering.plan(calls, from, to, choices)
+  spec count = in_code.size
+  tooling = in_code + listed
+  plan = renumbering.plan(tooling, from, to, choices)
 
   var changes = edits.for_blocks(source, plan.blocks)
-  proof edits_follow_plan(source, comment, calls, count, plan, changes, to.machine)
+  proof edits_follow_plan(source, comment, tooling, count, plan, changes, to.machine)
 
   label = setup.label(source, comment, to.machine)
   proof label_is_harmless(label, source, to.machine)
@@ -204,9 +204,9 @@ fn rewrite(
   }
 }
 
-// A die's program can have millions of moves, so only the blocks with calls are kept. Also says
+// A die's program can have millions of moves, so only the blocks with tooling are kept. Also says
 // whether there's an M98 or an M99. If so, the lines from there on haven't been judged.
-fn read_calls(source: [u8]) -> (List<Block>, Bool) {
+fn read_tooling(source: [u8]) -> (List<Block>, Bool) {
   spec lines = lines_of(source)
   claim if succeeds {
     not lines.is_empty() and (result.1 or meaning.has_end(source))
@@ -217,12 +217,12 @@ fn read_calls(source: [u8]) -> (List<Block>, Bool) {
   }
 
   claim if succeeds {
-    every line in 0..lines.size { has_every_call(result.0, source, line) }
+    every line in 0..lines.size { has_every_tool_word(result.0, source, line) }
   }
 
   claim if succeeds {
     every at, block in result.0 {
-      has_real_calls(block, loaded_after(result.0[..at + 1]), source)
+      has_real_tool_words(block, loaded_after(result.0[..at + 1]), source)
     }
   }
 
@@ -230,7 +230,7 @@ fn read_calls(source: [u8]) -> (List<Block>, Bool) {
     every line in 0..lines.size { is_ordinary_and_safe(lines, line) }
   }
 
-  var calls = List<Block>(), in_force = Modes {}, reader = blocks.Reader(source), count = 0
+  var tooling = List<Block>(), in_force = Modes {}, reader = blocks.Reader(source), count = 0
   var last_line = 1
   while reader.next(source) is some(block) {
     invariant reader.is_between_lines(source)
@@ -241,23 +241,23 @@ fn read_calls(source: [u8]) -> (List<Block>, Bool) {
       meaning.is_understood(lines[line]) and flow.only_calls(lines[line])
     }
 
-    invariant every line in 0..count { has_every_call(calls, source, line) }
+    invariant every line in 0..count { has_every_tool_word(tooling, source, line) }
 
     // Each line is judged by the modes that the earlier ones left on.
     invariant reader.has_jumps or in_force.follows(lines[..count])
     invariant reader.has_jumps or every line in 0..count { is_ordinary_and_safe(lines, line) }
 
     // The lines that are dropped make no difference to which cutter is loaded or waiting.
-    invariant loaded_after(calls) == meaning.loaded(lines[..count])
-      and last_called(calls) == meaning.called(lines[..count])
+    invariant loaded_after(tooling) == meaning.loaded(lines[..count])
+      and last_called(tooling) == meaning.called(lines[..count])
 
     if not reader.has_jumps {
       proof modes.follows_line(in_force, block, lines, count)
       in_force.run(block)
     }
 
-    proof reads_one_block(source, count, calls, block)
-    if block.has_calls() { calls.push(block) }
+    proof reads_one_block(source, count, tooling, block)
+    if block.has_tooling() { tooling.push(block) }
     count += 1
     last_line = block.line
   }
@@ -270,5 +270,5 @@ fn read_calls(source: [u8]) -> (List<Block>, Bool) {
     }
   }
 
-  (calls, reader.has_jumps)
+  (tooling, reader.has_jumps)
 }

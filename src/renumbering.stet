@@ -1,6 +1,6 @@
 // Works out a program's tool and offset numbers on the target machine. An offset belongs to just
 // one cutter, so its number says whose it is, in whatever order the lines run.
-import ./blocks { Block, Call }
+import ./blocks { Block, ToolWord }
 import ./cutters { Cutter, Number }
 import ./matching { Choices, Match, cuts_like, follows_choices, is_one_to_one }
 import ./tool_list { ToolList }
@@ -55,7 +55,12 @@ pub spec fn is_new_number(letter: u8, was: Int, now: Int, matches: Map<Int, Matc
   }
 }
 
-pub spec fn has_new_number(letter: u8, was: Call?, now: Call?, matches: Map<Int, Match>) -> Bool {
+pub spec fn has_new_number(
+  letter: u8,
+  was: ToolWord?,
+  now: ToolWord?,
+  matches: Map<Int, Match>,
+) -> Bool {
   before = was else return now is none
   now is some(after)
     and after.digits == before.digits
@@ -122,9 +127,9 @@ fn new_numbers(matches: Map<Int, Match>) -> Numbers {
   numbers
 }
 
-fn renumber(letter: u8, call: Call?, numbers: Numbers) -> Call? {
-  was = try call
+fn renumber(letter: u8, word: ToolWord?, numbers: Numbers) -> ToolWord? {
+  was = try word
   if was.number == 0 { return was }
   number = numbers.get((letter, was.number)) else panic("every tool that's called has been matched")
-  Call { number, digits: was.digits }
+  ToolWord { number, digits: was.digits }
 }

@@ -4,7 +4,7 @@ part proofs/rules
 
 import ./flow
 import ./matching { Choices, Match }
-import ./meaning { is_call, loaded, value_of }
+import ./meaning { is_tool_letter, loaded, value_of }
 import ./modes
 import ./moves
 import ./reading { Word }
@@ -19,7 +19,7 @@ pub spec fn keeps_tuning(before: [[Word]], after: [[Word]]) -> Bool {
 pub spec fn keeps_words(was: [Word], now: [Word]) -> Bool {
   now.size == was.size and every at, word in was {
     now[at].letter == word.letter
-      and if is_call(word.letter) {
+      and if is_tool_letter(word.letter) {
         value_of(now[at]) is some(number) and (number == 0) == (value_of(word) == 0)
       } else {
         now[at].number == word.number

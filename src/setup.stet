@@ -3,7 +3,7 @@
 //     (SETUP MACHINE=VF2 VISE ON THE LEFT TOOLS=T1,T2)
 //
 // Only those two fields are rewritten. Elsewhere in a comment, D2 or H13 may well be a tool steel.
-import ./blocks { Block, Call }
+import ./blocks { Block, ToolWord }
 import ./edits { Edit, adds_wordless_line }
 import ./labels {
   after_key, is_setup_comment, key_position, label_of, machine_in, may_be_label_for, setup_comments,
@@ -183,8 +183,8 @@ pub fn Comment.tools(self, source: [u8]) -> List<Block> {
   proved require @is_in(source)
   claim if succeeds {
     every block in result {
-      block.tool is some(call)
-        and @encloses(call.digits)
+      block.tool is some(word)
+        and @encloses(word.digits)
         and not block.changes_tool
         and block.length_offset is none
         and block.radius_offset is none
@@ -200,7 +200,7 @@ pub fn Comment.tools(self, source: [u8]) -> List<Block> {
   while at < text.size {
     span = Span { start: at + 1, end: text.skip(at + 1, digits) }
     if text[at] is 'T' | 't' and span.whole_number(source) is some(number) {
-      tools.push(Block { line: @line, tool: Call { number, digits: span } })
+      tools.push(Block { line: @line, tool: ToolWord { number, digits: span } })
       at = text.skip(span.end, separators)
     } else {
       fail @problem("expected the setup comment to end with a list such as TOOLS=T1,T2")

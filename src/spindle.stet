@@ -1,6 +1,6 @@
 // Tracks which cutter is loaded and which is merely waiting. T fetches a cutter, and M6 loads it.
 // Within a line, T comes first, then M6, and then H and D, in whatever order they're written.
-import ./blocks { Block, Call }
+import ./blocks { Block, ToolWord }
 import ./tool_list { ToolList }
 
 // The tool is 0 when the spindle is empty, or before the program has loaded it.
@@ -24,7 +24,7 @@ pub spec fn loaded_after(blocks: [Block]) -> Int {
 
 pub spec fn last_called(blocks: [Block]) -> Int {
   last = blocks.last() else return 0
-  if last.tool is some(call) { call.number } else { last_called(blocks[..blocks.size - 1]) }
+  if last.tool is some(word) { word.number } else { last_called(blocks[..blocks.size - 1]) }
 }
 
 // Every H and D, apart from H0 and D0, belongs to the cutter that's loaded at its line.
@@ -44,7 +44,7 @@ pub spec fn uses_offsets_of(block: Block, tool: Int, list: ToolList) -> Bool {
 }
 
 pub spec fn calls_listed_tool(block: Block, list: ToolList) -> Bool {
-  if block.tool is some(call) { call.number == 0 or list.cutters.has(call.number) }
+  if block.tool is some(word) { word.number == 0 or list.cutters.has(word.number) }
 }
 
 // Fails unless the program makes sense on the machine that it was written for.
@@ -66,8 +66,8 @@ pub fn check(blocks: [Block], list: ToolList) {
 
 // The same, for the next block to run.
 pub fn Spindle.check(self, block: Block, list: ToolList) {
-  if block.tool is some(call) and call.number != 0 and not list.cutters.has(call.number) {
-    fail block.problem("T{call.number} isn't in the tool list of {list.machine}")
+  if block.tool is some(word) and word.number != 0 and not list.cutters.has(word.number) {
+    fail block.problem("T{word.number} isn't in the tool list of {list.machine}")
   }
 
   // What a bare M6 loads depends on the kind of tool changer.
@@ -81,8 +81,8 @@ pub fn Spindle.check(self, block: Block, list: ToolList) {
   check_offset(block, 'D', block.radius_offset, loaded, cutter?.radius_offset)
 }
 
-fn check_offset(block: Block, letter: Char, call: Call?, loaded: Int, own: Int?) {
-  number = call?.number else return
+fn check_offset(block: Block, letter: Char, word: ToolWord?, loaded: Int, own: Int?) {
+  number = word?.number else return
   if number == 0 or number == own { return }
   expected = own else fail block.problem("{letter}{number} is used while no cutter is loaded")
   fail block.problem(

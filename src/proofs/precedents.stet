@@ -5,8 +5,8 @@ spec fn origin_after(all: [Block], places: [Int], slot: Slot) -> Origin {
   last = places.last() else return :slot(slot)
   block = all.get(last) else return :slot(slot)
   most = places[..places.size - 1]
-  called = if block.tool is some(call) {
-    Origin.tool(call.number)
+  called = if block.tool is some(word) {
+    Origin.tool(word.number)
   } else {
     origin_after(all, most, :called)
   }

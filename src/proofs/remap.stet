@@ -1,8 +1,8 @@
 part of remap
 
-// The call is a word of the program, on a line where this tool is loaded.
-spec fn is_real_call(call: Call?, letter: u8, loaded: Int, source: [u8]) -> Bool {
-  found = call else return true
+// The tool word is in the program, on a line where this tool is loaded.
+spec fn is_real_tool_word(tool_word: ToolWord?, letter: u8, loaded: Int, source: [u8]) -> Bool {
+  found = tool_word else return true
   lines = lines_of(source)
   line = line_index(source, found.digits.start)
   is_number_of(letter, source, found.digits.start, found.digits.end)
@@ -12,56 +12,58 @@ spec fn is_real_call(call: Call?, letter: u8, loaded: Int, source: [u8]) -> Bool
     and loaded == meaning.loaded(lines[..line + 1])
 }
 
-spec fn has_real_calls(block: Block, loaded: Int, source: [u8]) -> Bool {
+spec fn has_real_tool_words(block: Block, loaded: Int, source: [u8]) -> Bool {
   opaque
-  is_real_call(block.tool, 'T', loaded, source)
-    and is_real_call(block.length_offset, 'H', loaded, source)
-    and is_real_call(block.radius_offset, 'D', loaded, source)
+  is_real_tool_word(block.tool, 'T', loaded, source)
+    and is_real_tool_word(block.length_offset, 'H', loaded, source)
+    and is_real_tool_word(block.radius_offset, 'D', loaded, source)
 }
 
-spec fn is_at(call: Call?, source: [u8], line: Int, index: Int) -> Bool {
-  call is some(found)
+spec fn is_at(tool_word: ToolWord?, source: [u8], line: Int, index: Int) -> Bool {
+  tool_word is some(found)
     and line_index(source, found.digits.start) == line
     and word_index(source, found.digits.start) == index
 }
 
-spec fn has_call_at(block: Block, source: [u8], line: Int, index: Int) -> Bool {
+spec fn has_tool_word_at(block: Block, source: [u8], line: Int, index: Int) -> Bool {
   is_at(block.tool, source, line, index)
     or is_at(block.length_offset, source, line, index)
     or is_at(block.radius_offset, source, line, index)
 }
 
 // No T, H or D on this line was passed over.
-spec fn has_every_call(calls: [Block], source: [u8], line: Int) -> Bool {
+spec fn has_every_tool_word(tooling: [Block], source: [u8], line: Int) -> Bool {
   words = lines_of(source).get(line) else return false
   every index, word in words {
-    if meaning.is_call(word.letter) {
-      any block in calls { has_call_at(block, source, line, index) }
+    if meaning.is_tool_letter(word.letter) {
+      any block in tooling { has_tool_word_at(block, source, line, index) }
     }
   }
 }
 
-// One step of `read_calls`.
-proof fn reads_one_block(source: [u8], line: Int, calls: [Block], block: Block) {
+// One step of `read_tooling`.
+proof fn reads_one_block(source: [u8], line: Int, tooling: [Block], block: Block) {
   spec lines = lines_of(source)
 
   require 0 <= line < lines.size, blocks.describes(block, lines[line], source, line)
-  require loaded_after(calls) == meaning.loaded(lines[..line]),
-    last_called(calls) == meaning.called(lines[..line])
+  require loaded_after(tooling) == meaning.loaded(lines[..line]),
+    last_called(tooling) == meaning.called(lines[..line])
 
-  spec kept = if block.has_calls() { calls + [block] } else { calls }
+  spec kept = if block.has_tooling() { tooling + [block] } else { tooling }
   claim loaded_after(kept) == meaning.loaded(lines[..line + 1])
     and last_called(kept) == meaning.called(lines[..line + 1])
-  claim has_real_calls(block, meaning.loaded(lines[..line + 1]), source)
-  claim has_every_call(kept, source, line)
+  claim has_real_tool_words(block, meaning.loaded(lines[..line + 1]), source)
+  claim has_every_tool_word(kept, source, line)
 }
 
-// The first `count` blocks hold all of the program's calls.
-spec fn are_calls_of(calls: [Block], count: Int, source: [u8]) -> Bool {
-  0 <= count <= calls.size
-    and (every line in 0..lines_of(source).size { has_every_call(calls[..count], source, line) })
+// The first `count` blocks hold all of the program's tool words.
+spec fn is_tooling_of(tooling: [Block], count: Int, source: [u8]) -> Bool {
+  0 <= count <= tooling.size
+    and (every line in 0..lines_of(source).size {
+      has_every_tool_word(tooling[..count], source, line)
+    })
     and (every at in 0..count {
-      has_real_calls(calls[at], loaded_after(calls[..at + 1]), source)
+      has_real_tool_words(tooling[at], loaded_after(tooling[..at + 1]), source)
     })
 }
 
@@ -73,13 +75,13 @@ spec fn is_planned(change: Edit, source: [u8], matches: Map<Int, Match>) -> Bool
   line = line_index(source, change.span.start)
   lines.get(line)?.get(word_index(source, change.span.start)) is some(word)
     and rules.is_word_replaced(word, Word { ..word, number: change.text.bytes }, matches)
-    and meaning.is_call(word.letter)
+    and meaning.is_tool_letter(word.letter)
 }
 
-spec fn replace_every_call(changes: [Edit], source: [u8]) -> Bool {
+spec fn replace_every_tool_word(changes: [Edit], source: [u8]) -> Bool {
   every line, words in lines_of(source) {
     every index, word in words {
-      if meaning.is_call(word.letter) {
+      if meaning.is_tool_letter(word.letter) {
         any change in changes { edits.replaces_word(change, source, line, index) }
       }
     }
@@ -94,36 +96,36 @@ proof fn edit_follows_plan(
   matches: Map<Int, Match>,
   change: Edit,
 ) {
-  require has_real_calls(was, loaded, source), renumbering.has_new_numbers(was, now, matches)
-  require edits.writes_call_of(change, now)
+  require has_real_tool_words(was, loaded, source), renumbering.has_new_numbers(was, now, matches)
+  require edits.writes_tool_word_of(change, now)
   claim edits.replaces_number(change, source) and is_planned(change, source, matches)
 }
 
 proof fn edits_follow_plan(
   source: [u8],
   comment: setup.Comment?,
-  calls: [Block],
+  tooling: [Block],
   count: Int,
   plan: renumbering.Plan,
   changes: [Edit],
   machine: [u8],
 ) {
-  require are_calls_of(calls, count, source), plan.blocks.size == calls.size
-  require every at in count..calls.size {
+  require is_tooling_of(tooling, count, source), plan.blocks.size == tooling.size
+  require every at in count..tooling.size {
     comment is some(label)
       and label.is_in(source)
-      and calls[at].tool is some(call)
-      and label.encloses(call.digits)
-      and calls[at].length_offset is none
-      and calls[at].radius_offset is none
+      and tooling[at].tool is some(tool_word)
+      and label.encloses(tool_word.digits)
+      and tooling[at].length_offset is none
+      and tooling[at].radius_offset is none
   }
 
-  require every at, block in calls {
+  require every at, block in tooling {
     renumbering.has_new_numbers(block, plan.blocks[at], plan.matches)
   }
 
   require every change in changes {
-    any block in plan.blocks { edits.writes_call_of(change, block) }
+    any block in plan.blocks { edits.writes_tool_word_of(change, block) }
   }
 
   require every block in plan.blocks {
@@ -138,21 +140,21 @@ proof fn edits_follow_plan(
       and is_planned(change, source, plan.matches)
   }
 
-  claim replace_every_call(changes, source)
+  claim replace_every_tool_word(changes, source)
 
   prove every change in changes {
     is_allowed(change, source, machine)
       and edits.is_harmless(change, source)
       and is_planned(change, source, plan.matches)
   } by {
-    if plan.blocks.find_where(block => edits.writes_call_of(change, block)) is some(at) {
-      // The edit is of a call in the code, or else of a tool in the setup comment's list.
+    if plan.blocks.find_where(block => edits.writes_tool_word_of(change, block)) is some(at) {
+      // The edit is of a tool word in the code, or else of a tool in the setup comment's list.
       if at < count {
         edit_follows_plan(
           source,
-          calls[at],
+          tooling[at],
           plan.blocks[at],
-          loaded_after(calls[..at + 1]),
+          loaded_after(tooling[..at + 1]),
           plan.matches,
           change,
         )
@@ -171,8 +173,8 @@ proof fn label_is_harmless(change: Edit, source: [u8], machine: [u8]) {
     and not edits.replaces_number(change, source)
 }
 
-proof fn checks_every_offset(source: [u8], calls: [Block], count: Int, from: ToolList) {
-  require are_calls_of(calls, count, source), spindle.offsets_belong(calls, from)
+proof fn checks_every_offset(source: [u8], tooling: [Block], count: Int, from: ToolList) {
+  require is_tooling_of(tooling, count, source), spindle.offsets_belong(tooling, from)
   claim rules.names_own_offsets(lines_of(source), from)
 }
 
@@ -183,7 +185,7 @@ proof fn writes_planned_numbers(
   after: [[Word]],
 ) {
   require every change in changes { is_planned(change, source, matches) }
-  require replace_every_call(changes, source),
+  require replace_every_tool_word(changes, source),
     edits.differs_only_by(changes, source, lines_of(source), after)
   claim rules.is_replaced(lines_of(source), after, matches)
 }

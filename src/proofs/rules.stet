@@ -10,7 +10,7 @@ pub spec fn is_replaced(before: [[Word]], after: [[Word]], matches: Map<Int, Mat
 
 pub spec fn is_word_replaced(was: Word, now: Word, matches: Map<Int, Match>) -> Bool {
   now.letter == was.letter
-    and if is_call(was.letter) {
+    and if is_tool_letter(was.letter) {
       value_of(was) is some(number)
         and value_of(now) is some(new)
         and renumbering.is_new_number(was.letter, number, new, matches)
@@ -66,7 +66,7 @@ pub spec fn is_line_renumbered(
 
 pub spec fn is_word_renumbered(was: Word, now: Word, tool: Int, matches: Map<Int, Match>) -> Bool {
   now.letter == was.letter
-    and if is_call(was.letter) {
+    and if is_tool_letter(was.letter) {
       value_of(was) is some(number)
         and value_of(now) is some(new)
         and new == new_number(was.letter, number, tool, matches)
@@ -76,7 +76,7 @@ pub spec fn is_word_renumbered(was: Word, now: Word, tool: Int, matches: Map<Int
 }
 
 proof fn follows_line(was: [Word], now: [Word], tool: Int, matches: Map<Int, Match>, letter: u8) {
-  require is_line_renumbered(was, now, tool, matches), is_call(letter)
+  require is_line_renumbered(was, now, tool, matches), is_tool_letter(letter)
   claim meaning.changes_tool(now) == meaning.changes_tool(was)
   claim if meaning.number_in(was, letter) is some(number) {
     meaning.number_in(now, letter) is some(new) and new == new_number(letter, number, tool, matches)
