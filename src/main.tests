@@ -301,8 +301,8 @@ test "a choice that comes after the program was remapped gets a warning" with sc
 }
 
 test "a run that exits with 0 either marks each choice as followed or warns of it" with scenarios {
-  (machine, called) = (each("OLD", "NEW"), each("", "T1\n", "T3\nT2\n", "T1\nT2\nT3\n"))
-  with_program("(SETUP MACHINE={machine})\n{called}M30\n", () => {
+  (machine, fetched) = (each("OLD", "NEW"), each("", "T1\n", "T3\nT2\n", "T1\nT2\nT3\n"))
+  with_program("(SETUP MACHINE={machine})\n{fetched}M30\n", () => {
     for option in ["", "--out new.nc", "--in-place"] {
       ran = run_command("{command} --use T3=T12 --use t01=t014 --use T2=T1 {option}")
       expect ran.exit_code == 0
@@ -310,7 +310,7 @@ test "a run that exits with 0 either marks each choice as followed or warns of i
       for (tool, choice) in [("T1", "T14"), ("T2", "T1"), ("T3", "T12")] {
         marks = lines.count(line => line.starts_with(tool) and line.ends_with("(chosen)"))
         warnings = lines.count(line => line.ends_with("--use {tool}={choice} was ignored"))
-        is_followed = machine == "OLD" and called.contains(tool)
+        is_followed = machine == "OLD" and fetched.contains(tool)
         expect (marks, warnings) == if is_followed { (1, 0) } else { (0, 1) }
       }
     }

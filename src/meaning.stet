@@ -31,12 +31,12 @@ pub spec fn last_number(lines: [[Word]], letter: u8) -> Int? {
   number_in(last, letter) else last_number(lines[..lines.size - 1], letter)
 }
 
-pub spec fn called(lines: [[Word]]) -> Int { last_number(lines, 'T') else 0 }
+pub spec fn fetched(lines: [[Word]]) -> Int { last_number(lines, 'T') else 0 }
 
 // The tool in the spindle after these lines. It's 0 if that's empty, or hasn't been loaded yet.
 pub spec fn loaded(lines: [[Word]]) -> Int {
   last = lines.last() else return 0
-  if changes_tool(last) { called(lines) } else { loaded(lines[..lines.size - 1]) }
+  if changes_tool(last) { fetched(lines) } else { loaded(lines[..lines.size - 1]) }
 }
 
 // An earlier line has changed the tool, and this one doesn't.

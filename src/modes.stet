@@ -36,22 +36,22 @@ data Motion { may_feed: Bool = true, may_drill: Bool = false, may_be_absolute: B
 
 // The places where the control holds a cutter's number: the spindle, the last T, and whose length
 // and radius were given last.
-pub type Slot = loaded | called | length | radius
+pub type Slot = loaded | fetched | length | radius
 
 pub fn Modes.cutter(self, slot: Slot) -> Int {
   match slot {
     :loaded => @spindle.loaded
-    :called => @spindle.waiting else @spindle.loaded
+    :fetched => @spindle.waiting else @spindle.loaded
     :length => @length.cutter()
     :radius => @radius.cutter()
   }
 }
 
 // A slot that has no cutter stays as it is.
-pub fn Modes.with_cutters(self, loaded: Int, called: Int, length: Int, radius: Int) -> Modes {
+pub fn Modes.with_cutters(self, loaded: Int, fetched: Int, length: Int, radius: Int) -> Modes {
   Modes {
     ..self,
-    spindle: Spindle { loaded, waiting: @spindle.waiting.map(_ => called) },
+    spindle: Spindle { loaded, waiting: @spindle.waiting.map(_ => fetched) },
     length: @length.with_cutter(length),
     radius: @radius.with_cutter(radius),
   }
@@ -71,7 +71,7 @@ fn Offset.with_cutter(self, tool: Int) -> Offset {
 pub spec fn Modes.follows(self, lines: [[Word]]) -> Bool {
   opaque
   @spindle.loaded == meaning.loaded(lines)
-    and (@spindle.waiting else @spindle.loaded) == meaning.called(lines)
+    and (@spindle.waiting else @spindle.loaded) == meaning.fetched(lines)
     and @has_changed_tool == lines.any(meaning.changes_tool)
     and @length.follows(lines, 'H', :length)
     and @radius.follows(lines, 'D', :radius)

@@ -30,7 +30,7 @@ fn Origin.of(self, entry: Modes) -> Int {
 }
 
 fn origins(tool: Int) -> [Origin; 5] {
-  [:tool(tool), :slot(:loaded), :slot(:called), :slot(:length), :slot(:radius)]
+  [:tool(tool), :slot(:loaded), :slot(:fetched), :slot(:length), :slot(:radius)]
 }
 
 // Returns how another run would end, or none if these don't show that it's safe. They all began as
@@ -41,11 +41,11 @@ pub fn predict(runs: [Run], entry: Modes) -> Modes? {
   first = try runs.first()
   if not Slot.all.all(slot => has_precedent(runs, entry, slot)) { return none }
   loaded = exit_cutter(runs, entry, :loaded)
-  called = exit_cutter(runs, entry, :called)
+  fetched = exit_cutter(runs, entry, :fetched)
   length = exit_cutter(runs, entry, :length)
   radius = exit_cutter(runs, entry, :radius)
-  prove are_exit_cutters(runs, entry, (loaded, called, length, radius))
-  first.exit.with_cutters(loaded, called, length, radius)
+  prove are_exit_cutters(runs, entry, (loaded, fetched, length, radius))
+  first.exit.with_cutters(loaded, fetched, length, radius)
 }
 
 // Whatever the slot's cutter was the same as in every run may be needed, so it has to be now too.

@@ -15,7 +15,7 @@ import ./renumbering
 import ./rules
 import ./running
 import ./setup
-import ./spindle { last_called, loaded_after }
+import ./spindle { last_fetched, loaded_after }
 import ./tool_list { ToolList }
 
 // The matches are in the order of their old tool numbers.
@@ -65,7 +65,7 @@ pub spec fn keeps_choices(source: [u8], program: [u8], choices: Choices) -> Bool
   opaque
   before = lines_of(source)
   after = lines_of(program)
-  rules.calls_choices(before, after, choices)
+  rules.fetches_choices(before, after, choices)
     and rules.loads_choices(flow.unrolled(before), flow.unrolled(after), choices)
 }
 
@@ -249,7 +249,7 @@ fn read_tooling(source: [u8]) -> (List<Block>, Bool) {
 
     // The lines that are dropped make no difference to which cutter is loaded or waiting.
     invariant loaded_after(tooling) == meaning.loaded(lines[..count])
-      and last_called(tooling) == meaning.called(lines[..count])
+      and last_fetched(tooling) == meaning.fetched(lines[..count])
 
     if not reader.has_jumps {
       proof modes.follows_line(in_force, block, lines, count)

@@ -73,7 +73,7 @@ pub spec fn has_new_numbers(was: Block, now: Block, matches: Map<Int, Match>) ->
     and has_new_number('D', was.radius_offset, now.radius_offset, matches)
 }
 
-// The blocks have been checked against `from`, so every offset belongs to a cutter that they call.
+// The blocks have been checked against `from`, so every offset belongs to a cutter that they fetch.
 pub fn plan(blocks: [Block], from: ToolList, to: ToolList, choices: Choices = Map()) -> Plan {
   claim if succeeds {
     are_good_matches(result.matches, from, to) and follows_choices(result.matches, choices)
@@ -84,7 +84,7 @@ pub fn plan(blocks: [Block], from: ToolList, to: ToolList, choices: Choices = Ma
       and every at, block in blocks { has_new_numbers(block, result.blocks[at], result.matches) }
   }
 
-  matches = match_called_tools(blocks, from, to, choices)
+  matches = match_fetched_tools(blocks, from, to, choices)
   numbers = new_numbers(matches)
   renumbered = blocks.map(block => Block {
     ..block,
@@ -96,7 +96,7 @@ pub fn plan(blocks: [Block], from: ToolList, to: ToolList, choices: Choices = Ma
   Plan { matches, blocks: renumbered }
 }
 
-fn match_called_tools(
+fn match_fetched_tools(
   blocks: [Block],
   from: ToolList,
   to: ToolList,
@@ -106,8 +106,8 @@ fn match_called_tools(
     are_good_matches(result, from, to) and follows_choices(result, choices)
   }
 
-  called = Set.of(blocks.filter_map(block => block.tool?.number))
-  needed = from.cutters.values().filter(cutter => called.has(cutter.tool))
+  fetched = Set.of(blocks.filter_map(block => block.tool?.number))
+  needed = from.cutters.values().filter(cutter => fetched.has(cutter.tool))
   matching.match_cutters(needed, to.cutters.values(), choices)
 }
 
@@ -130,6 +130,7 @@ fn new_numbers(matches: Map<Int, Match>) -> Numbers {
 fn renumber(letter: u8, word: ToolWord?, numbers: Numbers) -> ToolWord? {
   was = try word
   if was.number == 0 { return was }
-  number = numbers.get((letter, was.number)) else panic("every tool that's called has been matched")
+  number =
+    numbers.get((letter, was.number)) else panic("every tool that's fetched has been matched")
   ToolWord { number, digits: was.digits }
 }

@@ -29,7 +29,7 @@ test "a rougher and a finisher stay two cutters" {
   expect new_tool_words("T1 M6\nT4 M6\nT1 M6") == ["T2", "T14", "T2"]
 }
 
-test "a cutter that's never called doesn't take a replacement" {
+test "a cutter that's never fetched doesn't take a replacement" {
   expect new_tool_words("T4 M6") == ["T2"]
 }
 

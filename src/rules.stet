@@ -39,12 +39,12 @@ pub spec fn has_no_clearances(lines: [[Word]]) -> Bool {
   every at, line in lines { not moves.may_have_clearance(lines[..at], line) }
 }
 
-// At every line, the cutter that's loaded and the one that was called last can each do the work of
+// At every line, the cutter that's loaded and the one that was fetched last can each do the work of
 // the one that it replaces.
 pub spec fn keeps_cutters(before: [[Word]], after: [[Word]], from: ToolList, to: ToolList) -> Bool {
   after.size == before.size and every end in 0..=before.size {
     is_replaced_well(loaded(before[..end]), loaded(after[..end]), from, to)
-      and is_replaced_well(meaning.called(before[..end]), meaning.called(after[..end]), from, to)
+      and is_replaced_well(meaning.fetched(before[..end]), meaning.fetched(after[..end]), from, to)
   }
 }
 
@@ -58,7 +58,7 @@ pub spec fn keeps_cutters_apart(before: [[Word]], after: [[Word]]) -> Bool {
 }
 
 // A T that has a choice becomes the chosen one, wherever it is in the file.
-pub spec fn calls_choices(before: [[Word]], after: [[Word]], choices: Choices) -> Bool {
+pub spec fn fetches_choices(before: [[Word]], after: [[Word]], choices: Choices) -> Bool {
   every at, line in before {
     every index, word in line {
       if word.letter == 'T' and value_of(word) is some(tool) {

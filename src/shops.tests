@@ -42,7 +42,7 @@ fn Machine.by_reach(self) -> List<Int> {
 
 // A u8 picks a cutter from the source machine's rack.
 data Operation { cutter: u8, next: u8?, is_on_one_line: Bool }
-type Place = missing | first_line | beside_number | beside_call | last_line
+type Place = missing | first_line | beside_number | beside_tool | last_line
 
 data Job {
   operations: List<Operation>,
@@ -68,7 +68,7 @@ fn Job.program(self, name: Str, numbers: [Numbers], is_remapped: Bool) -> Text {
   if @has_heading { lines.push("%") }
   if @place == :beside_number { lines.push("O7 {label}") } else if @has_heading { lines.push("O7") }
   if @place == :missing and is_remapped { lines.push("(SETUP MACHINE={name})") }
-  lines.push("G17 G90{if @place == :beside_call { "T0{label}M6" } else { "" }}")
+  lines.push("G17 G90{if @place == :beside_tool { "T0{label}M6" } else { "" }}")
   for operation in @operations {
     Numbers { t, h, d } = numbers[Int(operation.cutter) % numbers.size]
     lines.push(if operation.is_on_one_line { "h{h} M6 t {t}" } else { "T{t}\nM06 (T1 H1)" })
@@ -147,7 +147,7 @@ table Style       | name: Str | newline: Str {
   like_the_source | "OLD2"    | "\r\n"
   like_a_field    | "MACHINE" | "\r"
   like_a_list     | "tools"   | "\n"
-  like_a_call     | "T1"      | "\r\n"
+  like_a_tool     | "T1"      | "\r\n"
   like_a_number   | "-1.5"    | "\r"
 }
 

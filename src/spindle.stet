@@ -16,15 +16,15 @@ pub fn Spindle.after(self, block: Block) -> Spindle {
 }
 
 // The claims say which cutter is loaded by looking back through the program, with no Spindle: it's
-// the one that had been called last at the time of the last tool change.
+// the one that had been fetched last at the time of the last tool change.
 pub spec fn loaded_after(blocks: [Block]) -> Int {
   last = blocks.last() else return 0
-  if last.changes_tool { last_called(blocks) } else { loaded_after(blocks[..blocks.size - 1]) }
+  if last.changes_tool { last_fetched(blocks) } else { loaded_after(blocks[..blocks.size - 1]) }
 }
 
-pub spec fn last_called(blocks: [Block]) -> Int {
+pub spec fn last_fetched(blocks: [Block]) -> Int {
   last = blocks.last() else return 0
-  if last.tool is some(word) { word.number } else { last_called(blocks[..blocks.size - 1]) }
+  if last.tool is some(word) { word.number } else { last_fetched(blocks[..blocks.size - 1]) }
 }
 
 // Every H and D, apart from H0 and D0, belongs to the cutter that's loaded at its line.
@@ -43,7 +43,7 @@ pub spec fn uses_offsets_of(block: Block, tool: Int, list: ToolList) -> Bool {
   }
 }
 
-pub spec fn calls_listed_tool(block: Block, list: ToolList) -> Bool {
+pub spec fn fetches_listed_tool(block: Block, list: ToolList) -> Bool {
   if block.tool is some(word) { word.number == 0 or list.cutters.has(word.number) }
 }
 
@@ -51,13 +51,13 @@ pub spec fn calls_listed_tool(block: Block, list: ToolList) -> Bool {
 pub fn check(blocks: [Block], list: ToolList) {
   claim if succeeds { offsets_belong(blocks, list) }
   claim if succeeds {
-    every block in blocks { calls_listed_tool(block, list) }
+    every block in blocks { fetches_listed_tool(block, list) }
   }
 
   var spindle = Spindle {}
   for at, block in blocks {
     invariant spindle.loaded == loaded_after(blocks[..at])
-    invariant (spindle.waiting else spindle.loaded) == last_called(blocks[..at])
+    invariant (spindle.waiting else spindle.loaded) == last_fetched(blocks[..at])
 
     spindle.check(block, list)
     spindle = spindle.after(block)

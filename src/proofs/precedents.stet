@@ -5,15 +5,15 @@ spec fn origin_after(all: [Block], places: [Int], slot: Slot) -> Origin {
   last = places.last() else return :slot(slot)
   block = all.get(last) else return :slot(slot)
   most = places[..places.size - 1]
-  called = if block.tool is some(word) {
+  fetched = if block.tool is some(word) {
     Origin.tool(word.number)
   } else {
-    origin_after(all, most, :called)
+    origin_after(all, most, :fetched)
   }
 
-  loaded = if block.changes_tool { called } else { origin_after(all, most, :loaded) }
+  loaded = if block.changes_tool { fetched } else { origin_after(all, most, :loaded) }
   offset = match slot {
-    :called => return called
+    :fetched => return fetched
     :loaded => return loaded
     :length => block.length_offset
     :radius => block.radius_offset
@@ -205,7 +205,7 @@ spec fn is_exit_cutter(runs: [Run], entry: Modes, slot: Slot, tool: Int) -> Bool
 spec fn are_exit_cutters(runs: [Run], entry: Modes, cutters: (Int, Int, Int, Int)) -> Bool {
   opaque
   is_exit_cutter(runs, entry, :loaded, cutters.0)
-    and is_exit_cutter(runs, entry, :called, cutters.1)
+    and is_exit_cutter(runs, entry, :fetched, cutters.1)
     and is_exit_cutter(runs, entry, :length, cutters.2)
     and is_exit_cutter(runs, entry, :radius, cutters.3)
 }

@@ -47,11 +47,11 @@ proof fn reads_one_block(source: [u8], line: Int, tooling: [Block], block: Block
 
   require 0 <= line < lines.size, blocks.describes(block, lines[line], source, line)
   require loaded_after(tooling) == meaning.loaded(lines[..line]),
-    last_called(tooling) == meaning.called(lines[..line])
+    last_fetched(tooling) == meaning.fetched(lines[..line])
 
   spec kept = if block.has_tooling() { tooling + [block] } else { tooling }
   claim loaded_after(kept) == meaning.loaded(lines[..line + 1])
-    and last_called(kept) == meaning.called(lines[..line + 1])
+    and last_fetched(kept) == meaning.fetched(lines[..line + 1])
   claim has_real_tool_words(block, meaning.loaded(lines[..line + 1]), source)
   claim has_every_tool_word(kept, source, line)
 }

@@ -87,7 +87,7 @@ proof fn follows_line(was: [Word], now: [Word], tool: Int, matches: Map<Int, Mat
 
 proof fn follows_tools(before: [[Word]], after: [[Word]], matches: Map<Int, Match>, end: Int) {
   require is_renumbered(before, after, matches), 0 <= end <= before.size
-  claim becomes(meaning.called(before[..end]), meaning.called(after[..end]), matches)
+  claim becomes(meaning.fetched(before[..end]), meaning.fetched(after[..end]), matches)
   claim becomes(loaded(before[..end]), loaded(after[..end]), matches)
 
   if end > 0 {
@@ -110,7 +110,7 @@ pub proof fn follow_from_renumbering(
   claim names_own_offsets(after, to)
 
   prove every end in 0..=before.size {
-    becomes(meaning.called(before[..end]), meaning.called(after[..end]), matches)
+    becomes(meaning.fetched(before[..end]), meaning.fetched(after[..end]), matches)
       and becomes(loaded(before[..end]), loaded(after[..end]), matches)
   } by {
     follows_tools(before, after, matches, end)
