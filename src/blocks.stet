@@ -18,7 +18,7 @@ pub type Switch = on | off
 pub type Role =
   | ordinary
   | heading(number: Int)             // O
-  | jump(number: Int, repeats: Int)  // M98
+  | call(number: Int, repeats: Int)  // M98
   | ending                           // M99
 
 pub data Block {
@@ -42,7 +42,7 @@ pub data Block {
   is_optional: Bool = false,            // /
   begins_program: Bool = false,         // O
   has_end_code: Bool = false,           // M2 or M30
-  has_jump: Bool = false,               // M98 or M99
+  has_m98_or_m99: Bool = false,         // M98 or M99
   role: Role = :ordinary,
 }
 
@@ -103,8 +103,8 @@ pub spec fn stands_for(block: Block, words: [reading.Word]) -> Bool {
     and meaning.is_understood(words)
 }
 
-spec fn describes_jumps(block: Block, words: [reading.Word]) -> Bool {
-  block.has_jump == (flow.has_m(words, 98) or flow.has_m(words, 99))
+spec fn awaits_role(block: Block, words: [reading.Word]) -> Bool {
+  block.has_m98_or_m99 == (flow.has_m(words, 98) or flow.has_m(words, 99))
     and block.begins_program == meaning.has_letter(words, 'O')
     and block.role == :ordinary
 }
@@ -134,7 +134,7 @@ pub data Reader {
   line_number: Int = 1,
   has_begun: Bool = false,
   has_ended: Bool = false,
-  has_jumps: Bool = false,
+  has_met_m98_or_m99: Bool = false,
 }
 
 pub fn Reader.new(source: [u8]) -> Reader {
@@ -180,10 +180,10 @@ pub fn Reader.next(edit self, source: [u8]) -> Block? {
       and stands_for(block, lines[count])
       and block.role == flow.role_of(lines[count], count == 0)
       and flow.only_calls(lines[count])
-      and (@has_jumps or block.role == :ordinary)
+      and (@has_met_m98_or_m99 or block.role == :ordinary)
   }
 
-  claim if old @has_jumps { @has_jumps }
+  claim if old @has_met_m98_or_m99 { @has_met_m98_or_m99 }
 
   while @at < source.size {
     invariant @is_between_lines(source) and @lines_read(source) == count
@@ -199,21 +199,21 @@ pub fn Reader.next(edit self, source: [u8]) -> Block? {
     }
 
     if @has_ended {
-      is_uncalled = block.begins_program and not @has_jumps and has_m99(source)
+      is_uncalled = block.begins_program and not @has_met_m98_or_m99 and has_m99(source)
       fail block.problem(
         if is_uncalled { never_runs } else { "there's code after the program's end" }
       )
     }
 
-    if block.has_jump { @has_jumps = true }
+    if block.has_m98_or_m99 { @has_met_m98_or_m99 = true }
     is_heading = @has_begun and block.begins_program
-    if is_heading and not @has_jumps {
+    if is_heading and not @has_met_m98_or_m99 {
       fail block.problem("an O number begins a program, so it has to be on the first line of code")
     }
 
-    if is_heading or block.has_jump { block.role = block.read_role(source, line) }
+    if is_heading or block.has_m98_or_m99 { block.role = block.read_role(source, line) }
     @has_begun = true
-    @has_ended = block.ends_program() and not @has_jumps
+    @has_ended = block.ends_program() and not @has_met_m98_or_m99
     return block
   }
 
@@ -265,7 +265,7 @@ fn read_block(source: [u8], line: Line) -> Block? {
       lines_of(source[..line.span.end]) == earlier + [words]
         and describes(block, words, source, earlier.size)
         and describes_skipping(block, words)
-        and describes_jumps(block, words)
+        and awaits_role(block, words)
         and (if block.ends_program() { meaning.ends_program(words) })
         and meaning.is_understood(words)
     } else {
@@ -286,7 +286,7 @@ fn read_block(source: [u8], line: Line) -> Block? {
     }
 
     invariant if is_plain { describes(block, words[..at], source, earlier.size) }
-    invariant if is_plain { describes_jumps(block, words[..at]) }
+    invariant if is_plain { awaits_role(block, words[..at]) }
     invariant if is_plain and block.has_end_code { words[..at].any(meaning.is_end_code) }
 
     match token {
@@ -312,13 +312,13 @@ fn read_block(source: [u8], line: Line) -> Block? {
 fn Block.read_role(self, source: [u8], line: Line) -> Role {
   spec words = read(source[..line.span.end]).line
   proved require tokens.is_line(source, line), is_line_start(source, line.span.start)
-  proved require describes_jumps(self, words)
+  proved require awaits_role(self, words)
   claim if succeeds {
     result == flow.role_of(words, false) and flow.only_calls(words)
   }
 
   code = line.code(source)
-  if not @has_jump {
+  if not @has_m98_or_m99 {
     if not has_only(code, "NO") { fail @crowded("a subprogram's O line", "an N") }
     return :heading(@small_number(find_word(code, 'O') else panic("the line has an O"), source))
   }
@@ -332,7 +332,7 @@ fn Block.read_role(self, source: [u8], line: Line) -> Role {
   number =
     find_word(code, 'P') else fail @problem("M98 needs a P, to say which subprogram it calls")
   repeats = if find_word(code, 'L') is some(count) { @small_number(count, source) } else { 1 }
-  :jump(@small_number(number, source), repeats)
+  :call(@small_number(number, source), repeats)
 }
 
 fn is_word(token: Token, letter: u8) -> Bool { token is :word(word) and word.letter == letter }
@@ -457,7 +457,7 @@ fn Block.add_m(edit self, code: Int) {
     6 if @changes_tool => fail @problem("a line can only have one M6")
     6 => @changes_tool = true
     2 | 30 => @has_end_code = true
-    98 | 99 => @has_jump = true
+    98 | 99 => @has_m98_or_m99 = true
     0 | 1 | 3..=5 | 7..=9 | 19 | 29 => {}
     else => fail @unsupported("M{code}")
   }

@@ -70,15 +70,15 @@ expect blocks_of("G21\nO2") fails Problem {
 
 test "reads the lines that call, begin and end a subprogram" {
   (line, role) = each(
-    ("M98 P1001", Role.jump(1001, 1)),
-    ("N50 M98 P01001 L3 (ROUGH);", :jump(1001, 3)),
-    ("l09999 p 9999 m098 n1", :jump(9999, 9999)),
+    ("M98 P1001", Role.call(1001, 1)),
+    ("N50 M98 P01001 L3 (ROUGH);", :call(1001, 3)),
+    ("l09999 p 9999 m098 n1", :call(9999, 9999)),
     ("N5 O0020 (HOLES);", :heading(20)),
     ("N5 m099 (DONE);", :ending),
     ("G98 G99 P1 L3 (M98)", :ordinary),
   )
   expect blocks_of("O7 G21\nM98 P1\nM30\n{line}").map(block => block.role)
-    == [:ordinary, :jump(1, 1), :ordinary, role]
+    == [:ordinary, :call(1, 1), :ordinary, role]
 }
 
 test "refuses anything else on those lines" {

@@ -12,7 +12,7 @@ pub spec fn has_m(line: [Word], code: Int) -> Bool {
 
 pub spec fn role_of(line: [Word], is_first: Bool) -> Role {
   if has_m(line, 98) {
-    return :jump(number_in(line, 'P') else 0, number_in(line, 'L') else 1)
+    return :call(number_in(line, 'P') else 0, number_in(line, 'L') else 1)
   }
 
   if has_m(line, 99) { return :ending }
@@ -63,7 +63,7 @@ pub spec fn bounds(roles: [Role], number: Int) -> (Int, Int)? {
 pub spec fn is_complete(roles: [Role]) -> Bool {
   opaque
   (every role in roles {
-    if role is :jump(number, _) { bounds(roles, number) is not none }
+    if role is :call(number, _) { bounds(roles, number) is not none }
   })
     and (every a, first in roles {
       every b, second in roles {
@@ -81,7 +81,7 @@ pub spec fn run(roles: [Role], start: Int, end: Int, levels: Int) -> [Int] {
   if end <= start { return [] }
   earlier = run(roles, start, end - 1, levels)
   if levels > 0
-      and roles.get(end - 1) is some(:jump(number, repeats))
+      and roles.get(end - 1) is some(:call(number, repeats))
       and bounds(roles, number) is some((from, to)) {
     earlier + repeated(run(roles, from, to, levels - 1), repeats)
   } else {
@@ -102,8 +102,8 @@ pub spec fn order(roles: [Role]) -> [Int] { run(roles, 0, main_size(roles), 4) }
 // Every call is followed, and every other line runs.
 pub spec fn runs_whole(roles: [Role]) -> Bool {
   opaque
-  (every at in order(roles) { 0 <= at < roles.size and roles[at] is not :jump(_, _) })
-    and every at, role in roles { role is :jump(_, _) or order(roles).has(at) }
+  (every at in order(roles) { 0 <= at < roles.size and roles[at] is not :call(_, _) })
+    and every at, role in roles { role is :call(_, _) or order(roles).has(at) }
 }
 
 pub spec fn at_places(lines: [[Word]], places: [Int]) -> [[Word]] {

@@ -46,7 +46,7 @@ pub fn read(source: [u8]) -> Layout {
   main_size = check_parts(all)
   headings = find_headings(all, main_numbers(source, all[0].line))
   for block in all {
-    if block.role is :jump(number, _) and not headings.has(number) {
+    if block.role is :call(number, _) and not headings.has(number) {
       fail block.problem(
         "O{number} isn't a subprogram in this file, so it can't be remapped: add it after the M30"
       )

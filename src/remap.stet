@@ -165,9 +165,9 @@ fn rewrite(
   claim if succeeds { keeps_other_bytes(source, result.program, to.machine) }
   claim if succeeds { keeps_choices(source, result.program, choices) }
 
-  (in_code, has_jumps) = read_tooling(source)
+  (in_code, has_met_m98_or_m99) = read_tooling(source)
   listed = if comment is some(label) { label.tools(source) } else { List<Block>() }
-  if has_jumps {
+  if has_met_m98_or_m99 {
     running.check(source, from)
   } else {
     spindle.check(in_code, from)
@@ -244,14 +244,15 @@ fn read_tooling(source: [u8]) -> (List<Block>, Bool) {
     invariant every line in 0..count { has_every_tool_word(tooling, source, line) }
 
     // Each line is judged by the modes that the earlier ones left on.
-    invariant reader.has_jumps or in_force.follows(lines[..count])
-    invariant reader.has_jumps or every line in 0..count { is_ordinary_and_safe(lines, line) }
+    invariant reader.has_met_m98_or_m99 or in_force.follows(lines[..count])
+    invariant reader.has_met_m98_or_m99
+      or every line in 0..count { is_ordinary_and_safe(lines, line) }
 
     // The lines that are dropped make no difference to which cutter is loaded or waiting.
     invariant loaded_after(tooling) == meaning.loaded(lines[..count])
       and last_fetched(tooling) == meaning.fetched(lines[..count])
 
-    if not reader.has_jumps {
+    if not reader.has_met_m98_or_m99 {
       proof modes.follows_line(in_force, block, lines, count)
       in_force.run(block)
     }
@@ -263,12 +264,12 @@ fn read_tooling(source: [u8]) -> (List<Block>, Bool) {
   }
 
   if count == 0 { fail Problem { line: 1, message: "the program has no code" } }
-  if not reader.has_ended and not reader.has_jumps {
+  if not reader.has_ended and not reader.has_met_m98_or_m99 {
     fail Problem {
       line: last_line,
       message: "the program has no end, and may have been cut short: if it's whole, add M30",
     }
   }
 
-  (tooling, reader.has_jumps)
+  (tooling, reader.has_met_m98_or_m99)
 }

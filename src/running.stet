@@ -78,7 +78,7 @@ fn Progress.run_lines(
 
     spec before = self
     block = file.blocks[at]
-    if block.role is :jump(number, repeats) {
+    if block.role is :call(number, repeats) {
       check_nesting(block, number, callers) catch e { fail with_callers(e, callers) }
       inner = callers + [Caller { line: block.line, subprogram: number }]
       @repeat(file, list, number, repeats, inner)
@@ -137,7 +137,7 @@ fn Progress.run_once(edit self, file: Layout, list: ToolList, subprogram: Int, c
 }
 
 fn run_block(edit state: Modes, block: Block, list: ToolList) {
-  claim if succeeds and block.role is not :jump(_, _) {
+  claim if succeeds and block.role is not :call(_, _) {
     steps.allows(old state, block, list) and state == (old state).after(block)
   }
 

@@ -20,7 +20,7 @@ pub spec fn goes_well(entry: Modes, all: [Block], places: [Int], list: ToolList)
 
 // A call isn't a step, since its subprogram's lines run in its place.
 pub spec fn allows(state: Modes, block: Block, list: ToolList) -> Bool {
-  block.role is not :jump(_, _)
+  block.role is not :call(_, _)
     and state.refusal(block) is none
     and uses_offsets_of(block, state.after(block).spindle.loaded, list)
 }

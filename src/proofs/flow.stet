@@ -1,7 +1,7 @@
 part of flow
 
 pub proof fn runs_in_order(roles: [Role], end: Int, levels: Int) {
-  require 0 <= end, every role in roles { role is not :jump(_, _) }
+  require 0 <= end, every role in roles { role is not :call(_, _) }
   claim run(roles, 0, end, levels) == range_list(0, end)
 
   if end > 0 { runs_in_order(roles, end - 1, levels) }

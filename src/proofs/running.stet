@@ -23,7 +23,7 @@ spec fn body(file: Layout, subprogram: Int, level: Int) -> [Int] {
 spec fn marks_only(before: [Bool], after: [Bool], file: Layout, places: [Int]) -> Bool {
   opaque
   after.size == before.size and every at, has_run in after {
-    if has_run and not before[at] { places.has(at) or file.roles().get(at) is some(:jump(_, _)) }
+    if has_run and not before[at] { places.has(at) or file.roles().get(at) is some(:call(_, _)) }
   }
 }
 
@@ -123,7 +123,7 @@ proof fn runs_one_more(
   require d.modes == c.modes,
     are_true(d.runs, file, list),
     d.has_run == c.has_run.with_item_at(at, true)
-  require if block.role is :jump(number, repeats) {
+  require if block.role is :call(number, repeats) {
     level < max_levels
       and flow.bounds(file.roles(), number) is not none
       and c.is_after(b, file, list, flow.repeated(body(file, number, level + 1), repeats))
@@ -135,7 +135,7 @@ proof fn runs_one_more(
 
   claim d.is_after(a, file, list, flow.run(file.roles(), start, at + 1, max_levels - level))
 
-  places = if block.role is :jump(number, repeats) {
+  places = if block.role is :call(number, repeats) {
     flow.repeated(body(file, number, level + 1), repeats)
   } else {
     [at]
@@ -151,7 +151,7 @@ proof fn follows_lines(all: [Block], lines: [[Word]], places: [Int], list: ToolL
 
   spec run = flow.at_places(lines, places)
   claim steps.state_after(Modes {}, all, places).follows(run)
-  claim every at in places { 0 <= at < all.size and all[at].role is not :jump(_, _) }
+  claim every at in places { 0 <= at < all.size and all[at].role is not :call(_, _) }
   claim every at in 0..run.size { is_good(run, at, list) }
 
   last = places.last() else return
