@@ -17,7 +17,7 @@ pub type Switch = on | off
 // What a line has to do with subprograms. The main program's O line is an ordinary one.
 pub type Role =
   | ordinary
-  | heading(number: Int)             // O
+  | beginning(number: Int)           // O
   | call(number: Int, repeats: Int)  // M98
   | ending                           // M99
 
@@ -206,12 +206,12 @@ pub fn Reader.next(edit self, source: [u8]) -> Block? {
     }
 
     if block.has_m98_or_m99 { @has_met_m98_or_m99 = true }
-    is_heading = @has_begun and block.begins_program
-    if is_heading and not @has_met_m98_or_m99 {
+    is_beginning = @has_begun and block.begins_program
+    if is_beginning and not @has_met_m98_or_m99 {
       fail block.problem("an O number begins a program, so it has to be on the first line of code")
     }
 
-    if is_heading or block.has_m98_or_m99 { block.role = block.read_role(source, line) }
+    if is_beginning or block.has_m98_or_m99 { block.role = block.read_role(source, line) }
     @has_begun = true
     @has_ended = block.ends_program() and not @has_met_m98_or_m99
     return block
@@ -320,7 +320,7 @@ fn Block.read_role(self, source: [u8], line: Line) -> Role {
   code = line.code(source)
   if not @has_m98_or_m99 {
     if not has_only(code, "NO") { fail @crowded("a subprogram's O line", "an N") }
-    return :heading(@small_number(find_word(code, 'O') else panic("the line has an O"), source))
+    return :beginning(@small_number(find_word(code, 'O') else panic("the line has an O"), source))
   }
 
   if m_code(code, source) == 99 {

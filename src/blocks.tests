@@ -73,7 +73,7 @@ test "reads the lines that call, begin and end a subprogram" {
     ("M98 P1001", Role.call(1001, 1)),
     ("N50 M98 P01001 L3 (ROUGH);", :call(1001, 3)),
     ("l09999 p 9999 m098 n1", :call(9999, 9999)),
-    ("N5 O0020 (HOLES);", :heading(20)),
+    ("N5 O0020 (HOLES);", :beginning(20)),
     ("N5 m099 (DONE);", :ending),
     ("G98 G99 P1 L3 (M98)", :ordinary),
   )

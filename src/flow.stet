@@ -17,7 +17,7 @@ pub spec fn role_of(line: [Word], is_first: Bool) -> Role {
 
   if has_m(line, 99) { return :ending }
   if has_letter(line, 'O') and not is_first {
-    :heading(number_in(line, 'O') else 0)
+    :beginning(number_in(line, 'O') else 0)
   } else {
     :ordinary
   }
@@ -47,13 +47,13 @@ pub spec fn only_calls(line: [Word]) -> Bool {
 }
 
 pub spec fn main_size(roles: [Role]) -> Int {
-  roles.find_where(role => role is :heading(_)) else roles.size
+  roles.find_where(role => role is :beginning(_)) else roles.size
 }
 
 // A subprogram runs from its O line through the next M99.
 pub spec fn bounds(roles: [Role], number: Int) -> (Int, Int)? {
   opaque
-  start = try roles.find_where(role => role is :heading(found) and found == number)
+  start = try roles.find_where(role => role is :beginning(found) and found == number)
   last = try roles[start..].find_where(role => role is :ending)
   (start, start + last + 1)
 }
@@ -67,7 +67,7 @@ pub spec fn is_complete(roles: [Role]) -> Bool {
   })
     and (every a, first in roles {
       every b, second in roles {
-        if first is :heading(_) and first == second { a == b }
+        if first is :beginning(_) and first == second { a == b }
       }
     })
     and every at in 0..main_size(roles) { roles[at] is not :ending }

@@ -6,22 +6,22 @@ import ./problem { Problem }
 import ./reading { Word, lines_of }
 import ./tokens
 
-// There's a block for each line of code, and `headings` has the place of each subprogram's O.
+// There's a block for each line of code, and `beginnings` has the place of each subprogram's O.
 pub type Layout {
   pub readonly blocks: List<Block>,
   pub readonly main_size: Size,
-  pub readonly headings: Map<Int, Size>,
+  pub readonly beginnings: Map<Int, Size>,
 }
-  claim are_headings(@headings, @blocks)
+  claim are_beginnings(@beginnings, @blocks)
 
 type Part = main | between_programs | subprogram
 
 pub spec fn Layout.roles(self) -> [Role] { @blocks.map(block => block.role) }
 
-spec fn are_headings(headings: Map<Int, Size>, all: [Block]) -> Bool {
-  (every number, at in headings { at < all.size and all[at].role == :heading(number) })
+spec fn are_beginnings(beginnings: Map<Int, Size>, all: [Block]) -> Bool {
+  (every number, at in beginnings { at < all.size and all[at].role == :beginning(number) })
     and every at, block in all {
-      if block.role is :heading(number) { headings.get(number) == at }
+      if block.role is :beginning(number) { beginnings.get(number) == at }
     }
 }
 
@@ -44,9 +44,9 @@ pub fn read(source: [u8]) -> Layout {
 
   all = blocks.read_all(source)
   main_size = check_parts(all)
-  headings = find_headings(all, main_numbers(source, all[0].line))
+  beginnings = find_beginnings(all, main_numbers(source, all[0].line))
   for block in all {
-    if block.role is :call(number, _) and not headings.has(number) {
+    if block.role is :call(number, _) and not beginnings.has(number) {
       fail block.problem(
         "O{number} isn't a subprogram in this file, so it can't be remapped: add it after the M30"
       )
@@ -56,7 +56,7 @@ pub fn read(source: [u8]) -> Layout {
   Layout {
     blocks: all,
     main_size: main_size else panic("there's a call, so a subprogram follows the main program"),
-    headings,
+    beginnings,
   }
 }
 
@@ -66,7 +66,7 @@ pub fn Layout.bounds(self, number: Int) -> (Size, Size) {
     and result.0 == start
     and result.1 == end
 
-  start = @headings.get(number) else panic("every subprogram that's called is in the file")
+  start = @beginnings.get(number) else panic("every subprogram that's called is in the file")
   last = @blocks[start..].find_where(block => block.role is :ending)
     else panic("every subprogram has an M99")
   (start, start + last + 1)
@@ -77,13 +77,13 @@ fn check_parts(all: [Block]) -> Size? {
   claim if succeeds and result is some(size) {
     0 < size <= all.size
       and all[size - 1].ends_program()
-      and (size == all.size or all[size].role is :heading(_))
-      and every at in 0..size { all[at].role is not :heading(_) | :ending }
+      and (size == all.size or all[size].role is :beginning(_))
+      and every at in 0..size { all[at].role is not :beginning(_) | :ending }
   }
 
   claim if succeeds {
     every at, block in all {
-      if block.role is :heading(_) {
+      if block.role is :beginning(_) {
         any last in at..all.size { all[last].role is :ending }
       }
     }
@@ -95,13 +95,13 @@ fn check_parts(all: [Block]) -> Size? {
     invariant if main_size is some(size) {
       0 < size <= at
         and all[size - 1].ends_program()
-        and if size == at { current == :between_programs } else { all[size].role is :heading(_) }
+        and if size == at { current == :between_programs } else { all[size].role is :beginning(_) }
     }
 
     match current {
       :main => {
         if block.role is :ending { fail block.problem("M99 can only end a subprogram") }
-        if block.role is :heading(_) {
+        if block.role is :beginning(_) {
           fail block.problem("the main program has to end with M2 or M30 before a subprogram")
         }
 
@@ -111,14 +111,14 @@ fn check_parts(all: [Block]) -> Size? {
         }
       }
       :between_programs => {
-        if block.role is not :heading(_) {
+        if block.role is not :beginning(_) {
           fail block.problem("there's code between programs: a subprogram begins with an O line")
         }
 
         current = :subprogram
       }
       :subprogram => {
-        if block.role is :heading(_) { fail unfinished(all[at - 1]) }
+        if block.role is :beginning(_) { fail unfinished(all[at - 1]) }
         if block.has_end_code { fail block.problem("a subprogram can't have an M2 or M30") }
         if block.role is :ending { current = :between_programs }
       }
@@ -133,21 +133,21 @@ fn unfinished(last: Block) -> Problem {
   last.problem("the subprogram has no end, and may have been cut short: if it's whole, add M99")
 }
 
-fn find_headings(all: [Block], taken: [F64]) -> Map<Int, Size> {
-  claim if succeeds { are_headings(result, all) }
+fn find_beginnings(all: [Block], taken: [F64]) -> Map<Int, Size> {
+  claim if succeeds { are_beginnings(result, all) }
 
-  var headings = Map<Int, Size>()
+  var beginnings = Map<Int, Size>()
   for at, block in all {
-    :heading(number) = block.role else continue
-    if headings.has(number) or taken.has(F64(number)) {
-      first = all[headings.get(number) else 0]
+    :beginning(number) = block.role else continue
+    if beginnings.has(number) or taken.has(F64(number)) {
+      first = all[beginnings.get(number) else 0]
       fail block.problem("O{number} is already used on line {first.line}")
     }
 
-    headings[number] = at
+    beginnings[number] = at
   }
 
-  headings
+  beginnings
 }
 
 // The main program's O needn't be digits alone, and a control may well take O10. for O10.

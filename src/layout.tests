@@ -3,7 +3,7 @@ fn layout_of(lines: Str) -> Layout { read(lines.replace("|", "\n")) }
 
 test "finds the subprograms, in any order" {
   layout = layout_of("%|O12345|M98 P20|/M30|M98 P3|M2|(A)|O03|M99||;|N1 O20|M98 P3|M99;|%")
-  expect layout.main_size == 5 and layout.headings == Map.of_pairs([(3, 5), (20, 7)])
+  expect layout.main_size == 5 and layout.beginnings == Map.of_pairs([(3, 5), (20, 7)])
 }
 
 test "refuses a call to a subprogram that isn't in the file" {

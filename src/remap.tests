@@ -6,7 +6,7 @@ import ./samples { new_mill, old_mill, remapped }
 fn outcome(lines: [u8]) -> Outcome { remap(lines.replace("|", "\n"), old_mill(), new_mill()) }
 
 // The ways that a program can begin.
-table Heading       | text: Str {
+table Preamble      | text: Str {
   bare              | ""
   mark              | "%|"
   number            | "O7|"
@@ -37,7 +37,7 @@ test "a tool in the setup comment needs a replacement" {
   expect outcome("(SETUP MACHINE=OLD TOOLS=T5)|M30") fails MissingCutters { .. }
 }
 
-test "adds a label after the heading" {
+test "adds a label after the preamble" {
   label = "(SETUP MACHINE=NEW)"
   (before, after) = each(
     ("M30 T1", "{label}|M30 T2"),
@@ -52,10 +52,10 @@ test "adds a label after the heading" {
   expect outcome(after) == :already_labeled
 }
 
-test "a new label follows the whole heading, whatever lines without code come before it" {
-  heading = each(Heading.all)
-  if heading == :bare { return }
-  top = "{each("", "|", " \t|", "(O9)|", ";|", "/|", "(DIE);|")}{heading.text}"
+test "a new label follows the whole preamble, whatever lines without code come before it" {
+  preamble = each(Preamble.all)
+  if preamble == :bare { return }
+  top = "{each("", "|", " \t|", "(O9)|", ";|", "/|", "(DIE);|")}{preamble.text}"
   expect remapped("{top}T1 M6|%") == "{top}(SETUP MACHINE=NEW)|T2 M6|%"
 }
 
@@ -97,13 +97,13 @@ test "refuses a setup comment that it can't trust" {
 }
 
 test "refuses a program whose label is in another form" {
-  (heading, line) = each(
+  (top, line) = each(
     ("(OP1 SETUP MACHINE=NEW)|T2 M6", 2),
     ("(MACHINE: NEW)|T2 M6", 2),
     ("(SETUP MACHINE NEW)|T2 M6", 2),
     ("(DIE PLATE)|T2 M6 (proved on new, op 1)", 3),
   )
-  expect outcome("O1|{heading}|G0 G43 H2 Z5.|G1 Z-5. F300.|M30|") fails Problem {
+  expect outcome("O1|{top}|G0 G43 H2 Z5.|G1 Z-5. F300.|M30|") fails Problem {
     line,
     message: "this comment may say which machine the program is for: "
       + "add (SETUP MACHINE=OLD) if it's for OLD, or (SETUP MACHINE=NEW) if it's for NEW",
@@ -186,12 +186,12 @@ test "a second program can't cut with the first one's cutter" {
 }
 
 test "programs that are accepted alone are refused together, whatever marks the join" {
-  (ending, heading) = (each("", "M2|", "M30|", "%|", "/M30|%|"), each(Heading.all).text)
-  first = "{each(Heading.all).text}T1 M6|{ending}"
-  second = "{heading}T2 M6|M30|"
+  (ending, preamble) = (each("", "M2|", "M30|", "%|", "/M30|%|"), each(Preamble.all).text)
+  first = "{each(Preamble.all).text}T1 M6|{ending}"
+  second = "{preamble}T2 M6|M30|"
   expect outcome(if ending.is_empty() { "{first}M30|" } else { first }) is :remapped(_)
   expect outcome(second) is :remapped(_)
-  if ending.is_empty() and heading.is_empty() {
+  if ending.is_empty() and preamble.is_empty() {
     expect outcome(first + second) is :remapped(_)
   } else {
     expect outcome(first + second) fails Problem { .. }
@@ -199,10 +199,10 @@ test "programs that are accepted alone are refused together, whatever marks the 
 }
 
 test "accepts a program that only comes close to each refusal" {
-  heading = "%|O1 (MACHINE THE POCKET, NOT ON THE NEW0)|"
+  preamble = "%|O1 (MACHINE THE POCKET, NOT ON THE NEW0)|"
   holes = "G83 Z-5. R1. Q1. F70.|X9. D0|"
-  expect remapped("{heading}T3 M6 G0 X0. Y0.|G43 H3 Z5.|{holes}G80 D23|%|")
-    == "{heading}(SETUP MACHINE=NEW)|T12 M6 G0 X0. Y0.|G43 H42 Z5.|{holes}G80 D12|%|"
+  expect remapped("{preamble}T3 M6 G0 X0. Y0.|G43 H3 Z5.|{holes}G80 D23|%|")
+    == "{preamble}(SETUP MACHINE=NEW)|T12 M6 G0 X0. Y0.|G43 H42 Z5.|{holes}G80 D12|%|"
 }
 
 test "a setup comment decides, whatever another comment says" {

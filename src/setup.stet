@@ -261,7 +261,7 @@ pub fn label(source: [u8], comment: Comment?, machine: Str) -> Edit {
   text = "(SETUP MACHINE={machine})"
   newline = first_line_ending(source)
   spec contents = "SETUP MACHINE=" + machine.bytes
-  if end_of_heading(source) is some(end) {
+  if end_of_preamble(source) is some(end) {
     proof {
       reading.reads_newline(source[..end], newline)
       reading.reads_whole_comment(source[..end] + newline.bytes, contents)
@@ -279,8 +279,8 @@ pub fn label(source: [u8], comment: Comment?, machine: Str) -> Edit {
   }
 }
 
-// A control expects the opening % and the program's number to come before anything else.
-fn end_of_heading(source: [u8]) -> Size? {
+// The preamble is the opening % and the program's number, which a control expects to come first.
+fn end_of_preamble(source: [u8]) -> Size? {
   claim if result is some(at) {
     top_of(source) < at <= source.size and is_line_end(source, at)
   }

@@ -48,7 +48,7 @@ data Job {
   operations: List<Operation>,
   place: Place,
   listed: List<u8>,
-  has_heading: Bool,
+  has_preamble: Bool,
   has_last_newline: Bool,
 } where operations.size <= 4 and listed.size <= 3
 
@@ -65,8 +65,13 @@ fn Job.program(self, name: Str, numbers: [Numbers], is_remapped: Bool) -> Text {
 
   var lines = List<Text>()
   if @place == :first_line { lines.push(label) }
-  if @has_heading { lines.push("%") }
-  if @place == :beside_number { lines.push("O7 {label}") } else if @has_heading { lines.push("O7") }
+  if @has_preamble { lines.push("%") }
+  if @place == :beside_number {
+    lines.push("O7 {label}")
+  } else if @has_preamble {
+    lines.push("O7")
+  }
+
   if @place == :missing and is_remapped { lines.push("(SETUP MACHINE={name})") }
   lines.push("G17 G90{if @place == :beside_tool { "T0{label}M6" } else { "" }}")
   for operation in @operations {
