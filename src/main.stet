@@ -5,7 +5,7 @@ import cli
 import io
 import system
 import ./choosing
-import ./matching { Choices, MissingCutters }
+import ./matching { Choices, CannotMatch }
 import ./problem { Problem }
 import ./remap { Outcome }
 import ./report
@@ -65,7 +65,7 @@ fn remap_program(
   remap.remap(source, from, to, choices) catch e {
     messages = match e {
       Problem(found) => [locate(file, found)]
-      MissingCutters(missing) => missing.shortages.map(each => report.shortage(to.machine, each))
+      CannotMatch(failed) => failed.unmatched.map(each => report.why_unmatched(to.machine, each))
     }
 
     fail Failure { cause: :refused, messages }

@@ -9,8 +9,8 @@ pub data Match { from: Cutter, to: Cutter, is_chosen: Bool = false }
 
 // A cutter that nothing can replace, or that its choice can't. Its rivals are the matches that took
 // every one that would have done.
-pub data Shortage { cutter: Cutter, choice: Cutter? = none, rivals: List<Match> }
-pub data MissingCutters { shortages: List<Shortage> }
+pub data Unmatched { cutter: Cutter, choice: Cutter? = none, rivals: List<Match> }
+pub data CannotMatch { unmatched: List<Unmatched> }
 
 // The rule in the machinist's words, kept apart from `Cutter.can_replace`, which it checks.
 pub spec fn cuts_like(new: Cutter, original: Cutter) -> Bool {
@@ -60,7 +60,7 @@ pub fn match_cutters(
 
   claim if succeeds { is_one_to_one(result) and follows_choices(result, choices) }
 
-  var matches = Map<Int, Match>(), shortages = List<Shortage>()
+  var matches = Map<Int, Match>(), unmatched = List<Unmatched>()
   for cutter in needed.sorted_by(each => (not choices.has(each.tool), each.reach, each.tool)) {
     choice = choices.get(cutter.tool)
     free = available.filter(each => will_do(each, cutter, choice) and not is_taken(each, matches))
@@ -68,11 +68,11 @@ pub fn match_cutters(
       matches[cutter.tool] = Match { from: cutter, to: shortest, is_chosen: choice is not none }
     } else {
       rivals = matches.values().filter(pair => will_do(pair.to, cutter, choice))
-      shortages.push(Shortage { cutter, choice, rivals })
+      unmatched.push(Unmatched { cutter, choice, rivals })
     }
   }
 
-  if not shortages.is_empty() { fail MissingCutters { shortages } }
+  if not unmatched.is_empty() { fail CannotMatch { unmatched } }
   matches
 }
 

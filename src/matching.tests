@@ -41,21 +41,21 @@ test "a near miss is no match" {
     cutter(2, 30, shape: :bull(0.5), diameter: 10.01),
     cutter(2, 29.99, shape: :bull(0.5)),
   )
-  expect match_cutters([wanted], [other]) fails MissingCutters {
-    shortages: [Shortage { cutter: wanted, choice: none, rivals: [] }],
+  expect match_cutters([wanted], [other]) fails CannotMatch {
+    unmatched: [Unmatched { cutter: wanted, choice: none, rivals: [] }],
   }
 }
 
-test "reports every shortage, and who took the suitable cutters" {
+test "reports every unmatched cutter, and who took the suitable cutters" {
   ball = cutter(3, 40, shape: :ball)
-  expect match_cutters([cutter(1, 30), cutter(2, 30), ball], [cutter(7, 30)]) fails MissingCutters {
-    shortages: [
-      Shortage {
+  expect match_cutters([cutter(1, 30), cutter(2, 30), ball], [cutter(7, 30)]) fails CannotMatch {
+    unmatched: [
+      Unmatched {
         cutter: cutter(2, 30),
         choice: none,
         rivals: [Match { from: cutter(1, 30), to: cutter(7, 30), is_chosen: false }],
       },
-      Shortage { cutter: ball, choice: none, rivals: [] },
+      Unmatched { cutter: ball, choice: none, rivals: [] },
     ],
   }
 }
@@ -77,17 +77,17 @@ test "a choice that doesn't suit is refused, though another cutter would do" {
   wanted = cutter(1, 30)
   choice = each(cutter(2, 30, shape: :ball), cutter(2, 30, diameter: 9.99), cutter(2, 29.99))
   choices = Map.of_pairs([(1, choice)])
-  expect match_cutters([wanted], [choice, cutter(3, 30)], choices) fails MissingCutters {
-    shortages: [Shortage { cutter: wanted, choice, rivals: [] }],
+  expect match_cutters([wanted], [choice, cutter(3, 30)], choices) fails CannotMatch {
+    unmatched: [Unmatched { cutter: wanted, choice, rivals: [] }],
   }
 }
 
 test "two cutters can't have the same choice" {
   (first, second, choice) = (cutter(1, 30), cutter(2, 30), cutter(7, 30))
   choices = Map.of_pairs([(2, choice), (1, choice)])
-  expect match_cutters([first, second], [choice, cutter(8, 30)], choices) fails MissingCutters {
-    shortages: [
-      Shortage {
+  expect match_cutters([first, second], [choice, cutter(8, 30)], choices) fails CannotMatch {
+    unmatched: [
+      Unmatched {
         cutter: second,
         choice,
         rivals: [Match { from: first, to: choice, is_chosen: true }],
@@ -99,9 +99,9 @@ test "two cutters can't have the same choice" {
 test "a choice isn't given up for a cutter that has no other replacement" {
   (short, deep, long) = (cutter(1, 20), cutter(2, 40), cutter(9, 50))
   choices = Map.of_pairs([(1, long)])
-  expect match_cutters([short, deep], [cutter(3, 28), long], choices) fails MissingCutters {
-    shortages: [
-      Shortage {
+  expect match_cutters([short, deep], [cutter(3, 28), long], choices) fails CannotMatch {
+    unmatched: [
+      Unmatched {
         cutter: deep,
         choice: none,
         rivals: [Match { from: short, to: long, is_chosen: true }],
@@ -140,7 +140,7 @@ test "fails only if there's no way to match them all" (needed: Rack, available: 
   if can_match_all(needed, available) {
     expect match_cutters(cutters_of(needed), cutters_of(available)).size == needed.size
   } else {
-    expect match_cutters(cutters_of(needed), cutters_of(available)) fails MissingCutters { .. }
+    expect match_cutters(cutters_of(needed), cutters_of(available)) fails CannotMatch { .. }
   }
 }
 
@@ -174,6 +174,6 @@ test "fails only if there's no way to match them all as chosen" (
   if can_match_as_chosen(needed, available, choices) {
     expect match_cutters(needed, available, choices).size == needed.size
   } else {
-    expect match_cutters(needed, available, choices) fails MissingCutters { .. }
+    expect match_cutters(needed, available, choices) fails CannotMatch { .. }
   }
 }

@@ -1,7 +1,7 @@
 // Compares whole programs with a plain model of the brief. The model never reads machine code: it
 // writes each step twice, once in each machine's numbers.
 import ./problem { Problem }
-import ./matching { MissingCutters }
+import ./matching { CannotMatch }
 import ./remap
 import ./samples { new_mill, old_mill }
 
@@ -214,7 +214,7 @@ fn check_steps(steps: [Step], newline: Str) {
       step_line = next.before.lines().size
       expect remap.remap(source, from, to) fails Problem { line: step_line, .. }
     } else if next.needs_tap {
-      expect remap.remap(source, from, to) fails MissingCutters { .. }
+      expect remap.remap(source, from, to) fails CannotMatch { .. }
     } else {
       expected = "{next.after}\nM30".replace("\n", newline)
       expect remap.remap(source, from, to).program(source) == expected.bytes

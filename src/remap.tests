@@ -1,4 +1,4 @@
-import ./matching { MissingCutters }
+import ./matching { CannotMatch }
 import ./problem { Problem }
 import ./samples { new_mill, old_mill, remapped }
 
@@ -34,7 +34,7 @@ test "a tool in the setup comment isn't waiting" {
 }
 
 test "a tool in the setup comment needs a replacement" {
-  expect outcome("(SETUP MACHINE=OLD TOOLS=T5)|M30") fails MissingCutters { .. }
+  expect outcome("(SETUP MACHINE=OLD TOOLS=T5)|M30") fails CannotMatch { .. }
 }
 
 test "adds a label after the preamble" {

@@ -1,4 +1,4 @@
-import ./matching { MissingCutters }
+import ./matching { CannotMatch }
 import ./samples { blocks_of, new_mill, old_mill }
 
 // The T, H and D of each block, on the new machine.
@@ -34,7 +34,7 @@ test "a cutter that's never fetched doesn't take a replacement" {
 }
 
 test "a cutter that only waits needs a replacement too" {
-  expect new_tool_words("T1 M6\nT5") fails MissingCutters { .. }
+  expect new_tool_words("T1 M6\nT5") fails CannotMatch { .. }
 }
 
 test "an offset goes with its own cutter, whatever order the lines are in" {

@@ -2,7 +2,7 @@
 import unicode
 import ./choosing { BadChoice }
 import ./cutters { Cutter }
-import ./matching { Choices, Match, Shortage }
+import ./matching { Choices, Match, Unmatched }
 import ./mentions { StaleMention }
 import ./problem { Problem }
 
@@ -24,24 +24,24 @@ fn mark(pair: Match) -> Str {
   if pair.is_chosen { " (chosen)" } else { "" }
 }
 
-pub fn shortage(machine: Str, missing: Shortage) -> Text {
-  if missing.choice is some(choice) {
-    return "{option(missing.cutter.tool, choice)} can't be followed: "
-      + "{machine}'s T{choice.tool} {objection(missing, choice)}"
+pub fn why_unmatched(machine: Str, unmatched: Unmatched) -> Text {
+  if unmatched.choice is some(choice) {
+    return "{option(unmatched.cutter.tool, choice)} can't be followed: "
+      + "{machine}'s T{choice.tool} {objection(unmatched, choice)}"
   }
 
-  var text = "{machine} has no cutter for T{missing.cutter.tool} ({missing.cutter.description})"
-  for pair in missing.rivals {
+  var text = "{machine} has no cutter for T{unmatched.cutter.tool} ({unmatched.cutter.description})"
+  for pair in unmatched.rivals {
     text += "; its T{pair.to.tool} already replaces T{pair.from.tool}{mark(pair)}"
   }
 
   text
 }
 
-fn objection(missing: Shortage, choice: Cutter) -> Text {
-  if missing.rivals is [pair] { return "already replaces T{pair.from.tool}{mark(pair)}" }
+fn objection(unmatched: Unmatched, choice: Cutter) -> Text {
+  if unmatched.rivals is [pair] { return "already replaces T{pair.from.tool}{mark(pair)}" }
 
-  original = missing.cutter
+  original = unmatched.cutter
   fault = if choice.shape != original.shape {
     "is the wrong shape"
   } else if choice.diameter != original.diameter {

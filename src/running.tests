@@ -1,5 +1,5 @@
 // Files with subprograms, through the whole of `remap`.
-import ./matching { MissingCutters }
+import ./matching { CannotMatch }
 import ./samples { remapped }
 
 test "a rougher and a finisher share a contour that has a bare G41" {
@@ -27,7 +27,7 @@ test "a cutter that a subprogram loads is there after the call" {
     == "M98 P1|H31|M30|O1 (SETUP MACHINE=NEW)|T1 M6|T2|M99"
 }
 
-expect remapped("M98 P1|M30|O1|T5|M99") fails MissingCutters { .. }
+expect remapped("M98 P1|M30|O1|T5|M99") fails CannotMatch { .. }
 
 test "an O, an M98 or an M99 isn't a cut, even in a drilling cycle with another cutter's length" {
   rest = "M98 P1 L2|M30|O1|M98 P2 L3|M99|O2|M99"

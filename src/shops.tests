@@ -1,7 +1,7 @@
 // Compares whole jobs with a plain model, where both tool lists are drawn, and so are the label's
 // place, its list of tools and the choices. The programs are safe ones: model.tests has the unsafe
 // ones.
-import ./matching { Choices, MissingCutters }
+import ./matching { Choices, CannotMatch }
 import ./problem { Problem }
 import ./remap
 import ./tool_list
@@ -138,7 +138,7 @@ fn check_job(
   }
 
   numbers = new_numbers(job, from, to, chosen) else {
-    expect remap.remap(source, from_list, to_list, choices) fails MissingCutters { .. }
+    expect remap.remap(source, from_list, to_list, choices) fails CannotMatch { .. }
     return
   }
 
