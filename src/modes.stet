@@ -111,18 +111,6 @@ pub fn Modes.run(edit self, block: Block) {
     (old self).refusal(block) is none and self == (old self).after(block)
   }
 
-  claim every source: List<u8> {
-    lines = reading.lines_of(source)
-    every at, line in lines {
-      if succeeds
-          and (old self).follows(lines[..at])
-          and blocks.describes(block, line, source, at)
-          and blocks.describes_skipping(block, line) {
-        @follows(lines[..at + 1]) and is_safe(lines, at)
-      }
-    }
-  }
-
   if @refusal(block) is some(reason) { fail block.problem(reason.message) }
   self = @after(block)
 }
