@@ -193,8 +193,7 @@ fn rewrite(
   program = edits.apply(source, changes)
   proof {
     writes_planned_numbers(source, changes, plan.matches, lines_of(program))
-    stays_checked(source, program, plan.matches, from, to)
-    stays_chosen(source, program, plan.matches, from, to, choices)
+    keeps_rules_and_choices(source, program, plan.matches, from, to, choices)
   }
 
   Remapped {

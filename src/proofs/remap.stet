@@ -208,26 +208,7 @@ spec fn is_checked(source: [u8], from: ToolList) -> Bool {
     and every at in 0..run.size { modes.is_safe(run, at) }
 }
 
-proof fn stays_checked(
-  source: [u8],
-  program: [u8],
-  matches: Map<Int, Match>,
-  from: ToolList,
-  to: ToolList,
-) {
-  require is_checked(source, from), renumbering.are_good_matches(matches, from, to)
-  require rules.is_replaced(lines_of(source), lines_of(program), matches)
-  claim keeps_rules(source, program, from, to)
-
-  before = flow.unrolled(lines_of(source))
-  after = flow.unrolled(lines_of(program))
-  rules.runs_alike(lines_of(source), lines_of(program), matches)
-  rules.renumbers_by_loaded_cutter(before, after, matches, from, to)
-  rules.follow_from_renumbering(before, after, matches, from, to)
-  rules.stays_safe(before, after, matches, from, to)
-}
-
-proof fn stays_chosen(
+proof fn keeps_rules_and_choices(
   source: [u8],
   program: [u8],
   matches: Map<Int, Match>,
@@ -238,11 +219,14 @@ proof fn stays_chosen(
   require is_checked(source, from), renumbering.are_good_matches(matches, from, to)
   require rules.is_replaced(lines_of(source), lines_of(program), matches)
   require matching.follows_choices(matches, choices)
+  claim keeps_rules(source, program, from, to)
   claim keeps_choices(source, program, choices)
 
   before = flow.unrolled(lines_of(source))
   after = flow.unrolled(lines_of(program))
   rules.runs_alike(lines_of(source), lines_of(program), matches)
   rules.renumbers_by_loaded_cutter(before, after, matches, from, to)
+  rules.follow_from_renumbering(before, after, matches, from, to)
+  rules.stays_safe(before, after, matches, from, to)
   rules.loads_as_matched(before, after, matches, choices)
 }
