@@ -49,28 +49,27 @@ pub spec fn is_letter_or_digit(byte: u8?) -> Bool {
 // A name is a whole word, whether or not a tool list could have it: VF2#2 isn't VF2.
 pub spec fn separates_words(byte: u8) -> Bool { is_blank(byte) or byte is ',' | ':' | ';' }
 
-// All that follows the first `KEY=` or `KEY:`, which may be in either case and have blanks by the
-// sign.
-pub spec fn after_key(text: [u8], key: [u8]) -> [u8]? {
-  if text.is_empty() { return none }
-  if begins_with(text, key) {
-    rest = after_blanks(text[key.size..])
-    if rest.first() is some('=' | ':') { return after_blanks(rest[1..]) }
-  }
-
-  after_key(text[1..], key)
+// A field is `KEY=` or `KEY:`, in either case, and may have blanks by the sign. If the text begins
+// with one, this is all that follows it.
+pub spec fn after_field(text: [u8], key: [u8]) -> [u8]? {
+  if not begins_with(text, key) { return none }
+  rest = after_blanks(text[key.size..])
+  if rest.first() is some('=' | ':') { after_blanks(rest[1..]) } else { none }
 }
 
-// Where that first `KEY=` or `KEY:` begins.
+// Where the first field with this key begins.
 pub spec fn key_position(text: [u8], key: [u8]) -> Int? {
   claim if result is some(at) { 0 <= at < text.size }
 
   if text.is_empty() { return none }
-  if begins_with(text, key) and after_blanks(text[key.size..]).first() is some('=' | ':') {
-    return 0
-  }
-
+  if after_field(text, key) is not none { return 0 }
   1 + try key_position(text[1..], key)
+}
+
+// All that follows that field.
+pub spec fn after_key(text: [u8], key: [u8]) -> [u8]? {
+  at = try key_position(text, key)
+  after_field(text[at..], key)
 }
 
 pub spec fn begins_with(text: [u8], key: [u8]) -> Bool {

@@ -159,7 +159,6 @@ fn find_field(source: [u8], contents: Span, key: Str) -> Span? {
 
   text = source[..contents.end]
   for at in contents.start..contents.end {
-    invariant after_key(source[at..contents.end], key) == value
     invariant position
       == key_position(source[at..contents.end], key).map(offset => at - contents.start + offset)
 
