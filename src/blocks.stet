@@ -2,6 +2,8 @@
 //
 // Codes are listed and not just passed over, since an unknown one may choose a tool or an offset in
 // a way that isn't tracked here, as macros, M97 and G10 do.
+part proofs/blocks
+
 import ./flow
 import ./meaning
 import ./moves
@@ -56,17 +58,21 @@ pub fn Block.has_tooling(self) -> Bool {
 
 pub fn Block.problem(self, message: Str) -> Problem { Problem { line: @line, message } }
 
-// The block has all that the words say, and they're `lines_of(source)[line]`.
-pub spec fn describes(block: Block, words: [reading.Word], source: [u8], line: Int) -> Bool {
-  is_tool_word_in(block.tool, 'T', words, source, line)
-    and is_tool_word_in(block.length_offset, 'H', words, source, line)
-    and is_tool_word_in(block.radius_offset, 'D', words, source, line)
-    and block.changes_tool == meaning.changes_tool(words)
-    and describes_moves(block, words)
+// The block says what the words do. That's all that it takes to judge its line, wherever it runs.
+pub spec fn stands_for(block: Block, words: [reading.Word]) -> Bool {
+  opaque
+  block.tool?.number == meaning.number_in(words, 'T')
+    and block.length_offset?.number == meaning.number_in(words, 'H')
+    and block.radius_offset?.number == meaning.number_in(words, 'D')
+    and has_actions_of(block, words)
+    and has_skipping_of(block, words)
+    and (if block.ends_program() { meaning.ends_program(words) })
+    and meaning.is_understood(words)
 }
 
-pub spec fn describes_moves(block: Block, words: [reading.Word]) -> Bool {
-  block.length_switch == switch_in(words, :length)
+spec fn has_actions_of(block: Block, words: [reading.Word]) -> Bool {
+  block.changes_tool == meaning.changes_tool(words)
+    and block.length_switch == switch_in(words, :length)
     and block.radius_switch == switch_in(words, :radius)
     and block.feed_switch == switch_in(words, :feed)
     and block.cycle_switch == switch_in(words, :cycle)
@@ -80,37 +86,37 @@ pub spec fn describes_moves(block: Block, words: [reading.Word]) -> Bool {
     and block.ignores_offsets == moves.leaves_work(words)
 }
 
-pub spec fn switch_in(words: [reading.Word], mode: moves.Mode) -> Switch? {
+spec fn switch_in(words: [reading.Word], mode: moves.Mode) -> Switch? {
   if moves.starts(words, mode) { :on } else if moves.ends(words, mode) { :off } else { none }
 }
 
 // A line that may be skipped leaves the offsets as they are.
-pub spec fn describes_skipping(block: Block, words: [reading.Word]) -> Bool {
+spec fn has_skipping_of(block: Block, words: [reading.Word]) -> Bool {
   block.is_optional == meaning.is_optional(words)
     and (if block.is_optional { block.length_switch is none and block.radius_switch is none })
 }
 
-// All that matters of a block once it's been read, wherever its line runs.
-pub spec fn stands_for(block: Block, words: [reading.Word]) -> Bool {
-  opaque
-  block.tool?.number == meaning.number_in(words, 'T')
-    and block.length_offset?.number == meaning.number_in(words, 'H')
-    and block.radius_offset?.number == meaning.number_in(words, 'D')
-    and block.changes_tool == meaning.changes_tool(words)
-    and describes_moves(block, words)
-    and describes_skipping(block, words)
-    and (if block.ends_program() { meaning.ends_program(words) })
-    and meaning.is_understood(words)
-}
-
+// The block has no role yet, but knows whether its line has a word that gives one.
 spec fn awaits_role(block: Block, words: [reading.Word]) -> Bool {
   block.has_m98_or_m99 == (flow.has_m(words, 98) or flow.has_m(words, 99))
     and block.begins_program == meaning.has_letter(words, 'O')
     and block.role == :ordinary
 }
 
+// The block knows where to edit its line, whose words are `lines_of(source)[line]`.
+pub spec fn locates_tool_words(
+  block: Block,
+  words: [reading.Word],
+  source: [u8],
+  line: Int,
+) -> Bool {
+  is_tool_word_in(block.tool, 'T', words, source, line)
+    and is_tool_word_in(block.length_offset, 'H', words, source, line)
+    and is_tool_word_in(block.radius_offset, 'D', words, source, line)
+}
+
 // The tool word is the only one with this letter, if there is one, and knows where its digits are.
-pub spec fn is_tool_word_in(
+spec fn is_tool_word_in(
   tool_word: ToolWord?,
   letter: u8,
   words: [reading.Word],
@@ -167,9 +173,7 @@ pub fn Reader.next(edit self, source: [u8]) -> Block? {
 
   claim if succeeds and result is some(block) {
     count < lines.size
-      and describes(block, lines[count], source, count)
-      and describes_skipping(block, lines[count])
-      and meaning.is_understood(lines[count])
+      and locates_tool_words(block, lines[count], source, count)
       and @is_between_lines(source)
       and @lines_read(source) == count + 1
       and @is_right_about_end(source, count + 1)
@@ -263,11 +267,9 @@ fn read_block(source: [u8], line: Line) -> Block? {
   claim if succeeds {
     if result is some(block) {
       lines_of(source[..line.span.end]) == earlier + [words]
-        and describes(block, words, source, earlier.size)
-        and describes_skipping(block, words)
+        and locates_tool_words(block, words, source, earlier.size)
+        and stands_for(block, words)
         and awaits_role(block, words)
-        and (if block.ends_program() { meaning.ends_program(words) })
-        and meaning.is_understood(words)
     } else {
       lines_of(source[..line.span.end]) == earlier
     }
@@ -280,12 +282,14 @@ fn read_block(source: [u8], line: Line) -> Block? {
   var block = Block { line: line.number }, has_words = false
   for at, token in code {
     invariant every i in 0..at { tokens.is_plain(code[i]) }
+    invariant every i in 1..at { code[i] is not :other('/') }
     invariant has_words == (any i in 0..at { code[i] is :word(_) })
     invariant if is_plain {
       every i in 0..at { meaning.is_supported(words[i]) }
     }
 
-    invariant if is_plain { describes(block, words[..at], source, earlier.size) }
+    invariant if is_plain { locates_tool_words(block, words[..at], source, earlier.size) }
+    invariant if is_plain { has_actions_of(block, words[..at]) }
     invariant if is_plain { awaits_role(block, words[..at]) }
     invariant if is_plain and block.has_end_code { words[..at].any(meaning.is_end_code) }
 
@@ -303,7 +307,10 @@ fn read_block(source: [u8], line: Line) -> Block? {
     }
   }
 
+  prove is_plain and words.size == code.size
+  prove meaning.is_optional(words) == (code is [:other('/'), ..])
   if code is [:other('/'), ..] { block.make_optional() }
+  proof reads_whole_line(block, words, source, earlier.size)
   if has_words { block } else { none }
 }
 

@@ -45,7 +45,8 @@ spec fn has_every_tool_word(tooling: [Block], source: [u8], line: Int) -> Bool {
 proof fn reads_one_block(source: [u8], line: Int, tooling: [Block], block: Block) {
   spec lines = lines_of(source)
 
-  require 0 <= line < lines.size, blocks.describes(block, lines[line], source, line)
+  require 0 <= line < lines.size, blocks.stands_for(block, lines[line])
+  require blocks.locates_tool_words(block, lines[line], source, line)
   require loaded_after(tooling) == meaning.loaded(lines[..line]),
     last_fetched(tooling) == meaning.fetched(lines[..line])
 
