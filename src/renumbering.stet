@@ -24,21 +24,6 @@ pub spec fn are_good_matches(matches: Map<Int, Match>, from: ToolList, to: ToolL
   }
 }
 
-// What a T, an H or a D becomes, on a line where this tool was loaded.
-pub spec fn new_number(letter: u8, number: Int, loaded: Int, matches: Map<Int, Match>) -> Int? {
-  if number == 0 { return 0 }
-  pair = try matches.get(if letter == 'T' { number } else { loaded })
-  match letter {
-    'T' => pair.to.tool
-    'H' => pair.to.length_offset
-    else => pair.to.radius_offset
-  }
-}
-
-pub spec fn becomes(was: Int, now: Int, matches: Map<Int, Match>) -> Bool {
-  if was == 0 { now == 0 } else { matches.get(was) is some(pair) and now == pair.to.tool }
-}
-
 pub spec fn number_of(cutter: Cutter, letter: u8) -> Int {
   match letter {
     'T' => cutter.tool
@@ -55,7 +40,7 @@ pub spec fn is_new_number(letter: u8, was: Int, now: Int, matches: Map<Int, Matc
   }
 }
 
-pub spec fn has_new_number(
+pub spec fn is_tool_word_renumbered(
   letter: u8,
   was: ToolWord?,
   now: ToolWord?,
@@ -67,10 +52,10 @@ pub spec fn has_new_number(
     and is_new_number(letter, before.number, after.number, matches)
 }
 
-pub spec fn has_new_numbers(was: Block, now: Block, matches: Map<Int, Match>) -> Bool {
-  has_new_number('T', was.tool, now.tool, matches)
-    and has_new_number('H', was.length_offset, now.length_offset, matches)
-    and has_new_number('D', was.radius_offset, now.radius_offset, matches)
+pub spec fn is_block_renumbered(was: Block, now: Block, matches: Map<Int, Match>) -> Bool {
+  is_tool_word_renumbered('T', was.tool, now.tool, matches)
+    and is_tool_word_renumbered('H', was.length_offset, now.length_offset, matches)
+    and is_tool_word_renumbered('D', was.radius_offset, now.radius_offset, matches)
 }
 
 // The blocks have been checked against `from`, so every offset belongs to a cutter that they fetch.
@@ -80,12 +65,13 @@ pub fn plan(blocks: [Block], from: ToolList, to: ToolList, choices: Choices = Ma
   }
 
   claim if succeeds {
-    result.blocks.size == blocks.size
-      and every at, block in blocks { has_new_numbers(block, result.blocks[at], result.matches) }
+    result.blocks.size == blocks.size and every at, block in blocks {
+      is_block_renumbered(block, result.blocks[at], result.matches)
+    }
   }
 
   matches = match_fetched_tools(blocks, from, to, choices)
-  numbers = new_numbers(matches)
+  numbers = lookup_table(matches)
   renumbered = blocks.map(block => Block {
     ..block,
     tool: renumber('T', block.tool, numbers),
@@ -112,12 +98,12 @@ fn match_fetched_tools(
 }
 
 // Each new number, by its letter and the old one.
-type Numbers = Map<(u8, Int), Number>
+type LookupTable = Map<(u8, Int), Number>
 
-fn new_numbers(matches: Map<Int, Match>) -> Numbers {
+fn lookup_table(matches: Map<Int, Match>) -> LookupTable {
   claim every (letter, was), now in result { is_new_number(letter, was, now, matches) }
 
-  var numbers: Numbers = Map()
+  var numbers: LookupTable = Map()
   for _, pair in matches {
     numbers[('T', pair.from.tool)] = pair.to.tool
     numbers[('H', pair.from.length_offset)] = pair.to.length_offset
@@ -127,7 +113,7 @@ fn new_numbers(matches: Map<Int, Match>) -> Numbers {
   numbers
 }
 
-fn renumber(letter: u8, word: ToolWord?, numbers: Numbers) -> ToolWord? {
+fn renumber(letter: u8, word: ToolWord?, numbers: LookupTable) -> ToolWord? {
   was = try word
   if was.number == 0 { return was }
   number =

@@ -8,7 +8,7 @@ import ./meaning { is_tool_letter, loaded, value_of }
 import ./modes
 import ./moves
 import ./reading { Word }
-import ./renumbering { are_good_matches, becomes, is_replaced_well, new_number }
+import ./renumbering { are_good_matches, is_new_number, is_replaced_well }
 import ./tool_list { ToolList }
 
 // The same words are on the same lines, and only a T, an H or a D can have another number.

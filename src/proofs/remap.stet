@@ -75,7 +75,7 @@ spec fn is_planned(change: Edit, source: [u8], matches: Map<Int, Match>) -> Bool
   lines = lines_of(source)
   line = line_index(source, change.span.start)
   lines.get(line)?.get(word_index(source, change.span.start)) is some(word)
-    and rules.is_word_replaced(word, Word { ..word, number: change.text.bytes }, matches)
+    and rules.is_word_renumbered(word, Word { ..word, number: change.text.bytes }, matches)
     and meaning.is_tool_letter(word.letter)
 }
 
@@ -97,7 +97,8 @@ proof fn edit_follows_plan(
   matches: Map<Int, Match>,
   change: Edit,
 ) {
-  require has_real_tool_words(was, loaded, source), renumbering.has_new_numbers(was, now, matches)
+  require has_real_tool_words(was, loaded, source),
+    renumbering.is_block_renumbered(was, now, matches)
   require edits.writes_tool_word_of(change, now)
   claim edits.replaces_number(change, source) and is_planned(change, source, matches)
 }
@@ -122,7 +123,7 @@ proof fn edits_follow_plan(
   }
 
   require every at, block in tooling {
-    renumbering.has_new_numbers(block, plan.blocks[at], plan.matches)
+    renumbering.is_block_renumbered(block, plan.blocks[at], plan.matches)
   }
 
   require every change in changes {
@@ -188,7 +189,7 @@ proof fn writes_planned_numbers(
   require every change in changes { is_planned(change, source, matches) }
   require replace_every_tool_word(changes, source),
     edits.differs_only_by(changes, source, lines_of(source), after)
-  claim rules.is_replaced(lines_of(source), after, matches)
+  claim rules.is_renumbered(lines_of(source), after, matches)
 }
 
 spec fn is_ordinary_and_safe(lines: [[Word]], at: Int) -> Bool {
@@ -218,7 +219,7 @@ proof fn keeps_rules_and_choices(
   choices: Choices,
 ) {
   require is_checked(source, from), renumbering.are_good_matches(matches, from, to)
-  require rules.is_replaced(lines_of(source), lines_of(program), matches)
+  require rules.is_renumbered(lines_of(source), lines_of(program), matches)
   require matching.follows_choices(matches, choices)
   claim keeps_rules(source, program, from, to)
   claim keeps_choices(source, program, choices)
@@ -226,8 +227,6 @@ proof fn keeps_rules_and_choices(
   before = flow.unrolled(lines_of(source))
   after = flow.unrolled(lines_of(program))
   rules.runs_alike(lines_of(source), lines_of(program), matches)
-  rules.renumbers_by_loaded_cutter(before, after, matches, from, to)
-  rules.follow_from_renumbering(before, after, matches, from, to)
+  rules.follow_from_renumbering(before, after, matches, from, to, choices)
   rules.stays_safe(before, after, matches, from, to)
-  rules.loads_as_matched(before, after, matches, choices)
 }

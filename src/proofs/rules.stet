@@ -1,19 +1,19 @@
 part of rules
 
 // Each T, H and D has the number that the matches give it, and every other word is as it was.
-pub spec fn is_replaced(before: [[Word]], after: [[Word]], matches: Map<Int, Match>) -> Bool {
+pub spec fn is_renumbered(before: [[Word]], after: [[Word]], matches: Map<Int, Match>) -> Bool {
   after.size == before.size and every at, line in before {
     after[at].size == line.size
-      and every index, word in line { is_word_replaced(word, after[at][index], matches) }
+      and every index, word in line { is_word_renumbered(word, after[at][index], matches) }
   }
 }
 
-pub spec fn is_word_replaced(was: Word, now: Word, matches: Map<Int, Match>) -> Bool {
+pub spec fn is_word_renumbered(was: Word, now: Word, matches: Map<Int, Match>) -> Bool {
   now.letter == was.letter
     and if is_tool_letter(was.letter) {
       value_of(was) is some(number)
         and value_of(now) is some(new)
-        and renumbering.is_new_number(was.letter, number, new, matches)
+        and is_new_number(was.letter, number, new, matches)
     } else {
       now.number == was.number
     }
@@ -25,74 +25,46 @@ proof fn keeps_role(was: [Word], now: [Word], is_first: Bool) {
 }
 
 pub proof fn runs_alike(before: [[Word]], after: [[Word]], matches: Map<Int, Match>) {
-  require is_replaced(before, after, matches)
+  require is_renumbered(before, after, matches)
   claim keeps_tuning(before, after)
   claim flow.roles_of(after) == flow.roles_of(before)
-  claim is_replaced(flow.unrolled(before), flow.unrolled(after), matches)
+  claim is_renumbered(flow.unrolled(before), flow.unrolled(after), matches)
 
   prove every at in 0..before.size { flow.roles_of(after)[at] == flow.roles_of(before)[at] } by {
     keeps_role(before[at], after[at], at == 0)
   }
 }
 
-pub proof fn renumbers_by_loaded_cutter(
+proof fn follows_line(
   before: [[Word]],
   after: [[Word]],
   matches: Map<Int, Match>,
-  from: ToolList,
-  to: ToolList,
+  at: Int,
+  letter: u8,
 ) {
-  require is_replaced(before, after, matches), are_good_matches(matches, from, to)
-  require names_own_offsets(before, from)
-  claim is_renumbered(before, after, matches)
-}
-
-// The same, where each H and D is that of the loaded cutter's replacement.
-pub spec fn is_renumbered(before: [[Word]], after: [[Word]], matches: Map<Int, Match>) -> Bool {
-  after.size == before.size and every at, line in before {
-    is_line_renumbered(line, after[at], loaded(before[..at + 1]), matches)
-  }
-}
-
-pub spec fn is_line_renumbered(
-  was: [Word],
-  now: [Word],
-  tool: Int,
-  matches: Map<Int, Match>,
-) -> Bool {
-  now.size == was.size
-    and every at, word in was { is_word_renumbered(word, now[at], tool, matches) }
-}
-
-pub spec fn is_word_renumbered(was: Word, now: Word, tool: Int, matches: Map<Int, Match>) -> Bool {
-  now.letter == was.letter
-    and if is_tool_letter(was.letter) {
-      value_of(was) is some(number)
-        and value_of(now) is some(new)
-        and new == new_number(was.letter, number, tool, matches)
-    } else {
-      now.number == was.number
-    }
-}
-
-proof fn follows_line(was: [Word], now: [Word], tool: Int, matches: Map<Int, Match>, letter: u8) {
-  require is_line_renumbered(was, now, tool, matches), is_tool_letter(letter)
-  claim meaning.changes_tool(now) == meaning.changes_tool(was)
-  claim if meaning.number_in(was, letter) is some(number) {
-    meaning.number_in(now, letter) is some(new) and new == new_number(letter, number, tool, matches)
+  require is_renumbered(before, after, matches), 0 <= at < before.size, is_tool_letter(letter)
+  claim meaning.changes_tool(after[at]) == meaning.changes_tool(before[at])
+  claim if meaning.number_in(before[at], letter) is some(number) {
+    meaning.number_in(after[at], letter) is some(new)
+      and is_new_number(letter, number, new, matches)
   } else {
-    meaning.number_in(now, letter) is none
+    meaning.number_in(after[at], letter) is none
   }
+}
+
+// After these lines, the new program has fetched and loaded the matches of the old one's cutters.
+spec fn holds_matches(before: [[Word]], after: [[Word]], matches: Map<Int, Match>) -> Bool {
+  is_new_number('T', meaning.fetched(before), meaning.fetched(after), matches)
+    and is_new_number('T', loaded(before), loaded(after), matches)
 }
 
 proof fn follows_tools(before: [[Word]], after: [[Word]], matches: Map<Int, Match>, end: Int) {
   require is_renumbered(before, after, matches), 0 <= end <= before.size
-  claim becomes(meaning.fetched(before[..end]), meaning.fetched(after[..end]), matches)
-  claim becomes(loaded(before[..end]), loaded(after[..end]), matches)
+  claim holds_matches(before[..end], after[..end], matches)
 
   if end > 0 {
     follows_tools(before, after, matches, end - 1)
-    follows_line(before[end - 1], after[end - 1], loaded(before[..end]), matches, 'T')
+    follows_line(before, after, matches, end - 1, 'T')
   }
 }
 
@@ -102,33 +74,17 @@ pub proof fn follow_from_renumbering(
   matches: Map<Int, Match>,
   from: ToolList,
   to: ToolList,
+  choices: Choices,
 ) {
   require is_renumbered(before, after, matches), are_good_matches(matches, from, to)
+  require matching.follows_choices(matches, choices), names_own_offsets(before, from)
   claim keeps_tuning(before, after)
   claim keeps_cutters(before, after, from, to)
   claim keeps_cutters_apart(before, after)
   claim names_own_offsets(after, to)
-
-  prove every end in 0..=before.size {
-    becomes(meaning.fetched(before[..end]), meaning.fetched(after[..end]), matches)
-      and becomes(loaded(before[..end]), loaded(after[..end]), matches)
-  } by {
-    follows_tools(before, after, matches, end)
-  }
-}
-
-pub proof fn loads_as_matched(
-  before: [[Word]],
-  after: [[Word]],
-  matches: Map<Int, Match>,
-  choices: Choices,
-) {
-  require is_renumbered(before, after, matches), matching.follows_choices(matches, choices)
   claim loads_choices(before, after, choices)
 
-  prove every end in 0..=before.size {
-    becomes(loaded(before[..end]), loaded(after[..end]), matches)
-  } by {
+  prove every end in 0..=before.size { holds_matches(before[..end], after[..end], matches) } by {
     follows_tools(before, after, matches, end)
   }
 }
@@ -137,16 +93,22 @@ proof fn follows_offsets(
   before: [[Word]],
   after: [[Word]],
   matches: Map<Int, Match>,
+  from: ToolList,
   end: Int,
   letter: u8,
 ) {
-  require is_renumbered(before, after, matches), 0 <= end <= before.size, letter is 'H' | 'D'
+  require is_renumbered(before, after, matches), names_own_offsets(before, from)
+  require 0 <= end <= before.size, letter is 'H' | 'D'
   claim if meaning.last_number(before[..end], letter) is some(number) {
-    meaning.last_number(after[..end], letter) is some(new)
-      and new == new_number(letter, number, meaning.loaded_at_last(before[..end], letter), matches)
+    is_own_offset(letter, number, meaning.loaded_at_last(before[..end], letter), from)
+      and meaning.last_number(after[..end], letter) is some(new)
+      and is_new_number(letter, number, new, matches)
   }
 
-  if end > 0 { follows_offsets(before, after, matches, end - 1, letter) }
+  if end > 0 {
+    follows_offsets(before, after, matches, from, end - 1, letter)
+    follows_line(before, after, matches, end - 1, letter)
+  }
 }
 
 proof fn keeps_switches(was: [Word], now: [Word], mode: moves.Mode) {
@@ -188,9 +150,8 @@ proof fn line_stays_safe(
   to: ToolList,
   at: Int,
 ) {
-  require is_renumbered(before, after, matches),
-    are_good_matches(matches, from, to),
-    0 <= at < before.size
+  require is_renumbered(before, after, matches), are_good_matches(matches, from, to)
+  require names_own_offsets(before, from), 0 <= at < before.size
   claim if modes.is_current(before[..at + 1], 'H') { is_last_offset_own('H', after[..at + 1], to) }
   claim if modes.is_current(before[..at + 1], 'D') { is_last_offset_own('D', after[..at + 1], to) }
   claim if meaning.has_settled_cutter(before[..at], before[at]) {
@@ -198,8 +159,8 @@ proof fn line_stays_safe(
   }
 
   follows_tools(before, after, matches, at + 1)
-  follows_offsets(before, after, matches, at + 1, 'H')
-  follows_offsets(before, after, matches, at + 1, 'D')
+  follows_offsets(before, after, matches, from, at + 1, 'H')
+  follows_offsets(before, after, matches, from, at + 1, 'D')
 }
 
 pub proof fn stays_safe(
@@ -209,9 +170,8 @@ pub proof fn stays_safe(
   from: ToolList,
   to: ToolList,
 ) {
-  require is_renumbered(before, after, matches),
-    are_good_matches(matches, from, to),
-    keeps_tuning(before, after)
+  require is_renumbered(before, after, matches), are_good_matches(matches, from, to)
+  require names_own_offsets(before, from), keeps_tuning(before, after)
   require every at in 0..before.size { modes.is_safe(before, at) }
   claim uses_own_offsets(after, to) and cuts_after_tool_change(after)
   claim keeps_height_at_tool_changes(after)
