@@ -97,7 +97,7 @@ spec fn has_skipping_of(block: Block, words: [reading.Word]) -> Bool {
 }
 
 // The block has no role yet, but knows whether its line has a word that gives one.
-spec fn awaits_role(block: Block, words: [reading.Word]) -> Bool {
+pub spec fn awaits_role(block: Block, words: [reading.Word]) -> Bool {
   block.has_m98_or_m99 == (flow.has_m(words, 98) or flow.has_m(words, 99))
     and block.begins_program == meaning.has_letter(words, 'O')
     and block.role == :ordinary
@@ -132,135 +132,8 @@ spec fn is_tool_word_in(
     and every at, word in words { (word.letter == letter) == (at == index) }
 }
 
-// Gives a block for each line that has code. A second program is refused, since it can be started
-// by itself, with any cutter in the spindle. But once there's been an M98 or an M99, it's for
-// layout.stet to say where each program begins and ends, and only a % ends the file.
-pub data Reader {
-  at: Size,
-  line_number: Int = 1,
-  has_begun: Bool = false,
-  has_ended: Bool = false,
-  has_met_m98_or_m99: Bool = false,
-}
-
-pub fn Reader.new(source: [u8]) -> Reader {
-  claim result.is_between_lines(source) and result.lines_read(source) == 0
-  claim result.is_right_about_end(source, 0)
-
-  Reader { at: tokens.start_of(source) }
-}
-
-pub spec fn Reader.is_between_lines(self, source: [u8]) -> Bool {
-  @at == source.size or is_line_start(source, @at)
-}
-
-pub spec fn Reader.lines_read(self, source: [u8]) -> Int {
-  if @at >= source.size { lines_of(source).size } else { read(source[..@at]).lines.size }
-}
-
-// After this many lines of code, the reader only says that the program has ended if it has.
-pub spec fn Reader.is_right_about_end(self, source: [u8], count: Int) -> Bool {
-  @has_begun == (count > 0) and (if @has_ended { meaning.ends_after(source, count) })
-}
-
-pub fn Reader.next(edit self, source: [u8]) -> Block? {
-  proved require @is_between_lines(source), @is_right_about_end(source, @lines_read(source))
-  spec lines = lines_of(source)
-  spec count = (old self).lines_read(source)
-  claim if succeeds and result is none {
-    count == lines.size and @is_right_about_end(source, count)
-  }
-
-  claim if succeeds and result is some(block) {
-    count < lines.size
-      and locates_tool_words(block, lines[count], source, count)
-      and @is_between_lines(source)
-      and @lines_read(source) == count + 1
-      and @is_right_about_end(source, count + 1)
-  }
-
-  claim if succeeds and result is some(block) {
-    count < lines.size
-      and stands_for(block, lines[count])
-      and block.role == flow.role_of(lines[count], count == 0)
-      and flow.only_calls(lines[count])
-      and (@has_met_m98_or_m99 or block.role == :ordinary)
-  }
-
-  claim if old @has_met_m98_or_m99 { @has_met_m98_or_m99 }
-
-  while @at < source.size {
-    invariant @is_between_lines(source) and @lines_read(source) == count
-    invariant @is_right_about_end(source, count)
-
-    line = tokens.line_at(source, @at, @line_number)
-    proof tokens.reads_line_ending(source, line)
-    @at = line.next_start
-    @line_number += 1
-    var block = read_block(source, line) else {
-      if @has_begun and line.code(source) is [:other('%')] { @has_ended = true }
-      continue
-    }
-
-    if @has_ended {
-      is_uncalled = block.begins_program and not @has_met_m98_or_m99 and has_m99(source)
-      fail block.problem(
-        if is_uncalled { never_runs } else { "there's code after the program's end" }
-      )
-    }
-
-    if block.has_m98_or_m99 { @has_met_m98_or_m99 = true }
-    is_beginning = @has_begun and block.begins_program
-    if is_beginning and not @has_met_m98_or_m99 {
-      fail block.problem("an O number begins a program, so it has to be on the first line of code")
-    }
-
-    if is_beginning or block.has_m98_or_m99 { block.role = block.read_role(source, line) }
-    @has_begun = true
-    @has_ended = block.ends_program() and not @has_met_m98_or_m99
-    return block
-  }
-
-  none
-}
-
-pub const never_runs =
-  "this subprogram never runs, so nothing says which cutter it's for: call it, or take it out"
-
-// This tells a subprogram that nothing calls from a second main program.
-fn has_m99(source: [u8]) -> Bool {
-  var is_found = false
-  tokens.each_line(source, line => {
-    if m_code(line.code(source), source) == 99 { is_found = true }
-  })
-
-  is_found
-}
-
-fn m_code(code: [Token], source: [u8]) -> Int? { find_word(code, 'M')?.number.whole_number(source) }
-
-pub fn read_all(source: [u8]) -> List<Block> {
-  spec lines = lines_of(source)
-  claim if succeeds {
-    result.size == lines.size and every at, block in result {
-      stands_for(block, lines[at]) and block.role == flow.role_of(lines[at], at == 0)
-    }
-  }
-
-  var all = List<Block>(), reader = Reader(source)
-  while reader.next(source) is some(block) {
-    invariant reader.is_between_lines(source)
-      and reader.lines_read(source) == all.size
-      and reader.is_right_about_end(source, all.size)
-      and all.size <= lines.size
-
-    all.push(block)
-  }
-
-  all
-}
-
-fn read_block(source: [u8], line: Line) -> Block? {
+// Returns none if the line has no words. The block's role is left for `read_role`.
+pub fn read_block(source: [u8], line: Line) -> Block? {
   proved require tokens.is_line(source, line), is_line_start(source, line.span.start)
   spec earlier = read(source[..line.span.start]).lines
   spec words = read(source[..line.span.end]).line
@@ -316,7 +189,7 @@ fn read_block(source: [u8], line: Line) -> Block? {
 
 // The line has an M98, an M99 or a subprogram's O. Controls differ on when they'd obey anything
 // else on it.
-fn Block.read_role(self, source: [u8], line: Line) -> Role {
+pub fn Block.read_role(self, source: [u8], line: Line) -> Role {
   spec words = read(source[..line.span.end]).line
   proved require tokens.is_line(source, line), is_line_start(source, line.span.start)
   proved require awaits_role(self, words)
@@ -330,7 +203,7 @@ fn Block.read_role(self, source: [u8], line: Line) -> Role {
     return :beginning(@small_number(find_word(code, 'O') else panic("the line has an O"), source))
   }
 
-  if m_code(code, source) == 99 {
+  if is_m99_line(code, source) {
     if not has_only(code, "NM") { fail @crowded("an M99 line", "an N") }
     return :ending
   }
@@ -340,6 +213,11 @@ fn Block.read_role(self, source: [u8], line: Line) -> Role {
     find_word(code, 'P') else fail @problem("M98 needs a P, to say which subprogram it calls")
   repeats = if find_word(code, 'L') is some(count) { @small_number(count, source) } else { 1 }
   :call(@small_number(number, source), repeats)
+}
+
+// Only the line's first M counts.
+pub fn is_m99_line(code: [Token], source: [u8]) -> Bool {
+  find_word(code, 'M')?.number.whole_number(source) == 99
 }
 
 fn is_word(token: Token, letter: u8) -> Bool { token is :word(word) and word.letter == letter }

@@ -56,18 +56,6 @@ test "refuses a change of tool or offset that may be skipped" {
   }
 }
 
-test "refuses a second program" {
-  expect blocks_of("{each("M2", "M30")}\n%\nO2") fails Problem {
-    line: 3,
-    message: "there's code after the program's end",
-  }
-}
-
-expect blocks_of("G21\nO2") fails Problem {
-  line: 2,
-  message: "an O number begins a program, so it has to be on the first line of code",
-}
-
 test "reads the lines that call, begin and end a subprogram" {
   (line, role) = each(
     ("M98 P1001", Role.call(1001, 1)),

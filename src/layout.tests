@@ -1,5 +1,19 @@
+import ./samples { blocks_of }
+
 // The lines are separated by |.
 fn layout_of(lines: Str) -> Layout { read(lines.replace("|", "\n")) }
+
+test "refuses a second program" {
+  expect blocks_of("{each("M2", "M30")}\n%\nO2") fails Problem {
+    line: 3,
+    message: "there's code after the program's end",
+  }
+}
+
+expect blocks_of("G21\nO2") fails Problem {
+  line: 2,
+  message: "an O number begins a program, so it has to be on the first line of code",
+}
 
 test "finds the subprograms, in any order" {
   layout = layout_of("%|O12345|M98 P20|/M30|M98 P3|M2|(A)|O03|M99||;|N1 O20|M98 P3|M99;|%")

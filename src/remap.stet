@@ -5,6 +5,7 @@ import ./blocks { Block, ToolWord }
 import ./edits { Edit }
 import ./flow
 import ./labels { is_labeled_for, setup_comments }
+import ./layout
 import ./matching { Choices, Match }
 import ./meaning
 import ./mentions { StaleMention }
@@ -229,13 +230,10 @@ fn read_tooling(source: [u8]) -> (List<Block>, Bool) {
     every line in 0..lines.size { is_ordinary_and_safe(lines, line) }
   }
 
-  var tooling = List<Block>(), in_force = Modes {}, reader = blocks.Reader(source), count = 0
-  var last_line = 1
+  var tooling = List<Block>(), in_force = Modes {}, reader = layout.Reader(source)
+  spec var count = 0
   while reader.next(source) is some(block) {
-    invariant reader.is_between_lines(source)
-      and reader.lines_read(source) == count
-      and reader.is_right_about_end(source, count)
-      and 0 <= count <= lines.size
+    invariant reader.has_read(source, count) and 0 <= count <= lines.size
     invariant every line in 0..count {
       meaning.is_understood(lines[line]) and flow.only_calls(lines[line])
     }
@@ -243,32 +241,24 @@ fn read_tooling(source: [u8]) -> (List<Block>, Bool) {
     invariant every line in 0..count { has_every_tool_word(tooling, source, line) }
 
     // Each line is judged by the modes that the earlier ones left on.
-    invariant reader.has_met_m98_or_m99 or in_force.follows(lines[..count])
-    invariant reader.has_met_m98_or_m99
+    invariant not reader.part.is_plain or in_force.follows(lines[..count])
+    invariant not reader.part.is_plain
       or every line in 0..count { is_ordinary_and_safe(lines, line) }
 
     // The lines that are dropped make no difference to which cutter is loaded or waiting.
     invariant loaded_after(tooling) == meaning.loaded(lines[..count])
       and last_fetched(tooling) == meaning.fetched(lines[..count])
 
-    if not reader.has_met_m98_or_m99 {
+    if reader.part.is_plain {
       proof modes.follows_line(in_force, block, lines, count)
       in_force.run(block)
     }
 
     proof reads_one_block(source, count, tooling, block)
     if block.has_tooling() { tooling.push(block) }
-    count += 1
-    last_line = block.line
+    spec count += 1
   }
 
-  if count == 0 { fail Problem { line: 1, message: "the program has no code" } }
-  if not reader.has_ended and not reader.has_met_m98_or_m99 {
-    fail Problem {
-      line: last_line,
-      message: "the program has no end, and may have been cut short: if it's whole, add M30",
-    }
-  }
-
-  (tooling, reader.has_met_m98_or_m99)
+  if reader.part.is_plain { reader.check_end() }
+  (tooling, not reader.part.is_plain)
 }

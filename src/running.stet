@@ -41,7 +41,10 @@ pub fn check(source: [u8], list: ToolList) {
   file = layout.read(source)
   var progress = Progress { modes: Modes {}, has_run: List.filled(file.blocks.size, false) }
   progress.run_lines(file, list, 0, file.main_size, [])
-  if progress.has_run.find(false) is some(at) { fail file.blocks[at].problem(blocks.never_runs) }
+  if progress.has_run.find(false) is some(at) {
+    fail file.blocks[at].problem(layout.Refusal.never_runs.message)
+  }
+
   proof follows_lines(file.blocks, lines, flow.order(roles), list)
 }
 

@@ -1,6 +1,7 @@
 // Two machines for the tests. The same numbers mean different cutters on each, so a number that's
 // left alone or is changed twice shows.
 import ./blocks { Block }
+import ./layout
 import ./remap
 import ./tool_list { ToolList }
 
@@ -31,7 +32,7 @@ pub fn old_mill() -> ToolList { tool_list.read(old_csv) }
 pub fn new_mill() -> ToolList { tool_list.read(new_csv) }
 
 // Here and below, a | stands for a line break.
-pub fn blocks_of(lines: Str) -> List<Block> { blocks.read_all(lines.replace("|", "\n")) }
+pub fn blocks_of(lines: Str) -> List<Block> { layout.read_all(lines.replace("|", "\n")) }
 
 // The program, remapped from the old machine to the new one.
 pub fn remapped(lines: Str) -> Text {
