@@ -203,24 +203,22 @@ spec fn are_beginnings(beginnings: Map<Int, Size>, all: [Block]) -> Bool {
     }
 }
 
-pub spec fn Layout.stands_for(self, lines: [[Word]]) -> Bool {
-  @blocks.size == lines.size
-    and (every at, block in @blocks { blocks.stands_for(block, lines[at]) })
+// The main program ends with an M2 or M30, so it can't run on into a subprogram.
+pub spec fn Layout.is_of(self, source: [u8]) -> Bool {
+  lines = lines_of(source)
+  are_blocks_of(@blocks, source)
     and @roles() == flow.roles_of(lines)
+    and flow.is_complete(@roles())
     and @main_size == flow.main_size(@roles())
+    and lines.get(@main_size - 1) is some(last)
+    and meaning.ends_program(last)
 }
 
-pub fn read(source: [u8]) -> Layout {
-  spec lines = lines_of(source)
-  claim if succeeds { result.stands_for(lines) }
-  claim if succeeds { flow.is_complete(flow.roles_of(lines)) }
+// For a file that has an M98 or an M99.
+pub fn of(take all: List<Block>, source: [u8]) -> Layout {
+  proved require are_blocks_of(all, source)
+  claim if succeeds { result.is_of(source) }
 
-  // The main program can't run on into a subprogram.
-  claim if succeeds {
-    lines.get(result.main_size - 1) is some(last) and meaning.ends_program(last)
-  }
-
-  all = read_all(source)
   main_size = check_parts(all)
   beginnings = find_beginnings(all, main_numbers(source, all[0].line))
   for block in all {

@@ -1,7 +1,7 @@
 import ./samples { blocks_of }
 
 // The lines are separated by |.
-fn layout_of(lines: Str) -> Layout { read(lines.replace("|", "\n")) }
+fn layout_of(lines: Str) -> Layout { of(blocks_of(lines), lines.replace("|", "\n")) }
 
 test "refuses a second program" {
   expect blocks_of("{each("M2", "M30")}\n%\nO2") fails Problem {

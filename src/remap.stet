@@ -1,22 +1,19 @@
 // The whole job, from one program's bytes to another's. It uses no files.
 part proofs/remap
 
-import ./blocks { Block, ToolWord }
+import ./blocks { Block }
+import ./checks { Tooling }
 import ./edits { Edit }
 import ./flow
 import ./labels { is_labeled_for, setup_comments }
-import ./layout
 import ./matching { Choices, Match }
 import ./meaning
 import ./mentions { StaleMention }
-import ./modes { Modes }
-import ./problem { Problem }
-import ./reading { Word, is_number_of, line_index, lines_of, word_index }
+import ./reading { Word, line_index, lines_of, word_index }
 import ./renumbering
 import ./rules
-import ./running
 import ./setup
-import ./spindle { last_fetched, loaded_after }
+import ./spindle { loaded_after }
 import ./tool_list { ToolList }
 
 // The matches are in the order of their old tool numbers.
@@ -166,20 +163,7 @@ fn rewrite(
   claim if succeeds { keeps_other_bytes(source, result.program, to.machine) }
   claim if succeeds { keeps_choices(source, result.program, choices) }
 
-  (in_code, has_met_m98_or_m99) = read_tooling(source)
-  listed = if comment is some(label) { label.tools(source) } else { List<Block>() }
-  if has_met_m98_or_m99 {
-    running.check(source, from)
-  } else {
-    spindle.check(in_code, from)
-    proof {
-      checks_every_offset(source, in_code, in_code.size, from)
-      flow.is_plain_program(lines_of(source))
-    }
-  }
-
-  spindle.check(listed, from)
-
+  Tooling { in_code, listed } = checks.check(source, comment, from)
   spec count = in_code.size
   tooling = in_code + listed
   plan = renumbering.plan(tooling, from, to, choices)
@@ -202,63 +186,4 @@ fn rewrite(
     matches: plan.matches.values().sorted_by(pair => pair.from.tool),
     stale_mentions: mentions.find_stale(source, plan.matches, changes),
   }
-}
-
-// A die's program can have millions of moves, so only the blocks with tooling are kept. Also says
-// whether there's an M98 or an M99. If so, the lines from there on haven't been judged.
-fn read_tooling(source: [u8]) -> (List<Block>, Bool) {
-  spec lines = lines_of(source)
-  claim if succeeds {
-    not lines.is_empty() and (result.1 or meaning.has_end(source))
-  }
-
-  claim if succeeds {
-    every line in lines { meaning.is_understood(line) and flow.only_calls(line) }
-  }
-
-  claim if succeeds {
-    every line in 0..lines.size { has_every_tool_word(result.0, source, line) }
-  }
-
-  claim if succeeds {
-    every at, block in result.0 {
-      has_real_tool_words(block, loaded_after(result.0[..at + 1]), source)
-    }
-  }
-
-  claim if succeeds and not result.1 {
-    every line in 0..lines.size { is_ordinary_and_safe(lines, line) }
-  }
-
-  var tooling = List<Block>(), in_force = Modes {}, reader = layout.Reader(source)
-  spec var count = 0
-  while reader.next(source) is some(block) {
-    invariant reader.has_read(source, count) and 0 <= count <= lines.size
-    invariant every line in 0..count {
-      meaning.is_understood(lines[line]) and flow.only_calls(lines[line])
-    }
-
-    invariant every line in 0..count { has_every_tool_word(tooling, source, line) }
-
-    // Each line is judged by the modes that the earlier ones left on.
-    invariant not reader.part.is_plain or in_force.follows(lines[..count])
-    invariant not reader.part.is_plain
-      or every line in 0..count { is_ordinary_and_safe(lines, line) }
-
-    // The lines that are dropped make no difference to which cutter is loaded or waiting.
-    invariant loaded_after(tooling) == meaning.loaded(lines[..count])
-      and last_fetched(tooling) == meaning.fetched(lines[..count])
-
-    if reader.part.is_plain {
-      proof modes.follows_line(in_force, block, lines, count)
-      in_force.run(block)
-    }
-
-    proof reads_one_block(source, count, tooling, block)
-    if block.has_tooling() { tooling.push(block) }
-    spec count += 1
-  }
-
-  if reader.part.is_plain { reader.check_end() }
-  (tooling, not reader.part.is_plain)
 }

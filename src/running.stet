@@ -23,29 +23,22 @@ data Setting { subprogram: Int, level: Int, modes: Modes }
 
 data Progress { modes: Modes, has_run: List<Bool>, runs: Map<Setting, List<Run>> = Map() }
 
-// Fails unless every line runs, and makes sense each time, on the machine that it was written for.
-pub fn check(source: [u8], list: ToolList) {
-  spec lines = lines_of(source)
-  spec roles = flow.roles_of(lines)
-  spec run = flow.unrolled(lines)
-  claim if succeeds { flow.is_complete(roles) and flow.runs_whole(roles) }
-  claim if succeeds {
-    lines.get(flow.main_size(roles) - 1) is some(last) and meaning.ends_program(last)
-  }
+// Every line runs, and makes sense each time, on the machine that it was written for.
+pub spec fn runs_well(file: Layout, list: ToolList) -> Bool {
+  places = flow.order(file.roles())
+  steps.goes_well(Modes {}, file.blocks, places, list)
+    and every at, role in file.roles() { role is :call(_, _) or places.has(at) }
+}
 
-  claim if succeeds { rules.names_own_offsets(run, list) }
-  claim if succeeds {
-    every at in 0..run.size { modes.is_safe(run, at) }
-  }
+pub fn check(file: Layout, list: ToolList) {
+  proved require flow.is_complete(file.roles()), file.main_size == flow.main_size(file.roles())
+  claim if succeeds { runs_well(file, list) }
 
-  file = layout.read(source)
   var progress = Progress { modes: Modes {}, has_run: List.filled(file.blocks.size, false) }
   progress.run_lines(file, list, 0, file.main_size, [])
   if progress.has_run.find(false) is some(at) {
     fail file.blocks[at].problem(layout.Refusal.never_runs.message)
   }
-
-  proof follows_lines(file.blocks, lines, flow.order(roles), list)
 }
 
 // The lines at these places have run, and nothing went wrong.

@@ -177,17 +177,20 @@ pub spec fn Comment.encloses(self, span: Span) -> Bool {
   @contents.start <= span.start < span.end <= @contents.end
 }
 
+// The block has only a T, whose digits are in this comment.
+pub spec fn Comment.lists(self, block: Block) -> Bool {
+  block.tool is some(word)
+    and @encloses(word.digits)
+    and not block.changes_tool
+    and block.length_offset is none
+    and block.radius_offset is none
+}
+
 // Returns a block with a T for each tool in the list, which runs to the comment's end.
 pub fn Comment.tools(self, source: [u8]) -> List<Block> {
   proved require @is_in(source)
   claim if succeeds {
-    every block in result {
-      block.tool is some(word)
-        and @encloses(word.digits)
-        and not block.changes_tool
-        and block.length_offset is none
-        and block.radius_offset is none
-    }
+    every block in result { @lists(block) }
   }
 
   text = source[..@contents.end]

@@ -145,6 +145,19 @@ proof fn runs_one_more(
   marks_more(a.has_run, b.has_run, d.has_run, file, earlier, places)
 }
 
+// What `check` finds of the blocks is true of the file's own words.
+pub proof fn runs_lines_well(file: Layout, source: [u8], list: ToolList) {
+  require file.is_of(source), runs_well(file, list)
+
+  spec lines = lines_of(source)
+  spec run = flow.unrolled(lines)
+  claim flow.runs_whole(flow.roles_of(lines))
+  claim rules.names_own_offsets(run, list)
+  claim every at in 0..run.size { modes.is_safe(run, at) }
+
+  follows_lines(file.blocks, lines, flow.order(file.roles()), list)
+}
+
 proof fn follows_lines(all: [Block], lines: [[Word]], places: [Int], list: ToolList) {
   require all.size == lines.size, every at, block in all { blocks.stands_for(block, lines[at]) }
   require steps.goes_well(Modes {}, all, places, list)
