@@ -8,19 +8,22 @@ pub data StaleMention { old_line: Int, new_line: Int, old_tool: Int, new_tool: I
 
 const marks_after_tool = ascii_set(" \t#-:=")
 
-pub fn find_stale(source: [u8], matches: Map<Int, Match>, changes: [Edit]) -> List<StaleMention> {
+// `new_label_at` is where a line was added for the label, if the program had none.
+pub fn find_stale(
+  source: [u8],
+  matches: Map<Int, Match>,
+  changes: [Edit],
+  new_label_at: Size?,
+) -> List<StaleMention> {
   var rewritten = Set<Int>()
   for change in changes {
     for at in change.span.start..change.span.end { rewritten.add(at) }
   }
 
-  // Only a new label adds a line.
-  new_label = changes.first_where(change => change.text.find_in(tokens.line_endings) is not none)
-
   var stale = List<StaleMention>(), comments = tokens.Comments {}
   while comments.next(source) is some(contents) {
     old_line = comments.line
-    has_moved = new_label is some(label) and label.span.start < contents.start
+    has_moved = new_label_at is some(position) and position < contents.start
     new_line = if has_moved { old_line + 1 } else { old_line }
     for at in contents.start..contents.end {
       number = tool_digits(source, at) else continue

@@ -173,6 +173,7 @@ fn rewrite(
 
   label = setup.label(source, comment, to.machine)
   proof label_is_harmless(label, source, to.machine)
+  new_label_at = if comment is none { label.span.start } else { none }
   changes.push(label)
   changes.sort_by(change => change.span.start)
   program = edits.apply(source, changes)
@@ -184,6 +185,6 @@ fn rewrite(
   Remapped {
     program,
     matches: plan.matches.values().sorted_by(pair => pair.from.tool),
-    stale_mentions: mentions.find_stale(source, plan.matches, changes),
+    stale_mentions: mentions.find_stale(source, plan.matches, changes, new_label_at),
   }
 }
