@@ -39,14 +39,12 @@ data Failure { cause: Cause, messages: List<Text> }
 
 fn failure(cause: Cause, message: Str) -> Failure { Failure { cause, messages: [message] } }
 
-fn locate(file: cli.File, found: Problem) -> Text { "{file.text()}:{found.line}: {found.message}" }
-
 // Only these write files.
 claim never uses files except [files.read, write_output, io.update]
 
 fn read_tool_list(file: cli.File) -> ToolList {
   text = io.read_text(file.path()) catch e { fail failure(:bad_input, "{e.unquoted()}") }
-  tool_list.read(text) catch e { fail failure(:bad_input, locate(file, e)) }
+  tool_list.read(text) catch e { fail failure(:bad_input, report.problem(file.text(), e)) }
 }
 
 fn read_choices(options: Options, from: ToolList, to: ToolList) -> Choices {
@@ -64,7 +62,7 @@ fn remap_program(
 ) -> Outcome {
   remap.remap(source, from, to, choices) catch e {
     messages = match e {
-      Problem(found) => [locate(file, found)]
+      Problem(found) => [report.problem(file.text(), found)]
       CannotMatch(failed) => failed.unmatched.map(each => report.why_unmatched(to.machine, each))
     }
 
@@ -88,20 +86,15 @@ fn run(options: Options) {
     remap_to_output(options, from, to, choices)
   }
 
-  match outcome {
-    :already_labeled => {
-      tell("{options.program.text()} is already labeled for {to.machine}, so it's unchanged")
-      for warning in report.late_choices(to.machine, choices) { tell(warning) }
-    }
-    :remapped(remapped) => {
-      io.print_error(report.matches(from.machine, to.machine, remapped.matches))
-      for mention in remapped.stale_mentions {
-        tell(locate(options.program, report.stale_mention(mention, options.in_place)))
-      }
-
-      for warning in report.ignored_choices(choices, remapped.matches) { tell(warning) }
-    }
+  job = report.Job {
+    program: options.program.text(),
+    is_in_place: options.in_place,
+    from: from.machine,
+    to: to.machine,
+    choices,
   }
+
+  report.success(job, outcome, text => io.print_error(text), tell)
 }
 
 fn remap_to_output(options: Options, from: ToolList, to: ToolList, choices: Choices) -> Outcome {

@@ -5,9 +5,60 @@ import ./cutters { Cutter }
 import ./matching { Choices, Match, Unmatched }
 import ./mentions { StaleMention }
 import ./problem { Problem }
+import ./remap { Outcome }
+
+// What was asked for: the program's file, the two machines, and the choices.
+pub data Job { program: Text, is_in_place: Bool, from: Text, to: Text, choices: Choices }
+
+type Warning = stale_mention(StaleMention) | ignored_choice(tool: Int, chosen: Int, why: WhyIgnored)
+type WhyIgnored = not_needed | already_labeled
+
+// Reports a run that succeeded. `tell` is given each message, in order.
+pub fn success(job: Job, outcome: Outcome, show_table: fn(Str), tell: fn(Str)) {
+  match outcome {
+    :already_labeled => tell("{job.program} is already labeled for {job.to}, so it's unchanged")
+    :remapped(done) => show_table(table_of_matches(job.from, job.to, done.matches))
+  }
+
+  for warning in warnings(outcome, job.choices) { tell(warning.message(job)) }
+}
+
+fn warnings(outcome: Outcome, choices: Choices) -> List<Warning> {
+  match outcome {
+    :already_labeled => ignored_choices(choices, [], :already_labeled)
+    :remapped(done) => done.stale_mentions.map(mention => Warning.stale_mention(mention))
+      + ignored_choices(choices, done.matches, :not_needed)
+  }
+}
+
+// A choice was ignored unless its cutter was matched.
+fn ignored_choices(choices: Choices, pairs: [Match], why: WhyIgnored) -> List<Warning> {
+  var ignored = choices.entry_list()
+  ignored.retain(entry => not pairs.any(pair => pair.from.tool == entry.key))
+  ignored.sort_by(entry => entry.key)
+  ignored.map(entry => Warning.ignored_choice(entry.key, entry.value.tool, why))
+}
+
+fn Warning.message(self, job: Job) -> Text {
+  match self {
+    :stale_mention(mention) => at_line(
+      job.program,
+      if job.is_in_place { mention.new_line } else { mention.old_line },
+      "warning: a comment still says T{mention.old_tool}, which is now T{mention.new_tool}",
+    )
+    :ignored_choice(tool, chosen, why) => {
+      reason = match why {
+        :not_needed => "doesn't need T{tool}"
+        :already_labeled => "is already labeled for {job.to}"
+      }
+
+      "warning: the program {reason}, so {option(tool, chosen)} was ignored"
+    }
+  }
+}
 
 // A table to check against the machine before the first cut.
-pub fn matches(from: Str, to: Str, pairs: [Match]) -> Text {
+fn table_of_matches(from: Str, to: Str, pairs: [Match]) -> Text {
   var rows: List<List<Text>> = [[from, to, "cutter on {to}"]]
   for pair in pairs {
     rows.push([numbers(pair.from), numbers(pair.to), pair.to.description + mark(pair)])
@@ -26,7 +77,7 @@ fn mark(pair: Match) -> Str {
 
 pub fn why_unmatched(machine: Str, unmatched: Unmatched) -> Text {
   if unmatched.choice is some(choice) {
-    return "{option(unmatched.cutter.tool, choice)} can't be followed: "
+    return "{option(unmatched.cutter.tool, choice.tool)} can't be followed: "
       + "{machine}'s T{choice.tool} {objection(unmatched, choice)}"
   }
 
@@ -53,28 +104,10 @@ fn objection(unmatched: Unmatched, choice: Cutter) -> Text {
   "({choice.description}) {fault} for T{original.tool} ({original.description})"
 }
 
-fn option(tool: Int, choice: Cutter) -> Text { "--use T{tool}=T{choice.tool}" }
+fn option(tool: Int, chosen: Int) -> Text { "--use T{tool}=T{chosen}" }
 
 pub fn bad_choice(mistake: BadChoice) -> Text { "--use \"{mistake.typed}\": {mistake.reason}" }
 
-pub fn ignored_choices(choices: Choices, pairs: [Match]) -> List<Text> {
-  var ignored = choices.entry_list()
-  ignored.retain(entry => not pairs.any(pair => pair.from.tool == entry.key))
-  ignored.sorted_by(entry => entry.key).map(entry => {
-    "warning: the program doesn't need T{entry.key}, so {option(entry.key, entry.value)} was ignored"
-  })
-}
+pub fn problem(file: Str, found: Problem) -> Text { at_line(file, found.line, found.message) }
 
-pub fn late_choices(machine: Str, choices: Choices) -> List<Text> {
-  choices.entry_list().sorted_by(entry => entry.key).map(entry => {
-    "warning: the program is already labeled for {machine}, "
-      + "so {option(entry.key, entry.value)} was ignored"
-  })
-}
-
-pub fn stale_mention(mention: StaleMention, is_in_place: Bool) -> Problem {
-  Problem {
-    line: if is_in_place { mention.new_line } else { mention.old_line },
-    message: "warning: a comment still says T{mention.old_tool}, which is now T{mention.new_tool}",
-  }
-}
+fn at_line(file: Str, line: Int, message: Str) -> Text { "{file}:{line}: {message}" }
