@@ -18,7 +18,7 @@ pub spec fn is_setup_comment(comment: [u8]) -> Bool {
   start = comment.find_where(byte => not byte.is_space()) else comment.size
   begins_with(comment[start..], "SETUP")
     and key_position(comment, "MACHINE") is some(field)
-    and every at in start + 5..field { not may_be_letter(comment[at]) }
+    and every at in start + "SETUP".size..field { not may_be_letter(comment[at]) }
 }
 
 pub spec fn may_be_letter(byte: u8) -> Bool { byte is 'A'..='Z' | 'a'..='z' | 128..=255 }

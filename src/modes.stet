@@ -1,6 +1,7 @@
-// An offset stays in force until it's replaced or turned off, so a line can use one without naming
-// it. Some controls cancel offsets at a tool change and some don't, so a program that relies on
-// that may be safe on one machine and crash the next.
+// Tracks what the control remembers from line to line: the cutters, the offsets in force and the
+// kind of motion. By that it refuses a line that isn't safe on every control: one that cuts or
+// moves in Z beside an M6, cuts before the first M6, has a D in a drilling cycle, or uses an offset
+// that's left from another cutter.
 part proofs/modes
 
 import ./blocks { Block, ToolWord, Switch }
@@ -21,6 +22,9 @@ pub table Refusal | message: Str {
   stale_length    | "the length offset in force isn't the loaded cutter's: give its H, or G49"
 }
 
+// An offset stays in force until it's replaced or turned off, so a line can use one without naming
+// it. Some controls cancel offsets at a tool change and some don't, so a program that relies on
+// that may be safe on one machine and crash the next.
 data Offset { owner: Owner = :unknown, switch: Switch = :off }
 
 pub data Modes {
@@ -104,8 +108,6 @@ pub spec fn is_safe(lines: [[Word]], at: Int) -> Bool {
     and not moves.may_have_clearance(lines[..at], line)
 }
 
-// Fails if the block would use an offset that doesn't belong to the loaded cutter, would cut with
-// whatever was in the spindle before, moves in Z beside an M6, or has a D that may be a clearance.
 pub fn Modes.run(edit self, block: Block) {
   claim if succeeds {
     (old self).refusal(block) is none and self == (old self).after(block)

@@ -15,6 +15,7 @@ import ./tool_list { name_characters }
 
 pub data Comment { line: Int, contents: Span, machine: Span }
 
+const opening = "SETUP"
 const separators = ascii_set(", \t")
 const name_endings = ascii_set(",:; \t")
 
@@ -29,8 +30,9 @@ pub spec fn Comment.is_in(self, source: [u8]) -> Bool {
       == source[@machine.start..@contents.end]
 }
 
-// This is lenient about spelling, since a label that's overlooked would let a program be remapped
-// twice.
+// A setup comment begins with SETUP, and its next word is a MACHINE field. Case, blanks and marks
+// don't matter, since a label that's overlooked would let a program be remapped twice. But a word
+// between the two, as in SETUP BACKUP_MACHINE=VF2, makes it a note that may be of any machine.
 pub fn find(source: [u8]) -> Comment? {
   claim if fails { label_of(source) is none }
   claim if succeeds {
@@ -82,14 +84,9 @@ fn read_comment(source: [u8], line: Int, contents: Span) -> Comment? {
     }
   }
 
-  trimmed = contents.of(source).trim_start()
-  if not trimmed.first_items(5).equals_no_case_ascii("SETUP") { return none }
-
-  // A comment's encoding isn't known, so any byte outside ASCII may be part of a word.
+  after_setup = try end_of_opening(source, contents)
   field = try find_field(source, contents, "MACHINE")
-  for at in contents.end - trimmed.size + 5..field.start {
-    if source[at].is_letter() or source[at] >= 128 { return none }
-  }
+  if may_have_word(source, after_setup, field.start) { return none }
 
   start = field.end
   end = start + (source[start..contents.end].find_in(name_endings) else contents.end - start)
@@ -103,6 +100,23 @@ fn read_comment(source: [u8], line: Int, contents: Span) -> Comment? {
   }
 
   comment
+}
+
+// Returns none unless the comment begins with SETUP.
+fn end_of_opening(source: [u8], contents: Span) -> Int? {
+  trimmed = contents.of(source).trim_start()
+  if not trimmed.first_items(opening.size).equals_no_case_ascii(opening) { return none }
+  start = contents.end - trimmed.size
+  start + opening.size
+}
+
+// A comment's encoding isn't known, so any byte outside ASCII may be part of a word.
+fn may_have_word(source: [u8], start: Int, end: Int) -> Bool {
+  for at in start..end {
+    if source[at].is_letter() or source[at] >= 128 { return true }
+  }
+
+  false
 }
 
 // A program with no setup comment is taken to be for `from`. This fails if a comment puts that in
