@@ -20,23 +20,24 @@ pub fn success(job: Job, outcome: Outcome, show_table: fn(Str), tell: fn(Str)) {
     :remapped(done) => show_table(table_of_matches(job.from, job.to, done.matches))
   }
 
-  for warning in warnings(outcome, job.choices) { tell(warning.message(job)) }
+  each_warning(outcome, job.choices, warning => tell(warning.message(job)))
 }
 
-fn warnings(outcome: Outcome, choices: Choices) -> List<Warning> {
-  match outcome {
-    :already_labeled => ignored_choices(choices, [], :already_labeled)
-    :remapped(done) => done.stale_mentions.map(mention => Warning.stale_mention(mention))
-      + ignored_choices(choices, done.matches, :not_needed)
+fn each_warning(outcome: Outcome, choices: Choices, warn: fn(Warning)) {
+  if outcome is :remapped(done) {
+    for mention in done.stale_mentions { warn(:stale_mention(mention)) }
+  }
+
+  for choice in choices.entry_list().sorted_by(entry => entry.key) {
+    why = why_ignored(choice.key, outcome) else continue
+    warn(:ignored_choice(choice.key, choice.value.tool, why))
   }
 }
 
-// A choice was ignored unless its cutter was matched.
-fn ignored_choices(choices: Choices, pairs: [Match], why: WhyIgnored) -> List<Warning> {
-  var ignored = choices.entry_list()
-  ignored.retain(entry => not pairs.any(pair => pair.from.tool == entry.key))
-  ignored.sort_by(entry => entry.key)
-  ignored.map(entry => Warning.ignored_choice(entry.key, entry.value.tool, why))
+// Returns none if the choice for this tool was followed.
+fn why_ignored(tool: Int, outcome: Outcome) -> WhyIgnored? {
+  :remapped(done) = outcome else return :already_labeled
+  if done.matches.any(pair => pair.from.tool == tool) { none } else { :not_needed }
 }
 
 fn Warning.message(self, job: Job) -> Text {
