@@ -4,7 +4,7 @@ part proofs/edits
 
 import ./blocks { Block, ToolWord }
 import ./reading {
-  Reading, Word, ends_line, is_in_number, is_number_of, line_index, lines_of, read, word_index,
+  Word, ends_line, is_in_number, is_number_of, line_index, lines_of, read, word_index,
 }
 import ./tokens { Span, digits }
 

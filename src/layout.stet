@@ -4,7 +4,7 @@ import ./blocks { Block, Role }
 import ./flow
 import ./meaning
 import ./problem { Problem }
-import ./reading { Word, is_line_start, lines_of }
+import ./reading { is_line_start, lines_of }
 import ./tokens
 
 // Where the next line of code would be. A file is taken for a plain program up to its first M98 or

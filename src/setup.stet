@@ -9,7 +9,7 @@ import ./labels {
   after_key, is_setup_comment, key_position, label_of, machine_in, may_be_label_for, setup_comments,
 }
 import ./problem { Problem }
-import ./reading { comments_of, fits_in_comment, is_line_end, read, top_of }
+import ./reading { comments_of, fits_in_comment, is_line_end, top_of }
 import ./tokens { Span, blanks, digits }
 import ./tool_list { name_characters }
 
