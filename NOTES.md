@@ -34,7 +34,6 @@ These add to SPEC.md and README.md.
 - A machine's name has only letters, digits, -, _ and dots, and the two lists can't have the same one.
 
 ### Matches and choices
-- A replacement has exactly the same diameter, so a reground cutter isn't suitable: a path that's cut without G41 or G42 can't make up for any difference.
 - Cutters are matched from the shortest reach up. Ties go to the lower tool number, on both machines.
 - A cutter that only waits, or is only in the setup comment's list, still needs a replacement, so a choice for it counts.
 - A choice for a cutter that the program doesn't need may be unsuitable, or name the same replacement as another choice.
@@ -44,7 +43,6 @@ These add to SPEC.md and README.md.
 - T0, H0 and D0 mean no tool and no offset, and stay as they are.
 - A number with a leading zero keeps its width: T01 becomes T07, and T1 becomes T7.
 - Within a line, T acts first, then M6, and then H and D. A line can have only one of each, and can't turn an offset both on and off.
-- `M6 T2` loads T2, as `T2 M6` does. Programs for older controls, which load the waiting tool and then fetch T2, aren't supported.
 - A line that begins with / can't have T, M6, H, D, G40 to G43 or G49.
 - M6 needs a T since the last M6, and an H or a D needs a cutter that this program loaded.
 - G43, G41 or G42 with no number uses the last one that was given, which has to be 0 or the loaded cutter's.
@@ -58,7 +56,7 @@ These add to SPEC.md and README.md.
 - A program is taken to begin with no offset or cycle on, but perhaps in G1 and G90. So a move with no G0 before it may be a cut.
 - Only G0 ends a feed, and a G0, G80 or G91 on a line that begins with / only counts for that line.
 - A line with an M6 that's both a cut and a move in Z is refused as a move in Z.
-- Before its first M6, a program may move in rapid, even in Z, and go home.
+- Before its first M6, a program may go home, or make any other move that isn't a cut.
 - A cutter may cut with no length offset on, after G49 or with no G43. That's only right if the work offset is set for that cutter on the new machine.
 - A feed after `T0 M6` is allowed, since the spindle is then empty on both machines.
 

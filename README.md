@@ -17,6 +17,18 @@ Without `--out` it prints the new program, and with `--in-place` it replaces the
 with 0 if the program is ready for the target machine, 1 if it's refused, 2 for a bad command line,
 tool list or input file, and 3 if the output can't be written or the program can't be replaced.
 
+## Limits to know first
+- `--out` overwrites without asking, and `--in-place` keeps no copy. Keep your original: a remap
+  often can't be reversed, since the replacements reach further than the cutters that they replace.
+- Diameters must be exactly equal, since a path that's cut without G41 or G42 can't make up any
+  difference. So a reground cutter won't match, and nor will most metric ones in an inch list.
+- A list that's cut short in its last number is believed, so a reach of 25 may be read as 2.
+- Alike cutters may be matched differently from one program to the next, unless each is chosen.
+- Comments that name offsets, or tools that the program doesn't need, get no warning.
+- A field such as `ORIGINAL_TOOLS=` in the setup comment is taken for its list of tools.
+- `M6 T2` is always taken to load T2, though older controls load the waiting tool and then fetch T2.
+- Rapid and G53 moves may come before the first M6, even in Z, with the last job's cutter loaded.
+
 ## Tool lists
 A list is a CSV file in UTF-8. Its columns may be in any order, and others are ignored.
 
