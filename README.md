@@ -1,12 +1,29 @@
 # toolremap
 
-Changes the tool numbers in a hand-tuned milling program to suit another machine. It matches real
-cutters, and keeps each one's length and radius offsets attached.
+toolremap moves a hand-tuned milling program to another mill, where the cutters sit in different
+pockets. It finds a suitable cutter there for each one that the program needs, and rewrites the
+tool (T), length offset (H) and radius offset (D) numbers to match. Your coordinates, feeds and
+speeds never change.
+
+## Remapping a program
+You need the program, and a list of each machine's tools. From the top of this checkout, these
+commands build toolremap and move the example die from a VF2 to a DMU50:
 
     stet build -o tmp/toolremap
     tmp/toolremap example/die.nc --from example/vf2.csv --to example/dmu50.csv --out tmp/die.nc
 
-It reports its matches on standard error, to check against the machine before the first cut:
+Here are a few of its lines, before and after:
+
+    example/die.nc                           tmp/die.nc
+    (SETUP MACHINE=VF2 TOOLS=T01,T02,T03)    (SETUP MACHINE=DMU50 TOOLS=T07,T03,T14)
+    T01 M06 (ROUGH THE OPENING)              T07 M06 (ROUGH THE OPENING)
+    T02                                      T03
+    G43 H01 Z25. M08                         G43 H07 Z25. M08
+    G01 Z-6. F180.                           G01 Z-6. F180.
+    M06 (FINISH)                             M06 (FINISH)
+    G41 D22 X20.004 F260.                    G41 D53 X20.004 F260.
+
+The command reports its matches on standard error. Check them at the machine before the first cut:
 
     VF2        DMU50        cutter on DMU50
     T1 H1 D21  T7 H7 D57    bull 0.5, diameter 12 mm, reach 40 mm
@@ -45,7 +62,7 @@ The units are `mm` or `inch`, and the two lists may differ. A shape is `flat`, `
 `reamer`, `bull RADIUS`, `drill ANGLE`, `spot ANGLE`, `chamfer ANGLE`, `tap PITCH`, or `special NAME`
 for anything else, which is matched by its name.
 
-Each cutter that the program calls gets its own replacement: the shortest free one with the same
+Each cutter that the program needs gets its own replacement: the shortest free one with the same
 shape, the same diameter and at least the same reach. If any are missing, they're all named, and
 nothing is written.
 
@@ -69,9 +86,11 @@ case, and leading zeros don't count. The other cutters are matched as usual, fro
   that isn't in its list, and a second choice for the same cutter.
 
 ## Programs
+A program has to keep to this subset of machine code:
+
 | | The supported subset |
 |-|-|
-| Tools | `T` fetches a cutter, and `M6` loads the one that's waiting or is called on its line |
+| Tools | `T` fetches a cutter, and `M6` loads the one that's waiting or is named on its line |
 | Offsets | `H` for G43 and G49, and `D` for G40 to G42. On any line, they have to be the loaded cutter's |
 | Subprograms | `M98` with `P` and `L`, and `O` to `M99`, in the same file |
 | Other G codes | 0–4, 9, 17–21, 28, 30, 52–59, 61, 64, 73, 74, 76, 80–91, 94, 95, 98, 99 |
@@ -81,8 +100,8 @@ case, and leading zeros don't count. The other cutters are matched as usual, fro
 
 Anything else is refused with its line number, including macros, M97 and G10. So is a cut
 before the first tool change, a cut or a move in Z with an offset that's still in force from an
-earlier cutter, a D other than 0 while a drilling cycle may be on, and a file with no code or with
-two main programs.
+earlier cutter, and a file with no code or with two main programs. A D other than 0 is refused while
+a drilling cycle may be on, since some controls take it for a clearance.
 
 A line with an M6 can't cut or move in Z, up or down, since some controls move first. G52, G53, and
 G28 or G30 with `G91 Z0`, aren't moves in Z. Those, and rapid moves with no Z, may share the line.
@@ -139,78 +158,95 @@ A call to a subprogram that isn't in the file is refused, since the control's co
 the old numbers. So is a subprogram that never runs, calls itself, has no M99 or shares its number.
 
 ## How it's checked
-**Proved,** for every program that's remapped. A rule about a line holds each time that the line
+Some of what toolremap does is **proved**: Stet, the language that it's written in, has checked that
+it holds for every possible program. The rest is **only tested**, by trying many examples. None of
+it has been tried on a real control, and toolremap only knows what the lists say. Work offsets,
+holder clearance, travel and the values in the offset registers are still for you to check.
+
+### What's proved
+These hold for every program that's remapped. What's said of a line holds each time that the line
 runs, on every call and every repeat.
-- Coordinates, feeds and speeds never change. The same words are on the same lines, and only a T, an
-  H or a D can have another number. Only a 0 becomes 0. Every H and D is taken for an offset.
-- Wherever a drilling cycle may be on, there's no D but D0, so a cycle's clearance never changes.
-- Every other byte is copied too, apart from what's inside the setup comment, or the line that's
-  added to hold one.
-- Every word outside a comment is in the subset, so no T, M6, H or D is passed over.
-- Every cutter that the new program fetches or loads is from the target's list, with the same shape
-  and diameter as before and at least the same reach. So if one has no replacement, there's no new
-  program.
-- Two cutters that are loaded never become one, and one never becomes two.
-- Every T in the code for a cutter that you chose for becomes the one that you chose, and that's the
-  one in the spindle wherever the old one would have been.
-- Every H and D is 0 or belongs to the cutter that's loaded at its line, in both programs.
-- So does an offset that's left on from an earlier line: the radius at every line, and the length at
-  every cut or move in Z. A cut with no offset on is allowed.
-- No cut comes before the first tool change, though a rapid move may, even in Z.
-- No line with an M6 cuts or moves in Z. A G53 move with G1 left on is neither. NOTES.md says just
-  what counts as a cut or a move in Z.
-- The main program has no M99, and has an end on or after its last line of code. If subprograms
-  follow, that's an M2 or M30.
-- Every call is to just one subprogram, which is in the new file. Calls nest four deep at most, and
-  a call's line does nothing else.
-- Every line of code is reached, unless an M2 or M30 comes early. Refusing that is only tested.
 
-**Also proved:**
-- A program is left alone if it's labeled for the target, and only then. None of the rules above is
-  checked in it.
-- A comment with a word between SETUP and its first MACHINE field is never taken for the label, and
-  is never changed.
-- A program isn't remapped if it's labeled for a third machine, or has no code.
-- If a comment names the target or has a MACHINE field, the program is only remapped when it's
-  labeled for the `--from` machine.
-- The whole program is sent to be printed or saved, and nothing is sent if it's refused.
+**Your tuning stays.** The same words are on the same lines, and only a T, an H or a D can have
+another number. Only a 0 becomes 0. Everything else is copied exactly, apart from what's inside the
+setup comment, or the line that's added to hold one. Every H and D is taken for an offset, but
+there's no D except D0 wherever a drilling cycle may be on, so a cycle's clearance never changes.
 
-**Checked on every run:** before it writes, the command checks that the new program is labeled for
-the target and that no two edits overlap, and panics if not. Given that label, it's proved that a
-second run changes nothing, whatever is chosen.
+**The right cutter does the work.** Every cutter that the new program fetches or loads is in the
+target's list, with the same shape and diameter as before and at least the same reach. If one has no
+replacement, there's no new program. Two cutters that are loaded never become one, and one never
+becomes two. If you chose a replacement, every T in the code for that cutter gets it, and it's in
+the spindle wherever the old one would have been.
 
-**Where the proofs stop.**
-- They take the two tool lists and your choices as given. Reading those and passing them on is only
-  tested, so it isn't proved that the choice you typed is the one that's followed.
-- They assume that the control starts with no offset or drilling cycle on, that `M6 T2` loads T2,
-  and that an H or a D takes effect on its own line.
-- They don't rule out a panic, or say that any program is accepted.
+**Offsets stay with their cutters.** Every H and D is 0 or belongs to the cutter that's loaded at
+its line, in both programs. In the new one, so does an offset that's left on from an earlier line:
+the radius at every line, and the length at every cut or move in Z. A cut with no offset on is
+allowed.
 
-The claims are on `remap` in src/remap.stet, and src/rules.stet has their terms. How they take a
-control to read a program is in src/reading.stet, meaning.stet, moves.stet, flow.stet and
-labels.stet.
+**Nothing is cut until the tool change is done.** No cut comes before the first M6, and no line with
+an M6 cuts or moves in Z. A rapid move isn't a cut, and a G53 move with G1 left on counts as
+neither. NOTES.md says just what a cut is.
 
-**Only tested:**
-- That good programs are accepted, that a match is found whenever there is one, and that it's the
-  shortest where there's no choice.
-- That a choice which a program doesn't need has no effect.
-- Reading the command line and the tool lists. That includes turning inches into millimeters, taking
-  each cutter from just one line, and dropping none.
-- The report of matches, the warnings, the messages and the exit codes.
-- Inside the setup comment, that its list of tools gets the right numbers and its other words stay,
-  and where a new one goes.
-- Which line a refusal names, and the calls that it lists.
-- That a subprogram is refused if it has no M99 of its own, an M2 or M30, a `/` or other code on its
-  O or M99 line, or the main program's number.
-- The other refusals in NOTES.md, such as a bare M6, code after M30 and a second program.
-- That four levels of L9999, or of a hundred calls each, take under a second.
-- The writing itself: that a crash, a failing disk or a second run at the same time never leaves a
-  file half edited.
+**The program is whole.** It has code, and every word outside a comment is in the subset, so no T,
+M6, H or D is passed over. The main program has no M99, and has an end on or after its last line of
+code. If subprograms follow, that's an M2 or M30. Each M98 calls just one subprogram in the new
+file, and its line does nothing else. Calls nest four deep at most. Every line of code is reached,
+unless an M2 or M30 comes early. Refusing that is only tested.
 
-Generated programs are compared with three plain models. One draws moves, drilling cycles, ways home
-and lines with /. Another draws both tool lists, the label's place, its list of tools and the
-choices. The third draws subprograms, and writes each call out in full. Two million lines go through
-the built command, both as a main program and as a subprogram, and with 1,000 choices.
+Two more things are proved, about which programs are remapped at all.
 
-It only knows what the lists say, and hasn't been tried on a real control. Work offsets, holder
-clearance, travel and the values in the offset registers are still for the machinist to check.
+**The label decides.** A program is left alone if it's labeled for the target, and only then.
+Nothing above is checked in it. A program that's labeled for a third machine is never remapped. If a
+comment names the target or has a MACHINE field, the program is only remapped when it's labeled for
+the `--from` machine. A comment with a word between SETUP and its first MACHINE field is never taken
+for the label, and is never changed.
+
+**You get all of it or none.** The whole program is sent to be printed or saved, and nothing is sent
+if it's refused.
+
+### What's checked on every run
+Before it writes, toolremap checks that the new program is labeled for the target and that no two of
+its edits overlap. If either check fails, it stops with an internal error. Given that label, it's
+proved that a second run changes nothing, whatever you choose.
+
+### What the proofs assume
+They assume that the control starts with no offset or drilling cycle on, that `M6 T2` loads T2, and
+that an H or a D takes effect on its own line. They start from the tool lists and your choices as
+toolremap has read them. They don't rule out that it stops with an internal error.
+
+### What's only tested
+- **Reading your lists and choices.** Tests check that inches are turned into millimeters, that each
+  cutter comes from just one line and none is dropped, and that the choice you typed is the one
+  that's followed.
+- **Accepting good programs.** Tests also check that a match is found whenever there is one, that
+  it's the shortest unless you chose, and that a choice which isn't needed has no effect.
+- **The setup comment's contents.** Tests check that its tools get the right numbers, that its other
+  words stay, and where a new one goes.
+- **The other refusals.** These include a bare M6, code after M30 and a second program. They also
+  include a subprogram that has no M99 of its own, an M2 or M30, a `/` or other code on its O or M99
+  line, or the main program's number.
+- **What you're told.** That means the report of matches, the warnings, the exit codes, and each
+  message with the lines that it names.
+- **Saving the file.** Tests check that a crash, a failing disk or a second run at the same time
+  never leaves it half edited.
+- **Large jobs.** Two million lines go through the built command, as a main program, as a subprogram
+  and with 1,000 choices. Four levels of a hundred calls, each with L9999, take under a second.
+
+Many of the tests make up programs, tool lists and choices at random, and compare toolremap's answer
+with one that's worked out in a slower, simpler way.
+
+## Working on the code
+`stet prove --thorough` checks the proofs, and `stet test --thorough --scripts` runs the tests.
+NOTES.md has the rules that must always hold, and the finer ones that this page leaves out.
+
+| To find | Look in src/ at |
+|-|-|
+| The whole job, and the claims about it | remap.stet, with its terms in rules.stet |
+| Which checks a program gets, and in what order | checks.stet |
+| Where programs and subprograms begin and end | layout.stet |
+| The command's files, and what it reports | main.stet and report.stet |
+| How the claims take a control to read a program | reading.stet, meaning.stet, moves.stet, flow.stet and labels.stet |
+| The slow models | model.tests for moves, shops.tests for lists and choices, and unrolling.tests for subprograms |
+
+In the code, a *tool word* is a T, an H or a D. A T *fetches* a cutter, an M6 *loads* it, and only
+an M98 *calls*. Each script in test/ tries one subject on the built command.
