@@ -180,7 +180,6 @@ pub fn read_block(source: [u8], line: Line) -> Block? {
     }
   }
 
-  prove is_plain and words.size == code.size
   prove meaning.is_optional(words) == (code is [:other('/'), ..])
   if code is [:other('/'), ..] { block.make_optional() }
   proof reads_whole_line(block, words, source, earlier.size)

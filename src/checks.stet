@@ -82,6 +82,8 @@ fn read(source: [u8]) -> Program {
   spec var count = 0
   while reader.next(source) is some(block) {
     invariant reader.has_read(source, count) and reader.part.is_plain and 0 <= count <= lines.size
+
+    // No T, H or D has been passed over.
     invariant is_tooling_of(tooling, source, count)
 
     // Each line is judged by the modes that the earlier ones left on.

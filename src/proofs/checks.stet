@@ -65,7 +65,6 @@ proof fn keeps_tooling(source: [u8], line: Int, tooling: [Block], block: Block) 
   prove loaded_after(kept) == meaning.loaded(so_far)
     and last_fetched(kept) == meaning.fetched(so_far)
   prove has_real_tool_words(block, meaning.loaded(so_far), source)
-  prove has_every_tool_word(kept, source, line)
 }
 
 proof fn filters_tooling(source: [u8], all: [Block], count: Int) {

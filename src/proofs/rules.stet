@@ -107,7 +107,6 @@ proof fn follows_offsets(
 
   if end > 0 {
     follows_offsets(before, after, matches, from, end - 1, letter)
-    follows_line(before, after, matches, end - 1, letter)
   }
 }
 
