@@ -153,13 +153,8 @@ pub fn Reader.next(edit self, source: [u8]) -> Block? {
 
 // Only an M99 tells a subprogram from a second main program. `rest` begins with the block's line.
 fn is_subprogram(first: Block, rest: [u8]) -> Bool {
-  if not first.begins_program { return false }
-  var has_m99 = false
-  tokens.each_line(rest, line => {
-    has_m99 = has_m99 or blocks.is_m99_line(line.code(rest), rest)
-  })
-
-  has_m99
+  first.begins_program
+    and tokens.first_line_where(rest, line => blocks.is_m99_line(line.code(rest), rest)) is not none
 }
 
 // For a plain program that has been read to the end of its file.
@@ -306,15 +301,14 @@ fn find_beginnings(all: [Block], taken: [F64]) -> Map<Int, Size> {
 
 // The main program's O needn't be digits alone, and a control may well take O10. for O10.
 fn main_numbers(source: [u8], first_line: Int) -> List<F64> {
+  line = tokens.first_line_where(source, each => each.number == first_line)
+    else panic("a block was read from that line")
   var numbers = List<F64>()
-  tokens.each_line(source, line => {
-    if line.number != first_line { return }
-    for token in line.code(source) {
-      if token is :word(word) and word.letter == 'O' {
-        if word.number.of(source).to_float() is some(number) { numbers.push(number) }
-      }
+  for token in line.code(source) {
+    if token is :word(word) and word.letter == 'O' {
+      if word.number.of(source).to_float() is some(number) { numbers.push(number) }
     }
-  })
+  }
 
   numbers
 }

@@ -301,13 +301,12 @@ fn end_of_preamble(source: [u8]) -> Size? {
     top_of(source) < at <= source.size and is_line_end(source, at)
   }
 
-  var end: Size? = none, has_code = false
-  tokens.each_line(source, line => {
-    if has_code { return }
+  var end: Size? = none
+  _ = tokens.first_line_where(source, line => {
     code = line.code(source)
-    has_code = code.any(token => token is :word(_))
     has_number = code.any(token => token is :word(word) and word.letter == 'O')
     if has_number or (end is none and code is [:other('%')]) { end = line.span.end }
+    code.any(token => token is :word(_))
   })
 
   end

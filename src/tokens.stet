@@ -43,16 +43,19 @@ pub fn start_of(source: [u8]) -> Size {
   if source.starts_with(byte_order_mark) { byte_order_mark.size } else { 0 }
 }
 
-pub fn each_line<E>(source: [u8], handle: fn(Line) fails E) {
+// Tries each line in turn, and stops at the first that passes the test.
+pub fn first_line_where(source: [u8], is_wanted: fn(Line) -> Bool) -> Line? {
   var start = start_of(source), number = 1
   while start < source.size {
     invariant start >= reading.top_of(source)
 
     line = line_at(source, start, number)
-    handle(line)
+    if is_wanted(line) { return line }
     start = line.next_start
     number += 1
   }
+
+  none
 }
 
 pub spec fn is_line(source: [u8], line: Line) -> Bool {

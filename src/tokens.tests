@@ -1,3 +1,10 @@
+fn each_line(source: [u8], handle: fn(Line)) {
+  _ = first_line_where(source, line => {
+    handle(line)
+    false
+  })
+}
+
 // A line's code, with its comments left in.
 fn Line.tokens(self, source: [u8]) -> List<Token> {
   text = source[..@span.end]
@@ -72,4 +79,14 @@ test "finds the same comments as reading line by line" (pieces: List<Piece>) {
   })
 
   expect comments.next(source) is none
+}
+
+test "a search stops at the first line that passes" {
+  var tried = 0
+  found = first_line_where("A\n\nB\n\nC", line => {
+    tried += 1
+    line.span.start == line.span.end
+  })
+
+  expect found?.number == 2 and tried == 2
 }
